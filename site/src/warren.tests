@@ -1,0 +1,37 @@
+// Plays a whole calendar, with a press in each of the months given.
+pub fn played(breed: Breed, months: Size, wanted: Int, presses: [Int]) -> Warren {
+  var warren = Warren(Order.of(breed, months, wanted) else panic("the order was refused"))
+  loop {
+    if presses.has(warren.month) { _ = warren.release() }
+    if warren.is_last_month() { return warren }
+    warren.flip()
+  }
+}
+
+test "one classic pair matures for a month, and then breeds every month" {
+  warren = played(:pisan, 5, 5, [0])
+  expect warren.pairs.map(pair => pair.born) == [0, 2, 3, 4, 4]
+  expect warren.pairs.map(pair => pair.parent) == [none, some(0), some(0), some(0), some(1)]
+}
+
+test "a retired pair has no more young, but still counts" {
+  warren = played(:dandy, 5, 12, [0])
+  expect warren.pairs.count(pair => pair.parent == 0) == 2
+  expect warren.pairs.size == 12
+}
+
+test "a second press in a month does nothing" {
+  var warren = played(:pisan, 1, 1, [])
+  expect warren.release() and not warren.release()
+  expect warren.pairs.size == 1
+}
+
+test "each family grows to the worth of its month" (breed: Breed, plan: [Bool; 9]) {
+  months = List.filled_by(9, month => month).filter(month => plan[month])
+  warren = played(breed, 9, 1, months)
+  for month, worth in warren.order.worths {
+    expect warren.pairs.count(pair => pair.family == month) == if plan[month] { worth } else { 0 }
+  }
+
+  expect warren.promised() == warren.pairs.size
+}
