@@ -1,0 +1,47 @@
+// The parade, in which everyone marches with their founding family.
+import ./warren { Warren }
+
+// The members are positions in the warren's list, oldest first.
+pub data Family { key founded: Int, members: List<Int> }
+
+// There's a family for each press, in the order of the calendar.
+pub fn families(warren: Warren) -> List<Family> {
+  claim result.map(family => family.founded)
+    == range_list(0, warren.pressed.size).filter(month => warren.pressed[month])
+
+  // Every pair marches in exactly one family.
+  claim every i in 0..warren.pairs.size { result.count(family => family.members.has(i)) == 1 }
+
+  // That's the family of its own founders, which has nobody else, and nobody twice.
+  claim every family in result { family.members == descended(warren, family.founded) }
+
+  var found = List<Family>()
+  for month, is_pressed in warren.pressed {
+    invariant every family in found { family.members == descended(warren, family.founded) }
+    invariant every i, pair in warren.pairs {
+      found.count(family => family.members.has(i)) == if pair.family < month { 1 } else { 0 }
+    }
+
+    if is_pressed {
+      found.push(Family { founded: month, members: members_of(warren, month) })
+    }
+  }
+
+  found
+}
+
+spec fn descended(warren: Warren, founded: Int) -> [Int] {
+  range_list(0, warren.pairs.size).filter(i => warren.pairs[i].family == founded)
+}
+
+fn members_of(warren: Warren, founded: Int) -> List<Int> {
+  claim result == descended(warren, founded)
+  claim every i, pair in warren.pairs { result.has(i) == (pair.family == founded) }
+
+  var members = List<Int>()
+  for i, pair in warren.pairs {
+    if pair.family == founded { members.push(i) }
+  }
+
+  members
+}
