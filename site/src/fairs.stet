@@ -1,0 +1,44 @@
+// The season's twelve fairs, and the open market.
+import ./breed { Breed }
+import ./order { Order }
+
+pub table Fair | title: Str        | breed: Breed | months: Size | wanted: Int {
+  green        | "Village Green"   | :pisan       | 8            | 18
+  market       | "Market Cross"    | :pisan       | 12           | 100
+  leonardo     | "Leonardo's Fair" | :pisan       | 14           | 480
+  mill         | "Millrace Meet"   | :quicksilver | 9            | 329
+  tinkers      | "Tinkers' Day"    | :quicksilver | 9            | 214
+  haystack     | "Haystack Show"   | :lop         | 12           | 51
+  lantern      | "Lantern Night"   | :lop         | 15           | 167
+  tulip        | "Tulip Wharf"     | :dandy       | 11           | 204
+  wool         | "The Wool Fair"   | :angora      | 15           | 100
+  michaelmas   | "Michaelmas"      | :angora      | 16           | 263
+  mummers      | "Mummers' Revel"  | :harlequin   | 14           | 291
+  royal        | "The Royal Show"  | :harlequin   | 16           | 644
+}
+
+pub fn Fair.order(self) -> Order {
+  Order.of(@breed, @months, @wanted)
+    else panic("{@title} asks for more than its calendar can bring")
+}
+
+pub fn Fair.number(self) -> Int { Int(self) + 1 }
+
+pub fn Fair.next(self) -> Fair? { Fair.all.get(Int(self) + 1) }
+
+// These are long enough for a few hundred pairs.
+table market_months(breed: Breed) -> Size {
+  :pisan       => 13
+  :quicksilver => 9
+  :lop         => 15
+  :dandy       => 11
+  :harlequin   => 14
+  :angora      => 16
+}
+
+// Any luck gives an order from the middle half of what the breed can bring.
+pub fn market_order(breed: Breed, luck: Size) -> Order {
+  months = market_months(breed)
+  most = breed.worths(months).sum()
+  Order.of(breed, months, most / 4 + luck % (most / 2)) else panic("the market asked for too many")
+}

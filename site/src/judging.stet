@@ -1,0 +1,44 @@
+// How the judges mark a game.
+import ./plan { meets, presses }
+import ./warren { Warren }
+
+// The best comes first.
+pub table Ribbon | title: Str {
+  blue           | "Blue ribbon"
+  red            | "Red ribbon"
+  yellow         | "Yellow ribbon"
+}
+
+pub type Verdict = won(Ribbon) | short(Int) | over(Int)
+
+// The judges count the pairs that are really there.
+pub fn judge(warren: Warren) -> Verdict {
+  require warren.is_last_month()
+  spec order = warren.order
+  claim (result is :won(_)) == (warren.pairs.size == order.wanted)
+  claim if result is :short(by) { by > 0 and warren.pairs.size + by == order.wanted }
+  claim if result is :over(by) { by > 0 and warren.pairs.size - by == order.wanted }
+
+  // Nobody beats par, and everyone who matches it gets the blue ribbon.
+  claim if result is :won(ribbon) {
+    presses(warren.pressed) >= order.par()
+      and (ribbon == :blue) == (presses(warren.pressed) == order.par())
+  }
+
+  // No plan would have done better than one that gets the blue ribbon.
+  claim every other: List<Bool> {
+    if result == :won(:blue) and meets(other, order.worths, order.wanted) {
+      presses(warren.pressed) <= presses(other)
+    }
+  }
+
+  surplus = warren.pairs.size - warren.order.wanted
+  if surplus < 0 { return :short(-surplus) }
+  if surplus > 0 { return :over(surplus) }
+  prove warren.promised() == warren.pairs.size
+  match presses(warren.pressed) - warren.order.par() {
+    0 => :won(:blue)
+    1 => :won(:red)
+    else => :won(:yellow)
+  }
+}
