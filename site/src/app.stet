@@ -1,8 +1,19 @@
-import ./breed { Breed }
+// Rabbits by the Fair: release pairs in just the right months to fill an order exactly.
+import ./calendar { Calendar }
+import ./controls { Controls }
+import ./game
+import ./order_card { OrderCard }
+import ./result_card { ResultCard }
 
 view Page() {
-  <main class="flow narrow">
-    <h1>"Rabbits by the Fair"</h1>
-    <p>{Breed.pisan.rule()}</p>
-  </main>
+  <div class="page">
+    <header>
+      <h1>"Rabbits by the Fair"</h1>
+    </header>
+    <main>
+      if game.verdict is some(verdict) { <ResultCard verdict={verdict}/> } else { <OrderCard/> }
+      <Calendar/>
+      if game.phase != :parade { <Controls/> }
+    </main>
+  </div>
 }

@@ -1,5 +1,78 @@
-import test_tabs { css, open_tab }
+import test_tabs { css, open_tab, wait }
 
-test "the page opens" with test_tabs {
-  expect open_tab("/").texts(css("h1")) == ["Rabbits by the Fair"]
+import ./playing { play, start, text_of, this_month }
+
+with test_tabs
+
+test "the first fair shows its order, its rule and each month's worth" {
+  tab = open_tab("/")
+  expect text_of(tab, ".wanted strong") == "18" and text_of(tab, "#par") == "2"
+  expect text_of(tab, ".month .name") == "Mar | Apr | May | Jun | Jul | Aug | Sep | Oct"
+  expect text_of(tab, ".month .worth") == "21 | 13 | 8 | 5 | 3 | 2 | 1 | 1"
+  expect tab.has_text(css(".rule"), "first new pair at 2 months old, and then another every month")
+}
+
+test "the calendar waits to be started, and then flips every three seconds" {
+  tab = open_tab("/")
+  wait(10s)
+  expect this_month(tab) == ""
+  start(tab)
+  wait(2700ms)
+  expect this_month(tab) == "Mar"
+  wait(400ms)
+  expect this_month(tab) == "Apr"
+  wait(3s)
+  expect this_month(tab) == "May"
+}
+
+test "two presses at the right times win a blue ribbon" {
+  tab = open_tab("/")
+  start(tab)
+  wait(4s)
+  tab.click("Release a pair")
+  expect text_of(tab, "#promised") == "13" and text_of(tab, "#presses") == "1"
+  wait(6s)
+  tab.click("Release a pair")
+  expect text_of(tab, ".month.pressed .name") == "Apr | Jun"
+  wait(15s)
+  expect tab.is_visible("Blue ribbon!")
+  expect text_of(tab, "#summary")
+    == "You brought 18 pairs for an order of 18, with 2 presses. Par is 2."
+}
+
+test "a miss says by how much, and can be tried again" {
+  tab = open_tab("/")
+  play(tab, [0])
+  expect tab.is_visible("3 pairs too many")
+  tab.click("Try again")
+  expect text_of(tab, "#promised") == "0" and tab.count(css(".month.pressed")) == 0
+  play(tab, [1, 4, 7])
+  expect tab.is_visible("1 pair short")
+}
+
+test "a double click releases one pair, and on Start it releases none" {
+  tab = open_tab("/")
+  tab.double_click(css(".big"))
+  wait(2s)
+  expect text_of(tab, "#presses") == "0"
+  tab.double_click(css(".big"))
+  expect text_of(tab, "#presses") == "1" and text_of(tab, "#promised") == "21"
+}
+
+test "starting over stops the calendar, even before its first month" {
+  tab = open_tab("/")
+  tab.click("Start the calendar")
+  tab.click("Start over")
+  wait(5s)
+  expect tab.is_visible("Start the calendar") and this_month(tab) == ""
+}
+
+test "no month goes by while the tab is hidden" {
+  tab = open_tab("/")
+  start(tab)
+  tab.hide()
+  wait(1m)
+  tab.show()
+  wait(1s)
+  expect this_month(tab) == "Mar"
 }

@@ -1,0 +1,38 @@
+.calendar { grid-area: calendar }
+.caption { margin: 0 0 0.55rem; text-align: center; font-size: 0.85rem; color: var(--muted-foreground) }
+
+ol { display: flex; justify-content: center; gap: 0.4rem; margin: 0; padding: 0; list-style: none }
+
+.month {
+  position: relative;
+  flex: 0 1 6rem;
+  min-width: 0;
+  margin: 0;
+  overflow: hidden;
+  border: 1px solid var(--edge);
+  border-radius: 10px;
+  background: var(--leaf);
+  text-align: center;
+  transition: translate 0.2s, opacity 0.3s;
+}
+
+.name {
+  display: block;
+  padding: 0.1rem 0;
+  background: var(--edge);
+  font-size: 0.75rem;
+  font-weight: 700;
+  letter-spacing: 0.06em;
+  text-transform: uppercase;
+}
+
+.worth { display: block; font: 700 1.65rem/3.1rem var(--font-heading); font-variant-numeric: lining-nums }
+.past:not(.pressed) { opacity: 0.5 }
+
+[aria-current] { translate: 0 -5px; box-shadow: 0 0 0 3px var(--primary); animation: flip 0.35s ease-out }
+[aria-current] .name { background: var(--primary); color: var(--primary-foreground) }
+.sand { position: absolute; inset: auto 0 0 auto; height: 6px; background: var(--primary) }
+
+@keyframes flip {
+  from { transform: perspective(20rem) rotateX(-80deg) }
+}

@@ -1,0 +1,42 @@
+// The big button, and those beside it.
+import icons { Icon }
+
+import ./game
+
+pub view Controls() {
+  <div class="controls">
+    <div class="row before">
+      <button disabled={game.phase == :planning} on.click={game.start_over()}>
+        <Icon name={icons.rotate_ccw}/>
+        <span class="label">"Start over"</span>
+      </button>
+    </div>
+    <BigButton/>
+    <div class="row">
+      <button disabled={game.phase != :running} on.click={game.end_month()}>
+        <Icon name={icons.skip_forward}/>
+        <span class="label">"Next month"</span>
+      </button>
+    </div>
+  </div>
+}
+
+// It's one button throughout, and is never really disabled, so it keeps the keyboard's focus.
+view BigButton() {
+  live is_planning = game.phase == :planning
+  live label = match game.phase {
+    :planning => "Start the calendar"
+    :ready => "Get ready…"
+    :running if game.can_release => "Release a pair"
+    else => "Released!"
+  }
+
+  <button
+    class="primary big"
+    autofocus={@is_planning}
+    aria-disabled={not (@is_planning or game.can_release)}
+    on.click={if @is_planning { game.start() } else { game.release() }}
+  >
+    {@label}
+  </button>
+}

@@ -1,0 +1,20 @@
+// Steps that the page tests share.
+import test_tabs { BrowserTab, css, wait }
+
+pub fn start(tab: BrowserTab) {
+  tab.click("Start the calendar")
+  wait(1600ms)
+}
+
+// Plays from the start to the parade, with a press in each of the months given. The first is 0.
+pub fn play(tab: BrowserTab, presses: [Int]) {
+  start(tab)
+  for month in 0..tab.count(css(".month")) {
+    if presses.has(month) { tab.click("Release a pair") }
+    tab.click("Next month")
+  }
+}
+
+pub fn text_of(tab: BrowserTab, selector: Str) -> Text { tab.texts(css(selector)).join(" | ") }
+
+pub fn this_month(tab: BrowserTab) -> Text { text_of(tab, ".month[aria-current] .name") }
