@@ -49,3 +49,25 @@ main {
 }
 
 .slip :is(h2, h3, p, dl, ol) { margin: 0 }
+
+/* Each family has a coat of its own, in the order of the presses. */
+.family-0 { --fur: #f2a65a }
+.family-1 { --fur: #8fb8ed }
+.family-2 { --fur: #f7b7cd }
+.family-3 { --fur: #fbf6ea }
+.family-4 { --fur: #b89ae0 }
+.family-5 { --fur: #f5dc5c }
+.family-6 { --fur: #b9825a }
+.family-7 { --fur: #72d2c6 }
+.family-8 { --fur: #ee7f72 }
+.family-9 { --fur: #a9adb5 }
+.family-10 { --fur: #d7ec9a }
+.family-11 { --fur: #e58ad8 }
+.family-12 { --fur: #c4ecf7 }
+.family-13 { --fur: #d9bf94 }
+.family-14 { --fur: #8790e6 }
+.family-15 { --fur: #b5b04e }
+
+@media (prefers-reduced-motion: reduce) {
+  * { animation: none !important; transition: none !important }
+}

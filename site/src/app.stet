@@ -4,6 +4,7 @@ import ./controls { Controls }
 import ./game
 import ./order_card { OrderCard }
 import ./result_card { ResultCard }
+import ./scene { Scene }
 
 view Page() {
   <div class="page">
@@ -11,6 +12,7 @@ view Page() {
       <h1>"Rabbits by the Fair"</h1>
     </header>
     <main>
+      <Scene/>
       if game.verdict is some(verdict) { <ResultCard verdict={verdict}/> } else { <OrderCard/> }
       <Calendar/>
       if game.phase != :parade { <Controls/> }

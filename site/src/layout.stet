@@ -1,0 +1,71 @@
+// Where each pair stands. The picture's x is 0 in the middle, and its y is 0 at the top.
+
+pub const picture_height = 480.0
+
+// The rabbits keep between these heights, and this far from the sides.
+const field_top = 186.0
+const field_bottom = 468.0
+const margin = 14.0
+
+// The room that a pair takes at a scale of 1.
+const pair_width = 66.0
+const pair_height = 40.0
+const largest_scale = 2.2
+
+// A pair's feet are at x and y.
+pub data Place { x: F64, y: F64, scale: F64 }
+
+// A spot on a grid whose rows are staggered like bricks, measured from the middle of the field.
+type Spot { x: F64, y: F64 }
+
+// The crowd spreads from the middle of the meadow. Each pair keeps its spot as more arrive, and the
+// view draws back to fit them all.
+pub fn meadow_places(count: Size, width: F64) -> List<Place> {
+  (across, down) = (width - 2.0 * margin, field_bottom - field_top)
+  spots = nearest_spots(count, across / down)
+  var scale = largest_scale
+  for spot in spots {
+    scale = min(scale, across / (2.0 * spot.x.abs() + pair_width))
+    scale = min(scale, down / (2.0 * spot.y.abs() + pair_height))
+  }
+
+  middle = (field_top + field_bottom) / 2.0
+  spots.map(spot => Place {
+    x: spot.x * scale,
+    y: middle + (spot.y + pair_height / 2.0) * scale,
+    scale,
+  })
+}
+
+// The shape is the crowd's width divided by its height.
+fn nearest_spots(count: Size, shape: F64) -> List<Spot> {
+  // The grid reaches this far each way, which is more than enough for any shape that's used.
+  reach = F64(count).sqrt().to_int_clamped(0, 1000) + 3
+  var spots = List<(F64, Spot)>()
+  for row in -reach..=reach {
+    for column in -reach..=reach {
+      spot = spot_at(row, column)
+
+      // Fourth powers round the crowd's corners, and the wobble roughens its edge.
+      (x, y) = (spot.x / shape, spot.y)
+      distance = (x * x * x * x + y * y * y * y).sqrt().sqrt() + 14.0 * wobble(column, row)
+      spots.push((distance, spot))
+    }
+  }
+
+  spots.sort_with((a, b) => a.0 < b.0)
+  spots[..count].map(((_, spot)) => spot)
+}
+
+fn spot_at(row: Int, column: Int) -> Spot {
+  stagger = if row % 2 == 0 { 0.0 } else { 0.5 }
+  Spot {
+    x: (F64(column) + stagger) * (pair_width + 8.0) + 8.0 * wobble(row, column),
+    y: F64(row) * (pair_height + 4.0) + 4.0 * wobble(column, row),
+  }
+}
+
+// A number from 0 to 1 that looks random, but is always the same for a spot.
+fn wobble(a: Int, b: Int) -> F64 {
+  F64((a * a * 31 + a * 17 + b * b * 53 + a * b * 7).floor_mod(23)) / 23.0
+}
