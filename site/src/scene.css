@@ -22,3 +22,26 @@ svg { position: absolute; inset: 0; width: 100%; height: 100%; overflow: visible
   0%, 12% { transform: none }
   6% { transform: translateY(-4px) }
 }
+
+.today {
+  position: absolute;
+  inset: 0.75rem auto auto 0.75rem;
+  display: grid;
+  min-width: 8.5rem;
+  padding-bottom: 0.35rem;
+  overflow: hidden;
+  border-radius: 10px;
+  background: #fffdf7;
+  box-shadow: 0 2px 6px #0003;
+  color: var(--ink);
+  text-align: center;
+}
+
+.today strong { margin-bottom: 0.3rem; padding: 0.2rem 0.7rem; background: #c8402f; color: #fff; font: 700 1.25rem var(--font-heading) }
+#head-count { font-weight: 700 }
+
+text { fill: var(--ink); text-anchor: middle }
+.life { color: var(--fur) }
+.age { font: 700 22px var(--font-heading) }
+.stage { font: italic 19px var(--font-heading) }
+.arrow { fill: none; stroke: var(--ink); stroke-width: 2.5; stroke-linecap: round; stroke-linejoin: round }

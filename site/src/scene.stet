@@ -4,6 +4,7 @@ import ./game
 import ./layout { Place, meadow_places, picture_height }
 import ./plan { presses }
 import ./rabbit { PairDrawing }
+import ./scenery { Scenery, season_of }
 import ./words
 
 // A phone gets a narrower picture, so that its rabbits aren't too small.
@@ -21,6 +22,8 @@ task follow_window {
 }
 
 pub view Scene() {
+  live season = season_of(words.month_of_year(game.warren.month, game.order.months()))
+
   <div class="scene">
     <svg
       viewBox="{-@width / 2.0} 0 {@width} {picture_height}"
@@ -28,9 +31,60 @@ pub view Scene() {
       aria-label="A meadow with {words.pairs(game.warren.pairs.size)} of rabbits"
     >
       <defs><PairDrawing breed={game.order.breed}/></defs>
-      <Crowd/>
+      <Scenery season={@season} width={@width}/>
+      if game.phase == :planning { <LifeStory breed={game.order.breed}/> } else { <Crowd/> }
     </svg>
+    if game.phase == :ready or game.phase == :running { <Today/> }
   </div>
+}
+
+view Today() {
+  live months_left = game.order.months() - 1 - game.warren.month
+
+  <div class="today">
+    <strong>{words.month_name(game.warren.month, game.order.months())}</strong>
+    <span id="head-count">"{words.pairs(game.warren.pairs.size)} here"</span>
+    <span id="months-left">
+      if @months_left == 0 {
+        "Last month!"
+      } else {
+        "{@months_left.with_noun("month", "months")} to go"
+      }
+    </span>
+  </div>
+}
+
+// The breeding rule as a picture: one pair at each age, with any young that it has then below it.
+view LifeStory(breed: Breed) {
+  live ages = (breed.last_litter else breed.first_litter + 1) + 2
+  live step = min(170.0, (@width - 20.0) / F64(@ages))
+  live scale = min(1.9, @step / 72.0)
+
+  <g class="life family-0">
+    for age in 0..@ages {
+      stage = breed.stage_at(age)
+      <g transform="translate({(F64(age) - F64(@ages - 1) / 2.0) * @step} 0)">
+        <text class="age" y="222">{age_label(age, is_short: @step < 100.0)}</text>
+        <g transform="translate(0 {248.0 + 36.0 * @scale}) scale({@scale * growth(breed, age)})">
+          <Rabbits breed={breed} age={age}/>
+        </g>
+        if stage == :breeding {
+          <path class="arrow" d="M0 336v22m-7-7l7 7l7-7"/>
+          <use href="#pair" transform="translate(0 414) scale({@scale * growth(breed, 0)})"/>
+          <text class="stage" y="444">
+            if age == @ages - 1 { "and so on" } else { "+1 pair" }
+          </text>
+        } else {
+          <text class="stage" y="350">{stage.name}</text>
+        }
+      </g>
+    }
+  </g>
+}
+
+fn age_label(age: Int, is_short: Bool) -> Text {
+  if is_short { return "{age} mo" }
+  if age == 0 { "Newborn" } else { age.with_noun("month", "months") }
 }
 
 view Crowd() {

@@ -1,6 +1,6 @@
 import test_tabs { css, open_tab }
 
-import ./playing { start }
+import ./playing { start, text_of }
 
 with test_tabs
 
@@ -16,4 +16,21 @@ test "the meadow has every pair, month by month, in its family's color" {
 
   expect counts == [0, 1, 1, 3, 4, 7, 11, 18]
   expect tab.count(css(".pair.family-0")) == 13 and tab.count(css(".pair.family-1")) == 5
+}
+
+test "the meadow says what month it is, and how many are there" {
+  tab = open_tab("/")
+  start(tab)
+  tab.click("Release a pair")
+  for _ in 0..4 { tab.click("Next month") }
+  expect text_of(tab, ".today > *") == "July | 5 pairs here | 3 months to go"
+  expect tab.count(css(".scenery.summer")) == 1
+  for _ in 0..3 { tab.click("Next month") }
+  expect text_of(tab, ".today > *") == "October | 21 pairs here | Last month!"
+}
+
+test "before the start, the meadow shows the breeding rule" {
+  tab = open_tab("/")
+  expect text_of(tab, ".life .age") == "Newborn | 1 month | 2 months | 3 months | 4 months"
+  expect text_of(tab, ".life .stage") == "young | young | +1 pair | +1 pair | and so on"
 }
