@@ -71,3 +71,8 @@ main {
 @media (prefers-reduced-motion: reduce) {
   * { animation: none !important; transition: none !important }
 }
+
+.ribbon-blue { --ribbon: #3572c9 }
+.ribbon-red { --ribbon: #d13f34 }
+.ribbon-yellow { --ribbon: #e3ac1c }
+.ribbon-missed { --ribbon: #b9ad9c }

@@ -4,6 +4,7 @@ import ./controls { Controls }
 import ./game
 import ./order_card { OrderCard }
 import ./result_card { ResultCard }
+import ./roll { Roll }
 import ./scene { Scene }
 
 view Page() {
@@ -15,7 +16,7 @@ view Page() {
       <Scene/>
       if game.verdict is some(verdict) { <ResultCard verdict={verdict}/> } else { <OrderCard/> }
       <Calendar/>
-      if game.phase != :parade { <Controls/> }
+      if game.phase == :parade { <Roll/> } else { <Controls/> }
     </main>
   </div>
 }

@@ -27,6 +27,8 @@ ol { display: flex; justify-content: center; gap: 0.4rem; margin: 0; padding: 0;
 }
 
 .worth { display: block; font: 700 1.65rem/3.1rem var(--font-heading); font-variant-numeric: lining-nums }
+.pressed { border-color: var(--ink); background: var(--fur); color: var(--ink) }
+.pressed .name { background: #0002 }
 .past:not(.pressed) { opacity: 0.5 }
 
 [aria-current] { translate: 0 -5px; box-shadow: 0 0 0 3px var(--primary); animation: flip 0.35s ease-out }

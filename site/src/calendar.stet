@@ -18,7 +18,7 @@ view Month(month: Int) {
   live is_pressed = game.warren.pressed.get(month) == true
 
   <li
-    class="month"
+    class="month family-{game.family_number(month)}"
     class.past={@is_past}
     class.pressed={@is_pressed}
     aria-current={if @is_now { "date" } else { none }}

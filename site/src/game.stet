@@ -1,6 +1,7 @@
 // The game that's being played, and the clock that turns its calendar.
 import ./fairs { Fair }
 import ./judging { Verdict, judge }
+import ./parade { Family }
 import ./plan { presses }
 import ./warren { Warren }
 
@@ -17,10 +18,17 @@ pub var phase = Phase.planning
 // How much of this month has gone, from 0 to 1.
 pub var month_gone = 0.0
 
+// The founding month of the family that has been picked out in the parade.
+pub var spotlit: Int? = none
+
 pub live order = @warren.order
 pub live press_count = presses(@warren.pressed)
 pub live can_release = @phase == :running and not @warren.pressed[@warren.month]
 pub live verdict: Verdict? = if @phase == :parade { judge(@warren) } else { none }
+pub live families: List<Family> = if @phase == :parade { parade.families(@warren) } else { [] }
+
+// Families are colored and named in the order that they were founded, from 0.
+pub fn family_number(founded: Int) -> Int { presses(@warren.pressed[..founded]) }
 
 pub fn start() {
   if @phase == :planning { @phase = :ready }
@@ -29,6 +37,7 @@ pub fn start() {
 pub fn start_over() {
   @phase = :planning
   @warren = Warren(@order)
+  @spotlit = none
   @month_gone = 0.0
 }
 
@@ -40,6 +49,10 @@ pub fn end_month() {
   if @phase != :running { return }
   @month_gone = 0.0
   if @warren.is_last_month() { @phase = :parade } else { @warren.flip() }
+}
+
+pub fn toggle_spotlight(founded: Int) {
+  @spotlit = if @spotlit == founded { none } else { some(founded) }
 }
 
 task get_ready {

@@ -1,4 +1,5 @@
 // Where each pair stands. The picture's x is 0 in the middle, and its y is 0 at the top.
+import ./parade { Family }
 
 pub const picture_height = 480.0
 
@@ -68,4 +69,70 @@ fn spot_at(row: Int, column: Int) -> Spot {
 // A number from 0 to 1 that looks random, but is always the same for a spot.
 fn wobble(a: Int, b: Int) -> F64 {
   F64((a * a * 31 + a * 17 + b * b * 53 + a * b * 7).floor_mod(23)) / 23.0
+}
+
+// In the parade, each family marches in a block of its own, with a flag above the middle.
+pub data Block { x: F64, top: F64, width: F64, columns: Int, scale: F64 }
+
+const aisle = 8.0
+const flag_room = 54.0
+
+// The blocks go from left to right, and are drawn as large as will fit.
+pub fn parade_blocks(families: [Family], width: F64) -> List<Block> {
+  across = width - 2.0 * margin
+
+  // If there are very many small families, their flags have to share the room.
+  least_width = min(flag_room, 0.7 * across / F64(max(families.size, 1)) - aisle)
+  var scale = largest_scale
+  loop {
+    blocks = families.map(family => block_for(family.members.size, scale, least_width))
+    used = blocks.sum(block => block.width + aisle)
+    if used <= across {
+      return spread(blocks, min((across - used) / F64(blocks.size + 1), 50.0))
+    }
+
+    scale *= 0.97
+  }
+}
+
+fn block_for(count: Int, scale: F64, least_width: F64) -> Block {
+  height = field_bottom - field_top
+  most_rows = (height / (pair_height * scale)).floor().to_int_clamped(1, 1000)
+  columns = count.ceil_div(most_rows)
+  depth = F64(count.ceil_div(columns)) * pair_height * scale
+  width = max(F64(columns) * pair_width * scale, least_width)
+  Block { x: 0.0, top: field_top + (height - depth) / 2.0, width, columns, scale }
+}
+
+// Lines the blocks up in the middle of the picture, with some extra room between them.
+fn spread(take blocks: List<Block>, extra: F64) -> List<Block> {
+  var left = -blocks.sum(block => block.width + aisle + extra) / 2.0
+  for edit block in blocks {
+    room = block.width + aisle + extra
+    block.x = left + room / 2.0
+    left += room
+  }
+
+  blocks
+}
+
+// Gives each pair's place, in the warren's order. The oldest of a family are at its top.
+pub fn parade_places(families: [Family], width: F64) -> List<Place> {
+  var places = List<(Int, Place)>()
+  for i, block in parade_blocks(families, width) {
+    for rank, member in families[i].members { places.push((member, block.place(rank))) }
+  }
+
+  places.sort_by(((member, _)) => member)
+  places.map(((_, place)) => place)
+}
+
+fn Block.place(self, rank: Int) -> Place {
+  column = F64(rank % @columns) - F64(@columns - 1) / 2.0
+  row = F64(rank / @columns + 1)
+  Place {
+    x: @x + column * pair_width * @scale,
+    y: @top + row * pair_height * @scale,
+    scale: @scale,
+  }
 }

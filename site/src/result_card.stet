@@ -11,6 +11,7 @@ pub view ResultCard(verdict: Verdict) {
   }
 
   <section class="slip result" aria-label="The result">
+    <Rosette verdict={verdict}/>
     // The focus comes here and not to a button, so a late press can't dismiss the parade.
     <h2 tabindex="-1" autofocus>{@title}</h2>
     <p id="summary">
@@ -21,4 +22,21 @@ pub view ResultCard(verdict: Verdict) {
       <button class="primary" on.click={game.start_over()}>"Try again"</button>
     </div>
   </section>
+}
+
+// A miss gets an empty rosette.
+view Rosette(verdict: Verdict) {
+  live color = if verdict is :won(ribbon) { ribbon.name } else { "missed" }
+
+  <svg class="rosette" viewBox="-50 -46 100 126" aria-hidden="true">
+    <g class="ribbon-{@color}">
+      <path class="tails" d="M-20 20L-36 70l17-6l11 14L4 26ZM20 20L36 70l-17-6l-11 14L-4 26Z"/>
+      for i in 0..14 {
+        <circle cy="-33" r="10" transform="rotate({F64(i) * 360.0 / 14.0})"/>
+      }
+      <circle r="34"/>
+      <circle class="middle" r="26"/>
+      <text y="9">{game.warren.pairs.size}</text>
+    </g>
+  </svg>
 }

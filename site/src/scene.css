@@ -45,3 +45,14 @@ text { fill: var(--ink); text-anchor: middle }
 .age { font: 700 22px var(--font-heading) }
 .stage { font: italic 19px var(--font-heading) }
 .arrow { fill: none; stroke: var(--ink); stroke-width: 2.5; stroke-linecap: round; stroke-linejoin: round }
+
+.marching .pair { transition-duration: 1.5s }
+.dim { color: #c9cfa5; fill-opacity: 0.5; stroke-opacity: 0.15 }
+
+.flag { animation: appear 0.5s 1.1s backwards }
+.flag path { fill: var(--fur); stroke: var(--ink); stroke-width: 1.5; stroke-linejoin: round }
+.flag text { font: 700 23px var(--font-heading) }
+
+@keyframes appear {
+  from { opacity: 0 }
+}

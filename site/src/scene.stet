@@ -1,10 +1,9 @@
 // The picture, in which every pair in the warren is drawn.
 import ./breed { Breed }
 import ./game
-import ./layout { Place, meadow_places, picture_height }
-import ./plan { presses }
+import ./layout { Place, meadow_places, parade_blocks, parade_places, picture_height }
 import ./rabbit { PairDrawing }
-import ./scenery { Scenery, season_of }
+import ./scenery { Bunting, Scenery, season_of }
 import ./words
 
 // A phone gets a narrower picture, so that its rabbits aren't too small.
@@ -23,16 +22,19 @@ task follow_window {
 
 pub view Scene() {
   live season = season_of(words.month_of_year(game.warren.month, game.order.months()))
+  live description = match game.phase {
+    :planning => "A pair of rabbits at each age. {game.order.breed.rule()}"
+    :parade => "A parade of {words.pairs(game.warren.pairs.size)} of rabbits"
+    else => "A meadow with {words.pairs(game.warren.pairs.size)} of rabbits"
+  }
 
   <div class="scene">
-    <svg
-      viewBox="{-@width / 2.0} 0 {@width} {picture_height}"
-      role="img"
-      aria-label="A meadow with {words.pairs(game.warren.pairs.size)} of rabbits"
-    >
+    <svg viewBox="{-@width / 2.0} 0 {@width} {picture_height}" role="img" aria-label={@description}>
       <defs><PairDrawing breed={game.order.breed}/></defs>
       <Scenery season={@season} width={@width}/>
+      if game.phase == :parade { <Bunting/> }
       if game.phase == :planning { <LifeStory breed={game.order.breed}/> } else { <Crowd/> }
+      if game.phase == :parade { <Flags/> }
     </svg>
     if game.phase == :ready or game.phase == :running { <Today/> }
   </div>
@@ -87,10 +89,27 @@ fn age_label(age: Int, is_short: Bool) -> Text {
   if age == 0 { "Newborn" } else { age.with_noun("month", "months") }
 }
 
-view Crowd() {
-  live places = meadow_places(game.warren.pairs.size, @width)
+view Flags() {
+  for i, block in parade_blocks(game.families, @width) key i {
+    <g
+      class="flag family-{i}"
+      transform="translate({block.x} {block.top}) scale({min(1.0, (block.width + 6.0) / 54.0)})"
+    >
+      <path d="M-26-44h52v30L0-3L-26-14Z"/>
+      <text y="-19">{game.families[i].members.size}</text>
+    </g>
+  }
+}
 
-  <g class.few={game.warren.pairs.size <= 60}>
+// The same elements draw the meadow and the parade, so each pair is seen to go to its family.
+view Crowd() {
+  live places = if game.phase == :parade {
+    parade_places(game.families, @width)
+  } else {
+    meadow_places(game.warren.pairs.size, @width)
+  }
+
+  <g class.marching={game.phase == :parade} class.few={game.warren.pairs.size <= 60}>
     for i, pair in game.warren.pairs key i {
       place = @places[i]
       age = game.warren.month - pair.born
@@ -98,7 +117,8 @@ view Crowd() {
       // A newborn hops out from its parents, and founders are lowered from above.
       start = if pair.parent is some(parent) { @places[parent] } else { Place { ..place, y: 60.0 } }
       <g
-        class="pair family-{presses(game.warren.pressed[..pair.family])}"
+        class="pair family-{game.family_number(pair.family)}"
+        class.dim={game.spotlit is some(founded) and founded != pair.family}
         style.--x="{place.x.round_to(1)}px"
         style.--y="{place.y.round_to(1)}px"
         style.--size={place.scale * growth(game.order.breed, age)}

@@ -24,3 +24,13 @@
 .red { fill: #d64a38 }
 .gold { fill: #f2b63c }
 .door { fill: #5b3028 }
+
+.bunting { animation: lower 0.8s ease-out }
+.pennant { fill: #d64a38 }
+.pennant:nth-child(4n + 1) { fill: #f2b63c }
+.pennant:nth-child(4n + 2) { fill: #4d8fd1 }
+.pennant:nth-child(4n + 3) { fill: #fffaf0 }
+
+@keyframes lower {
+  from { transform: translateY(-90px) }
+}

@@ -83,3 +83,23 @@ view Flowers() {
   </pattern>
   <rect fill="url(#flowers)" x="-2000" y="186" width="4000" height="1000"/>
 }
+
+pub view Bunting() {
+  <g class="bunting">
+    for swag in -3..3 {
+      <g transform="translate({swag * 300} 6)">
+        <path class="frame spoke" d="M0 0Q150 70 300 0"/>
+        for i in 0..10 {
+          // This is the point on the string, which is a parabola.
+          along = (F64(i) + 0.5) / 10.0
+          (x, y) = (300.0 * along, 140.0 * along * (1.0 - along))
+          <path
+            class="pennant"
+            d="M-11 0h22L0 24Z"
+            transform="translate({x} {y}) rotate({25.0 - 50.0 * along})"
+          />
+        }
+      </g>
+    }
+  </g>
+}

@@ -10,6 +10,14 @@ pub fn month_of_year(month: Int, months: Int) -> Int { (9 - (months - 1 - month)
 
 pub fn month_name(month: Int, months: Int) -> Text { month_names[month_of_year(month, months)] }
 
+// There's one for each month of the longest calendar.
+const family_names: List<Text> = [
+  "Marigolds", "Bluebells", "Clovers", "Daisies", "Thistles", "Buttercups", "Hazels", "Mints",
+  "Poppies", "Willows", "Sorrels", "Foxgloves", "Snowdrops", "Barleys", "Irises", "Mosses",
+]
+
+pub fn family_name(number: Int) -> Text { family_names[number] }
+
 pub fn pairs(count: Int) -> Text { count.with_noun("pair", "pairs") }
 
 pub fn presses(count: Int) -> Text { count.with_noun("press", "presses") }

@@ -1,0 +1,14 @@
+.result { align-items: center; justify-content: center; text-align: center }
+h2 { font: 700 1.8rem var(--font-heading); outline: none }
+
+.rosette { width: 6.5rem; flex: none; animation: pin 0.7s cubic-bezier(0.3, 1.6, 0.5, 1) }
+.rosette g { fill: var(--ribbon) }
+.tails { fill: color-mix(in srgb, var(--ribbon), black 18%) }
+.middle { fill: #fffaf0; stroke: #f2d27a; stroke-width: 3 }
+text { fill: var(--ink); font: 700 24px var(--font-heading); text-anchor: middle }
+
+.actions { display: flex; flex-wrap: wrap; justify-content: center; gap: 0.5rem }
+
+@keyframes pin {
+  from { transform: scale(0) rotate(-40deg) }
+}

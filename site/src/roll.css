@@ -1,0 +1,24 @@
+.roll {
+  grid-area: controls;
+  display: flex;
+  flex-wrap: wrap;
+  align-items: center;
+  justify-content: center;
+  gap: 0.4rem 0.5rem;
+  min-height: 4rem;
+}
+
+.family {
+  display: grid;
+  gap: 0;
+  width: auto;
+  padding: 0.35rem 0.9rem;
+  border: 1px solid var(--ink);
+  border-radius: 12px;
+  background: var(--fur);
+  color: var(--ink);
+  text-align: center;
+}
+
+small { color: inherit }
+.family[aria-pressed="true"] { box-shadow: 0 0 0 3px var(--primary) }
