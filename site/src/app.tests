@@ -76,3 +76,15 @@ test "no month goes by while the tab is hidden" {
   wait(1s)
   expect this_month(tab) == "Mar"
 }
+
+test "a pause stops the calendar, which then goes on from where it was" {
+  tab = open_tab("/")
+  start(tab)
+  wait(2s)
+  tab.click("Pause")
+  wait(1m)
+  expect this_month(tab) == "Mar" and tab.is_visible("Paused")
+  tab.click("Resume")
+  wait(1200ms)
+  expect this_month(tab) == "Apr" and not tab.is_visible("Paused")
+}

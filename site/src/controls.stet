@@ -13,6 +13,12 @@ pub view Controls() {
     </div>
     <BigButton/>
     <div class="row">
+      <button disabled={not game.is_under_way} on.click={game.set_paused(not game.is_paused)}>
+        <Icon name={if game.is_paused { icons.play } else { icons.pause }}/>
+        <span class="label">
+          if game.is_paused { "Resume" } else { "Pause" }
+        </span>
+      </button>
       <button disabled={game.phase != :running} on.click={game.end_month()}>
         <Icon name={icons.skip_forward}/>
         <span class="label">"Next month"</span>

@@ -1,8 +1,13 @@
 // The game that's being played, and the clock that turns its calendar.
-import ./fairs { Fair }
+import storage
+
+import ./breed { Breed }
+import ./fairs { Fair, market_order }
 import ./judging { Verdict, judge }
+import ./order { Order }
 import ./parade { Family }
 import ./plan { presses }
+import ./progress { Progress }
 import ./warren { Warren }
 
 const month_ms = 3000.0
@@ -12,8 +17,16 @@ const lead_in = 1500ms
 
 pub type Phase = planning | ready | running | parade
 
-pub var warren = Warren(Fair.green.order())
+live saved = storage.slot("progress", Progress {})
+pub live progress = @saved.value
+
+// This is none at the open market.
+pub var fair: Fair? = @progress.next_fair()
+pub var warren = Warren(@progress.next_fair().order())
 pub var phase = Phase.planning
+
+// Pausing stops the calendar, but the player can still press, and turn it by hand.
+pub var is_paused = false
 
 // How much of this month has gone, from 0 to 1.
 pub var month_gone = 0.0
@@ -23,6 +36,7 @@ pub var spotlit: Int? = none
 
 pub live order = @warren.order
 pub live press_count = presses(@warren.pressed)
+pub live is_under_way = @phase == :ready or @phase == :running
 pub live can_release = @phase == :running and not @warren.pressed[@warren.month]
 pub live verdict: Verdict? = if @phase == :parade { judge(@warren) } else { none }
 pub live families: List<Family> = if @phase == :parade { parade.families(@warren) } else { [] }
@@ -34,12 +48,27 @@ pub fn start() {
   if @phase == :planning { @phase = :ready }
 }
 
-pub fn start_over() {
+pub fn go_to(chosen: Fair) {
+  @fair = chosen
+  set_out(chosen.order())
+}
+
+pub fn go_to_market(breed: Breed) {
+  @fair = none
+  set_out(market_order(breed, Size(Random.below(1_000_000))))
+}
+
+pub fn start_over() { set_out(@order) }
+
+fn set_out(next: Order) {
   @phase = :planning
-  @warren = Warren(@order)
+  @warren = Warren(next)
+  @is_paused = false
   @spotlit = none
   @month_gone = 0.0
 }
+
+pub fn set_paused(pauses: Bool) { @is_paused = pauses and @is_under_way }
 
 pub fn release() {
   if @can_release { _ = @warren.release() }
@@ -48,7 +77,14 @@ pub fn release() {
 pub fn end_month() {
   if @phase != :running { return }
   @month_gone = 0.0
-  if @warren.is_last_month() { @phase = :parade } else { @warren.flip() }
+  if @warren.is_last_month() { hold_parade() } else { @warren.flip() }
+}
+
+fn hold_parade() {
+  @phase = :parade
+  if @fair is some(fair) and @verdict is some(:won(ribbon)) {
+    @saved.change(it => it.record(fair, ribbon))
+  }
 }
 
 pub fn toggle_spotlight(founded: Int) {
@@ -63,7 +99,7 @@ task get_ready {
 }
 
 task turn_calendar {
-  run while @phase == :running
+  run while @phase == :running and not @is_paused
 
   var last_frame = await Window.next_frame()
   loop {

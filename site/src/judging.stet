@@ -1,4 +1,6 @@
 // How the judges mark a game.
+import json { Json }
+
 import ./plan { meets, presses }
 import ./warren { Warren }
 
@@ -8,6 +10,8 @@ pub table Ribbon | title: Str {
   red            | "Red ribbon"
   yellow         | "Yellow ribbon"
 }
+
+pub Ribbon is Json
 
 pub type Verdict = won(Ribbon) | short(Int) | over(Int)
 

@@ -15,6 +15,12 @@ pub fn play(tab: BrowserTab, presses: [Int]) {
   }
 }
 
+// The first fair is number 1.
+pub fn go_to_fair(tab: BrowserTab, number: Int) {
+  tab.click(css("#place"))
+  tab.click(css(".fair:nth-child({number})"))
+}
+
 pub fn text_of(tab: BrowserTab, selector: Str) -> Text { tab.texts(css(selector)).join(" | ") }
 
 pub fn this_month(tab: BrowserTab) -> Text { text_of(tab, ".month[aria-current] .name") }

@@ -19,9 +19,21 @@ pub view ResultCard(verdict: Verdict) {
       "with {words.presses(game.press_count)}. Par is {game.order.par()}."
     </p>
     <div class="actions">
-      <button class="primary" on.click={game.start_over()}>"Try again"</button>
+      <button class.primary={verdict is not :won(_)} on.click={game.start_over()}>
+        "Try again"
+      </button>
+      if verdict is :won(_) { <Onward/> }
     </div>
   </section>
+}
+
+// After the last fair, the open market always has another order.
+view Onward() {
+  if game.fair?.next() is some(next) {
+    <button class="primary" on.click={game.go_to(next)}>"Next fair"</button>
+  } else {
+    <button class="primary" on.click={game.go_to_market(game.order.breed)}>"Surprise order"</button>
+  }
 }
 
 // A miss gets an empty rosette.

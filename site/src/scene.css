@@ -56,3 +56,16 @@ text { fill: var(--ink); text-anchor: middle }
 @keyframes appear {
   from { opacity: 0 }
 }
+
+.paused {
+  position: absolute;
+  top: 1.25rem;
+  left: 50%;
+  margin: 0;
+  padding: 0.3rem 1.1rem;
+  border-radius: 2rem;
+  background: var(--ink);
+  color: #fff;
+  font: 700 1.2rem var(--font-heading);
+  translate: -50%;
+}

@@ -36,7 +36,8 @@ pub view Scene() {
       if game.phase == :planning { <LifeStory breed={game.order.breed}/> } else { <Crowd/> }
       if game.phase == :parade { <Flags/> }
     </svg>
-    if game.phase == :ready or game.phase == :running { <Today/> }
+    if game.is_under_way { <Today/> }
+    if game.is_paused and game.is_under_way { <p class="paused">"Paused"</p> }
   </div>
 }
 

@@ -1,0 +1,63 @@
+// The dialog in which to choose a fair, or an order from the open market.
+import icons { Icon }
+import widgets/dialog
+
+import ./breed { Breed }
+import ./fairs { Fair }
+import ./game
+
+pub view Picker(on.close) {
+  live blues = Fair.all.count(fair => game.progress.ribbon(fair) == :blue)
+
+  <dialog.Dialog class="picker" aria-label="Choose a fair" on.close={on.close()}>
+    <header>
+      <h2>"Choose a fair"</h2>
+      <p id="blues">"{@blues} of {Fair.all.size} blue ribbons"</p>
+      <button class="ghost icon" aria-label="Close" on.click={on.close()}>
+        <Icon name={icons.x}/>
+      </button>
+    </header>
+    <div class="fairs">
+      for fair in Fair.all {
+        <FairButton
+          fair={fair}
+          on.choose={
+            game.go_to(fair)
+            on.close()
+          }
+        />
+      }
+    </div>
+    <h3>"Or take a surprise order at the open market"</h3>
+    <div class="row">
+      for breed in Breed.all {
+        <button
+          on.click={
+            game.go_to_market(breed)
+            on.close()
+          }
+        >
+          {breed.title}
+        </button>
+      }
+    </div>
+  </dialog.Dialog>
+}
+
+view FairButton(fair: Fair, on.choose) {
+  <button
+    class="plain fair"
+    aria-current={game.fair == fair}
+    autofocus={game.fair == fair}
+    on.click={on.choose()}
+  >
+    if game.progress.ribbon(fair) is some(ribbon) {
+      <span class="medal ribbon-{ribbon.name}" role="img" aria-label={ribbon.title}>
+        <Icon name={icons.award}/>
+      </span>
+    } else {
+      <span class="medal">{fair.number()}</span>
+    }
+    <span><b>{fair.title}</b><small>"{fair.wanted} pairs · {fair.breed.title}"</small></span>
+  </button>
+}

@@ -1,0 +1,81 @@
+import test_tabs { BrowserTab, css, open_tab, wait }
+
+import ./playing { go_to_fair, play, start, text_of, this_month }
+
+with test_tabs
+
+test "another fair brings its own order, breed and calendar" {
+  tab = open_tab("/")
+  go_to_fair(tab, 6)
+  expect text_of(tab, "#place") == "6. Haystack Show" and text_of(tab, ".wanted strong") == "51"
+  expect text_of(tab, ".month .worth") == "41 | 28 | 19 | 13 | 9 | 6 | 4 | 3 | 2 | 1 | 1 | 1"
+  expect tab.has_text(css(".rule"), "first new pair at 3 months old")
+}
+
+fn first_ribbon(tab: BrowserTab) -> Text? {
+  tab.click(css("#place"))
+  ribbon = tab.attribute(css(".fair:nth-child(1) .medal"), "aria-label")
+  tab.click("Close")
+  ribbon
+}
+
+test "a fair keeps its best ribbon, and a reload goes on to the next fair" {
+  tab = open_tab("/")
+  play(tab, [0])
+  expect first_ribbon(tab) is none and not tab.is_visible("Next fair")
+  tab.click("Try again")
+  play(tab, [1, 4, 5])
+  expect first_ribbon(tab) == "Red ribbon" and tab.is_visible("Next fair")
+  tab.click("Try again")
+  play(tab, [1, 3])
+  tab.click("Try again")
+  play(tab, [1, 4, 6, 7])
+  tab.reload()
+  expect first_ribbon(tab) == "Blue ribbon" and text_of(tab, "#place") == "2. Market Cross"
+  tab.click(css("#place"))
+  expect text_of(tab, "#blues") == "1 of 12 blue ribbons"
+}
+
+test "two tabs that play at once keep each other's ribbons" {
+  (first, second) = (open_tab("/"), open_tab("/"))
+  go_to_fair(second, 2)
+  play(first, [1, 3])
+  play(second, [1, 6, 8])
+  first.click(css("#place"))
+  expect text_of(first, "#blues") == "2 of 12 blue ribbons"
+}
+
+test "damaged progress starts the season afresh" {
+  tab = open_tab("/")
+  tab.store(:local, "progress", `{"ribbons": 7}`)
+  tab.reload()
+  expect text_of(tab, "#place") == "1. Village Green"
+}
+
+test "the picker pauses a game, and choosing a fair ends it" {
+  tab = open_tab("/")
+  start(tab)
+  tab.click("Release a pair")
+  tab.click(css("#place"))
+  wait(10s)
+  tab.press("escape")
+  expect this_month(tab) == "Mar" and tab.is_visible("Resume")
+  go_to_fair(tab, 2)
+  expect text_of(tab, "#presses") == "0" and tab.is_visible("Start the calendar")
+  start(tab)
+  wait(3s)
+  expect this_month(tab) == "Dec"
+}
+
+test "the open market has an order for the chosen breed, and gives no fair a ribbon" {
+  tab = open_tab("/")
+  tab.click(css("#place"))
+  tab.click("Quicksilver")
+  expect text_of(tab, "#place") == "Open market"
+
+  // This breed doubles, so the months to press are the order's binary digits.
+  wanted = text_of(tab, ".wanted strong").to_int() else panic("the order isn't a number")
+  play(tab, List.filled_by(9, month => month).filter(month => ((wanted >> (8 - month)) & 1) == 1))
+  expect tab.is_visible("Blue ribbon!") and tab.is_visible("Surprise order")
+  expect tab.stored(:local, "progress") is none
+}
