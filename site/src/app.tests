@@ -88,3 +88,34 @@ test "a pause stops the calendar, which then goes on from where it was" {
   wait(1200ms)
   expect this_month(tab) == "Apr" and not tab.is_visible("Paused")
 }
+
+test "the order's card says how the game stands" {
+  tab = open_tab("/")
+  start(tab)
+  expect text_of(tab, ".advice") == "You need 18 more."
+  tab.click("Next month")
+  tab.click("Release a pair")
+  expect text_of(tab, ".advice") == "You need 5 more."
+  tab.click("Next month")
+  tab.click("Next month")
+  tab.click("Release a pair")
+  expect text_of(tab, ".advice") == "That's exactly right. Hands off until the fair!"
+  expect tab.attribute(css(".share.family-0"), "width") == "13"
+  expect tab.attribute(css(".share.family-1"), "x") == "13"
+  expect tab.attribute(css(".share.family-1"), "width") == "5"
+  tab.click("Next month")
+  tab.click("Release a pair")
+  expect text_of(tab, ".advice") == "That's 3 too many. Start over, or stay for the parade."
+}
+
+test "the card says so as soon as the order is out of reach" {
+  tab = open_tab("/")
+  start(tab)
+  tab.click("Next month")
+  tab.click("Next month")
+
+  // From May there are still 20 pairs to be had, but from June only 12.
+  expect text_of(tab, ".advice") == "You need 18 more."
+  tab.click("Next month")
+  expect text_of(tab, ".advice") == "It's too late to fill this order. Start over to try again."
+}

@@ -17,6 +17,21 @@ pub table Fair | title: Str        | breed: Breed | months: Size | wanted: Int {
   royal        | "The Royal Show"  | :harlequin   | 16           | 644
 }
 
+pub table tip(fair: Fair) -> Str {
+  :green      => "Press once in a month to release a newborn pair. Which two months add up to 18?"
+  :market     => "Early presses are worth a lot. Try the largest that fits, and then the next."
+  :leonardo   => "Ink has spilled! Each month is worth the next two added together."
+  :mill       => "These breed a month sooner, so the warren doubles at every flip."
+  :tinkers    => "More ink! Each month is worth twice the next."
+  :haystack   => "Lops take their time. There's more than one way to make par."
+  :lantern    => "Careful: the largest month that fits isn't always the best."
+  :tulip      => "These retire early, in straw hats. Each month is worth the next two, plus one."
+  :wool       => "They start late and retire young. Two presses will do it."
+  :michaelmas => "The first two months are right, but don't be greedy after that."
+  :mummers    => "To read a blot, skip the next month, add the three after that, and add one."
+  :royal      => "The grand finale! For a blot, skip a month, add the next three, and add one."
+}
+
 pub fn Fair.order(self) -> Order {
   Order.of(@breed, @months, @wanted)
     else panic("{@title} asks for more than its calendar can bring")

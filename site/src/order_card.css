@@ -1,0 +1,29 @@
+.wanted { font: italic 400 1.15rem var(--font-heading); letter-spacing: 0; text-align: center }
+.wanted strong { display: block; color: var(--primary-text); font: normal 700 4.25rem/1 var(--font-heading) }
+
+.gauge { flex: none; width: 100%; height: 1.1rem; border: 1px solid var(--edge); border-radius: 1rem; background: var(--paper) }
+.share { fill: var(--fur); stroke: var(--ink); vector-effect: non-scaling-stroke }
+.surplus { fill: #c8281ac0 }
+
+.figures { display: grid; grid-template-columns: repeat(3, 1fr); gap: 0; text-align: center }
+.figures div { display: grid; gap: 0; margin: 0 }
+dt { margin: 0; font-size: 0.8rem }
+dd { margin: 0; font: 700 1.6rem var(--font-heading) }
+
+.advice {
+  display: grid;
+  flex: 1;
+  place-items: center;
+  min-height: 3.8rem;
+  padding: 0.5rem 0.8rem;
+  border-radius: 10px;
+  background: var(--paper);
+  font-size: 1rem;
+  line-height: 1.35;
+  text-align: center;
+  text-wrap: balance;
+}
+
+.urgent { font: 700 1.6rem var(--font-heading) }
+.good { background: light-dark(#e1f3d8, #23391f); color: var(--good); font-weight: 700 }
+.bad { background: light-dark(#fce0d9, #45231d); color: light-dark(#9c2617, #ffb4a8); font-weight: 700 }
