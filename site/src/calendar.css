@@ -3,11 +3,16 @@
 
 ol { display: flex; justify-content: center; gap: 0.4rem; margin: 0; padding: 0; list-style: none }
 
+li { flex: 0 1 6rem; min-width: 0; margin: 0 }
+#pencil-sum { color: var(--foreground) }
+
 .month {
   position: relative;
-  flex: 0 1 6rem;
-  min-width: 0;
-  margin: 0;
+  display: block;
+  width: 100%;
+  padding: 0;
+  opacity: 1;
+  color: var(--foreground);
   overflow: hidden;
   border: 1px solid var(--edge);
   border-radius: 10px;
@@ -26,7 +31,31 @@ ol { display: flex; justify-content: center; gap: 0.4rem; margin: 0; padding: 0;
   text-transform: uppercase;
 }
 
-.worth { display: block; font: 700 1.65rem/3.1rem var(--font-heading); font-variant-numeric: lining-nums }
+.worth { position: relative; isolation: isolate; display: block; font: 700 1.65rem/3.1rem var(--font-heading); font-variant-numeric: lining-nums }
+.month:enabled:hover { border-color: var(--primary) }
+
+.blot { color: #fff }
+
+.blot::before {
+  content: "";
+  position: absolute;
+  z-index: -1;
+  inset: 20% calc(50% - 1.05rem);
+  border-radius: 58% 42% 65% 35% / 45% 60% 40% 55%;
+  background: #33407a;
+  box-shadow: 2px 2px 0 1px #33407a, -3px 1px 0 -1px #33407a;
+}
+
+/* A pencil mark is a ring round the number. */
+[aria-pressed="true"] .worth::after {
+  content: "";
+  position: absolute;
+  inset: 9% 6%;
+  border: 2.5px solid var(--primary-text);
+  border-radius: 52% 48% 55% 45% / 58% 50% 50% 42%;
+  rotate: -7deg;
+}
+
 .pressed { border-color: var(--ink); background: var(--fur); color: var(--ink) }
 .pressed .name { background: #0002 }
 .past:not(.pressed) { opacity: 0.5 }

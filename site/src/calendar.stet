@@ -1,32 +1,65 @@
-// The calendar, with what a press is worth in each month.
+// The calendar, with what a press is worth in each month. Before the start, it takes pencil marks.
+import ./fairs { blots }
 import ./game
 import ./words
 
+live blotted = if game.fair is some(fair) { blots(fair) } else { [] }
+
 pub view Calendar() {
   <section class="calendar" aria-label="Calendar">
-    <p class="caption">"One pair released in this month becomes this many by the fair"</p>
+    <p class="caption">
+      if game.phase == :planning and game.penciled.has(true) {
+        "Penciled in: " <b id="pencil-sum">{pencil_sum()}</b> ". Start, and press in those months."
+      } else {
+        "Each month shows how many pairs one press will become by the fair."
+        if game.phase == :planning { " Pick months to pencil in a plan." }
+      }
+    </p>
     <ol>
-      for month in 0..game.order.months() { <Month month={month}/> }
+      for month in 0..game.order.months() { <li><Month month={month}/></li> }
     </ol>
   </section>
+}
+
+// A blot comes off once its month has been pressed, or has gone.
+fn is_hidden(month: Int) -> Bool {
+  @blotted.has(month) and not is_past(month) and not game.warren.pressed[month]
+}
+
+fn is_past(month: Int) -> Bool { game.phase == :parade or month < game.warren.month }
+
+fn shown_worth(month: Int) -> Text {
+  if is_hidden(month) { "?" } else { "{game.order.worths[month]}" }
+}
+
+// The total mustn't give away what's under a blot.
+fn pencil_sum() -> Text {
+  months = List.filled_by(game.order.months(), month => month).filter(month => game.penciled[month])
+  terms = months.map(month => shown_worth(month)).join(" + ")
+  if months.size == 1 { return terms }
+  if months.any(month => is_hidden(month)) { return "{terms} = ?" }
+  "{terms} = {game.order.total(game.penciled)}"
 }
 
 view Month(month: Int) {
   live name = words.month_name(month, game.order.months())
   live is_now = game.phase == :running and month == game.warren.month
-  live is_past = game.phase == :parade or month < game.warren.month
-  live is_pressed = game.warren.pressed.get(month) == true
+  live is_pressed = game.warren.pressed[month]
 
-  <li
-    class="month family-{game.family_number(month)}"
-    class.past={@is_past}
+  <button
+    class="plain month family-{game.family_number(month)}"
+    class.past={is_past(month)}
     class.pressed={@is_pressed}
+    aria-label="Month {month + 1}, {@name}, worth {shown_worth(month)}{if @is_pressed { ", released" } else { "" }}"
     aria-current={if @is_now { "date" } else { none }}
+    aria-pressed={game.penciled[month]}
+    disabled={not (game.phase == :planning or @is_now)}
+    on.click={if @is_now { game.release() } else { game.toggle_pencil(month) }}
   >
     <span class="name">{@name.first_bytes(3)}</span>
-    <span class="worth">{game.order.worths[month]}</span>
+    <span class="worth" class.blot={is_hidden(month)}>{shown_worth(month)}</span>
     if @is_now { <Sand/> }
-  </li>
+  </button>
 }
 
 // This is a view of its own, since it's the only thing that changes in every frame.

@@ -32,6 +32,16 @@ pub table tip(fair: Fair) -> Str {
   :royal      => "The grand finale! For a blot, skip a month, add the next three, and add one."
 }
 
+// The months whose worth is under an ink blot, for the player to work out.
+pub table blots(fair: Fair) -> List<Int> {
+  :leonardo => [0, 3, 4, 7]
+  :tinkers  => [0, 1, 2, 3, 4, 5]
+  :tulip    => [1, 3, 7]
+  :mummers  => [2, 4]
+  :royal    => [0, 2, 6]
+  else      => []
+}
+
 pub fn Fair.order(self) -> Order {
   Order.of(@breed, @months, @wanted)
     else panic("{@title} asks for more than its calendar can bring")

@@ -27,3 +27,17 @@ test "the market has an order for any luck" (breed: Breed, luck: Size) {
   order = market_order(breed, luck)
   expect order.breed == breed and 90 <= order.wanted <= 460
 }
+
+test "each tip's way to read a blot gives the right answer" {
+  fair = Fair.all[each(0..12)]
+  for month in blots(fair) {
+    next = fair.order().worths[month + 1..]
+    expect fair.order().worths[month] == match fair {
+      :leonardo => next[0] + next[1]
+      :tinkers => 2 * next[0]
+      :tulip => next[0] + next[1] + 1
+      :mummers | :royal => next[1] + next[2] + next[3] + 1
+      else => panic("{fair.title} has blots, and its tip doesn't say how to read them")
+    }
+  }
+}

@@ -25,6 +25,9 @@ pub var fair: Fair? = @progress.next_fair()
 pub var warren = Warren(@progress.next_fair().order())
 pub var phase = Phase.planning
 
+// The player's plan. It's only a reminder, and it lasts from one try to the next.
+pub var penciled = List.filled(@warren.order.months(), false)
+
 // Pausing stops the calendar, but the player can still press, and turn it by hand.
 pub var is_paused = false
 
@@ -50,15 +53,27 @@ pub fn start() {
 
 pub fn go_to(chosen: Fair) {
   @fair = chosen
-  set_out(chosen.order())
+  take_order(chosen.order())
 }
 
 pub fn go_to_market(breed: Breed) {
   @fair = none
-  set_out(market_order(breed, Size(Random.below(1_000_000))))
+  take_order(market_order(breed, Size(Random.below(1_000_000))))
+}
+
+fn take_order(next: Order) {
+  @penciled = List.filled(next.months(), false)
+  set_out(next)
 }
 
 pub fn start_over() { set_out(@order) }
+
+pub fn pencil_in_par() {
+  @penciled = @order.best
+  start_over()
+}
+
+pub fn toggle_pencil(month: Int) { @penciled[month] = not @penciled[month] }
 
 fn set_out(next: Order) {
   @phase = :planning

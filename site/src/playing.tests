@@ -21,6 +21,10 @@ pub fn go_to_fair(tab: BrowserTab, number: Int) {
   tab.click(css(".fair:nth-child({number})"))
 }
 
+pub fn click_month(tab: BrowserTab, month: Int) {
+  tab.click(css(".calendar li:nth-child({month + 1}) .month"))
+}
+
 pub fn text_of(tab: BrowserTab, selector: Str) -> Text { tab.texts(css(selector)).join(" | ") }
 
 pub fn this_month(tab: BrowserTab) -> Text { text_of(tab, ".month[aria-current] .name") }

@@ -22,6 +22,9 @@ pub view ResultCard(verdict: Verdict) {
       <button class.primary={verdict is not :won(_)} on.click={game.start_over()}>
         "Try again"
       </button>
+      if verdict != :won(:blue) {
+        <button on.click={game.pencil_in_par()}>"Show me par"</button>
+      }
       if verdict is :won(_) { <Onward/> }
     </div>
   </section>

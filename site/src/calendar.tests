@@ -1,0 +1,69 @@
+import test_tabs { BrowserTab, css, open_tab }
+
+import ./playing { click_month, go_to_fair, play, start, text_of }
+
+with test_tabs
+
+fn marked(tab: BrowserTab) -> Text { text_of(tab, ".month[aria-pressed=true] .name") }
+
+test "pencil marks add up, and can be rubbed out" {
+  tab = open_tab("/")
+  click_month(tab, 3)
+  expect text_of(tab, "#pencil-sum") == "5"
+  click_month(tab, 0)
+  click_month(tab, 1)
+  expect text_of(tab, "#pencil-sum") == "21 + 13 + 5 = 39"
+  click_month(tab, 0)
+  expect text_of(tab, "#pencil-sum") == "13 + 5 = 18" and marked(tab) == "Apr | Jun"
+}
+
+test "pencil marks release nobody, and last until the order changes" {
+  tab = open_tab("/")
+  click_month(tab, 1)
+  play(tab, [])
+  expect tab.is_visible("18 pairs short")
+  tab.click("Try again")
+  expect marked(tab) == "Apr"
+  go_to_fair(tab, 2)
+  expect marked(tab) == ""
+}
+
+test "while the calendar runs, only this month can be clicked, and that's a press" {
+  tab = open_tab("/")
+  start(tab)
+  expect tab.is_disabled("Month 2, April, worth 13")
+  tab.click("Month 1, March, worth 21")
+  expect text_of(tab, "#promised") == "21" and marked(tab) == ""
+}
+
+test "a blot hides a worth until its month is pressed or has gone" {
+  tab = open_tab("/")
+  go_to_fair(tab, 5)
+  click_month(tab, 1)
+  click_month(tab, 7)
+  expect text_of(tab, "#pencil-sum") == "? + 2 = ?"
+  start(tab)
+  expect text_of(tab, ".month .worth") == "? | ? | ? | ? | ? | ? | 4 | 2 | 1"
+  tab.click("Next month")
+  tab.click("Release a pair")
+  expect text_of(tab, ".month .worth") == "256 | 128 | ? | ? | ? | ? | 4 | 2 | 1"
+}
+
+test "after a greedy game, Show me par pencils in a plan that wins the blue ribbon" {
+  tab = open_tab("/")
+  go_to_fair(tab, 9)
+  play(tab, [0, 5, 9])
+  expect tab.is_visible("Red ribbon!")
+  tab.click("Show me par")
+  expect text_of(tab, "#pencil-sum") == "58 + 42 = 100"
+  play(tab, [1, 2])
+  expect tab.is_visible("Blue ribbon!") and not tab.is_visible("Show me par")
+}
+
+test "a long calendar can be followed by a short one" {
+  tab = open_tab("/")
+  go_to_fair(tab, 12)
+  play(tab, [8, 15])
+  go_to_fair(tab, 1)
+  expect text_of(tab, ".month .worth") == "21 | 13 | 8 | 5 | 3 | 2 | 1 | 1"
+}
