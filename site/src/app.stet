@@ -1,18 +1,22 @@
 // Rabbits by the Fair: release pairs in just the right months to fill an order exactly.
 import icons { Icon }
+import widgets/shortcuts
 
 import ./calendar { Calendar }
 import ./controls { Controls }
 import ./game
+import ./help { Help }
+import ./keys
 import ./order_card { OrderCard }
 import ./picker { Picker }
 import ./result_card { ResultCard }
 import ./roll { Roll }
 import ./scene { Scene }
 
-type Popup = picker
+type Popup = picker | help
 
 var popup: Popup? = none
+var listener = shortcuts.Listener()
 
 // A game shouldn't run on behind a dialog.
 fn open(chosen: Popup) {
@@ -20,15 +24,32 @@ fn open(chosen: Popup) {
   @popup = chosen
 }
 
+fn obey(event: KeyEvent) {
+  command = @listener.press(event, keys.active) else return
+
+  // A key that's held down mustn't release a pair in the next month too.
+  if event.repeat and command != :next_month { return }
+  match command {
+    :release => game.release()
+    :next_month => game.end_month()
+    :pause => game.set_paused(not game.is_paused)
+    :start_over => game.start_over()
+    :help => open(:help)
+  }
+}
+
 view Page() {
   live place = if game.fair is some(fair) { "{fair.number()}. {fair.title}" } else { "Open market" }
 
-  <div class="page">
+  <div class="page" on.keydown={obey(event)}>
     <header>
       <h1>"Rabbits by the Fair"</h1>
       <button id="place" aria-haspopup="dialog" on.click={open(:picker)}>
         {@place}
         <Icon name={icons.chevron_down}/>
+      </button>
+      <button class="icon" aria-label="How to play" on.click={open(:help)}>
+        <Icon name={icons.circle_question_mark}/>
       </button>
     </header>
     <main>
@@ -38,5 +59,6 @@ view Page() {
       if game.phase == :parade { <Roll/> } else { <Controls/> }
     </main>
     if @popup == :picker { <Picker on.close={@popup = none}/> }
+    if @popup == :help { <Help on.close={@popup = none}/> }
   </div>
 }

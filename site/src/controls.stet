@@ -2,10 +2,15 @@
 import icons { Icon }
 
 import ./game
+import ./settings
 
 pub view Controls() {
   <div class="controls">
     <div class="row before">
+      <button aria-label="Pace: {settings.pace.title}" on.click={settings.change_pace()}>
+        <Icon name={icons.gauge}/>
+        <span class="label">{settings.pace.title}</span>
+      </button>
       <button disabled={game.phase == :planning} on.click={game.start_over()}>
         <Icon name={icons.rotate_ccw}/>
         <span class="label">"Start over"</span>

@@ -8,9 +8,8 @@ import ./order { Order }
 import ./parade { Family }
 import ./plan { presses }
 import ./progress { Progress }
+import ./settings
 import ./warren { Warren }
-
-const month_ms = 3000.0
 
 // This gives time to find the button, and keeps a double click on Start from releasing a pair.
 const lead_in = 1500ms
@@ -121,7 +120,7 @@ task turn_calendar {
     now = await Window.next_frame()
 
     // A hidden tab gets no frames, so a long gap counts as a short one, and no month is missed.
-    @month_gone += min(now - last_frame, 250.0) / month_ms
+    @month_gone += min(now - last_frame, 250.0) / settings.pace.month_ms
     last_frame = now
     if @month_gone >= 1.0 { end_month() }
   }

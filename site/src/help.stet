@@ -1,0 +1,26 @@
+// The dialog that explains the game.
+import widgets/dialog
+import widgets/shortcuts
+
+import ./keys
+
+pub view Help(on.close) {
+  <dialog.Dialog class="help" aria-label="How to play" on.close={on.close()}>
+    <h2>"How to play"</h2>
+    <p>
+      "In 1202, Leonardo of Pisa asked how many rabbits one pair becomes in a year. "
+      "Here the fair names the number, and you have to breed it."
+    </p>
+    <ol>
+      <li>"The calendar flips by itself. Once in each month, you may release one newborn pair."</li>
+      <li>"Their young breed too, so an early press is worth far more than a late one."</li>
+      <li>"At the end of the last month, everyone is counted. The order has to be exact."</li>
+      <li>
+        "Par is the fewest presses that can fill it. Par wins a blue ribbon, one more a red one, "
+        "and any other exact order a yellow one."
+      </li>
+    </ol>
+    <shortcuts.Sheet commands={keys.all}/>
+    <footer><button class="primary" on.click={on.close()}>"Got it"</button></footer>
+  </dialog.Dialog>
+}

@@ -1,0 +1,67 @@
+import test_tabs { css, open_tab, wait }
+
+import ./playing { start, text_of, this_month }
+
+with test_tabs
+
+test "a whole game can be played from the keyboard" {
+  tab = open_tab("/")
+  tab.press("space")
+  wait(2s)
+  for key in ["right", "space", "right", "right", "space"] { tab.press(key) }
+  for _ in 0..5 { tab.press("right") }
+  expect tab.is_focused(css("h2", text: "Blue ribbon!"))
+
+  // A press that comes too late leaves the parade alone.
+  tab.press("space")
+  expect tab.is_visible("Blue ribbon!")
+  tab.press("r")
+  expect tab.is_focused("Start the calendar")
+}
+
+test "Space releases a pair, and doesn't press the button that was last clicked" {
+  tab = open_tab("/")
+  start(tab)
+  tab.click("Next month")
+  tab.press("space")
+  expect this_month(tab) == "Apr" and text_of(tab, "#promised") == "13"
+}
+
+test "holding Space down releases only one pair" {
+  tab = open_tab("/")
+  start(tab)
+  tab.key_down("space")
+  wait(3s)
+  tab.key_repeat("space")
+  tab.key_up("space")
+  expect this_month(tab) == "Apr" and text_of(tab, "#presses") == "1"
+}
+
+test "the help pauses the game, and P resumes it" {
+  tab = open_tab("/")
+  start(tab)
+  tab.press("?")
+  wait(10s)
+  tab.click("Got it")
+  expect this_month(tab) == "Mar"
+  tab.press("p")
+  wait(3s)
+  expect this_month(tab) == "Apr"
+}
+
+test "the pace sets how long a month lasts, and is remembered" {
+  tab = open_tab("/")
+  tab.click("Pace: Steady")
+  tab.reload()
+  start(tab)
+  wait(3200ms)
+  expect this_month(tab) == "May"
+}
+
+test "Space still releases a pair after the pace is changed in a game" {
+  tab = open_tab("/")
+  start(tab)
+  tab.click("Pace: Steady")
+  tab.press("space")
+  expect text_of(tab, "#presses") == "1"
+}
