@@ -12,6 +12,7 @@ import ./picker { Picker }
 import ./result_card { ResultCard }
 import ./roll { Roll }
 import ./scene { Scene }
+import ./settings
 
 type Popup = picker | help
 
@@ -47,6 +48,14 @@ view Page() {
       <button id="place" aria-haspopup="dialog" on.click={open(:picker)}>
         {@place}
         <Icon name={icons.chevron_down}/>
+      </button>
+      <button
+        class="icon"
+        aria-label="Sound"
+        aria-pressed={settings.has_sound}
+        on.click={settings.toggle_sound()}
+      >
+        <Icon name={if settings.has_sound { icons.volume_2 } else { icons.volume_x }}/>
       </button>
       <button class="icon" aria-label="How to play" on.click={open(:help)}>
         <Icon name={icons.circle_question_mark}/>

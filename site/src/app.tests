@@ -1,11 +1,11 @@
 import test_tabs { css, open_tab, wait }
 
-import ./playing { play, start, text_of, this_month }
+import ./playing { open_game, play, start, text_of, this_month }
 
 with test_tabs
 
 test "the first fair shows its order, its rule and each month's worth" {
-  tab = open_tab("/")
+  tab = open_game()
   expect text_of(tab, ".wanted strong") == "18" and text_of(tab, "#par") == "2"
   expect text_of(tab, ".month .name") == "Mar | Apr | May | Jun | Jul | Aug | Sep | Oct"
   expect text_of(tab, ".month .worth") == "21 | 13 | 8 | 5 | 3 | 2 | 1 | 1"
@@ -13,7 +13,7 @@ test "the first fair shows its order, its rule and each month's worth" {
 }
 
 test "the calendar waits to be started, and then flips every three seconds" {
-  tab = open_tab("/")
+  tab = open_game()
   wait(10s)
   expect this_month(tab) == ""
   start(tab)
@@ -26,7 +26,7 @@ test "the calendar waits to be started, and then flips every three seconds" {
 }
 
 test "two presses at the right times win a blue ribbon" {
-  tab = open_tab("/")
+  tab = open_game()
   start(tab)
   wait(4s)
   tab.click("Release a pair")
@@ -41,7 +41,7 @@ test "two presses at the right times win a blue ribbon" {
 }
 
 test "a miss says by how much, and can be tried again" {
-  tab = open_tab("/")
+  tab = open_game()
   play(tab, [0])
   expect tab.is_visible("3 pairs too many")
   tab.click("Try again")
@@ -51,7 +51,7 @@ test "a miss says by how much, and can be tried again" {
 }
 
 test "a double click releases one pair, and on Start it releases none" {
-  tab = open_tab("/")
+  tab = open_game()
   tab.double_click(css(".big"))
   wait(2s)
   expect text_of(tab, "#presses") == "0"
@@ -60,7 +60,7 @@ test "a double click releases one pair, and on Start it releases none" {
 }
 
 test "starting over stops the calendar, even before its first month" {
-  tab = open_tab("/")
+  tab = open_game()
   tab.click("Start the calendar")
   tab.click("Start over")
   wait(5s)
@@ -68,7 +68,7 @@ test "starting over stops the calendar, even before its first month" {
 }
 
 test "no month goes by while the tab is hidden" {
-  tab = open_tab("/")
+  tab = open_game()
   start(tab)
   tab.hide()
   wait(1m)
@@ -78,7 +78,7 @@ test "no month goes by while the tab is hidden" {
 }
 
 test "a pause stops the calendar, which then goes on from where it was" {
-  tab = open_tab("/")
+  tab = open_game()
   start(tab)
   wait(2s)
   tab.click("Pause")
@@ -90,7 +90,7 @@ test "a pause stops the calendar, which then goes on from where it was" {
 }
 
 test "the order's card says how the game stands" {
-  tab = open_tab("/")
+  tab = open_game()
   start(tab)
   expect text_of(tab, ".advice") == "You need 18 more."
   tab.click("Next month")
@@ -109,7 +109,7 @@ test "the order's card says how the game stands" {
 }
 
 test "the card says so as soon as the order is out of reach" {
-  tab = open_tab("/")
+  tab = open_game()
   start(tab)
   tab.click("Next month")
   tab.click("Next month")
@@ -118,4 +118,14 @@ test "the card says so as soon as the order is out of reach" {
   expect text_of(tab, ".advice") == "You need 18 more."
   tab.click("Next month")
   expect text_of(tab, ".advice") == "It's too late to fill this order. Start over to try again."
+}
+
+test "a game plays through with its sound, which can then be turned off for good" {
+  tab = open_tab("/")
+  play(tab, [1, 3])
+  expect tab.is_visible("Blue ribbon!")
+  expect tab.attribute("Sound", "aria-pressed") == "true"
+  tab.click("Sound")
+  tab.reload()
+  expect tab.attribute("Sound", "aria-pressed") == "false"
 }

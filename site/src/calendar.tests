@@ -1,13 +1,13 @@
-import test_tabs { BrowserTab, css, open_tab }
+import test_tabs { BrowserTab, css }
 
-import ./playing { click_month, go_to_fair, play, start, text_of }
+import ./playing { open_game, click_month, go_to_fair, play, start, text_of }
 
 with test_tabs
 
 fn marked(tab: BrowserTab) -> Text { text_of(tab, ".month[aria-pressed=true] .name") }
 
 test "pencil marks add up, and can be rubbed out" {
-  tab = open_tab("/")
+  tab = open_game()
   click_month(tab, 3)
   expect text_of(tab, "#pencil-sum") == "5"
   click_month(tab, 0)
@@ -18,7 +18,7 @@ test "pencil marks add up, and can be rubbed out" {
 }
 
 test "pencil marks release nobody, and last until the order changes" {
-  tab = open_tab("/")
+  tab = open_game()
   click_month(tab, 1)
   play(tab, [])
   expect tab.is_visible("18 pairs short")
@@ -29,7 +29,7 @@ test "pencil marks release nobody, and last until the order changes" {
 }
 
 test "while the calendar runs, only this month can be clicked, and that's a press" {
-  tab = open_tab("/")
+  tab = open_game()
   start(tab)
   expect tab.is_disabled("Month 2, April, worth 13")
   tab.click("Month 1, March, worth 21")
@@ -37,7 +37,7 @@ test "while the calendar runs, only this month can be clicked, and that's a pres
 }
 
 test "a blot hides a worth until its month is pressed or has gone" {
-  tab = open_tab("/")
+  tab = open_game()
   go_to_fair(tab, 5)
   click_month(tab, 1)
   click_month(tab, 7)
@@ -50,7 +50,7 @@ test "a blot hides a worth until its month is pressed or has gone" {
 }
 
 test "after a greedy game, Show me par pencils in a plan that wins the blue ribbon" {
-  tab = open_tab("/")
+  tab = open_game()
   go_to_fair(tab, 9)
   play(tab, [0, 5, 9])
   expect tab.is_visible("Red ribbon!")
@@ -61,7 +61,7 @@ test "after a greedy game, Show me par pencils in a plan that wins the blue ribb
 }
 
 test "a long calendar can be followed by a short one" {
-  tab = open_tab("/")
+  tab = open_game()
   go_to_fair(tab, 12)
   play(tab, [8, 15])
   go_to_fair(tab, 1)

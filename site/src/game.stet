@@ -9,6 +9,7 @@ import ./parade { Family }
 import ./plan { presses }
 import ./progress { Progress }
 import ./settings
+import ./sound
 import ./warren { Warren }
 
 // This gives time to find the button, and keeps a double click on Start from releasing a pair.
@@ -85,20 +86,25 @@ fn set_out(next: Order) {
 pub fn set_paused(pauses: Bool) { @is_paused = pauses and @is_under_way }
 
 pub fn release() {
-  if @can_release { _ = @warren.release() }
+  if @phase == :running and @warren.release() { sound.announce(family_number(@warren.month)) }
 }
 
 pub fn end_month() {
   if @phase != :running { return }
   @month_gone = 0.0
-  if @warren.is_last_month() { hold_parade() } else { @warren.flip() }
+  if @warren.is_last_month() { return hold_parade() }
+  @warren.flip()
+  sound.tick()
 }
 
 fn hold_parade() {
   @phase = :parade
-  if @fair is some(fair) and @verdict is some(:won(ribbon)) {
+  decision = judge(@warren)
+  if @fair is some(fair) and decision is :won(ribbon) {
     @saved.change(it => it.record(fair, ribbon))
   }
+
+  sound.fanfare(decision)
 }
 
 pub fn toggle_spotlight(founded: Int) {

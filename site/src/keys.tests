@@ -1,11 +1,11 @@
-import test_tabs { css, open_tab, wait }
+import test_tabs { css, wait }
 
-import ./playing { start, text_of, this_month }
+import ./playing { open_game, start, text_of, this_month }
 
 with test_tabs
 
 test "a whole game can be played from the keyboard" {
-  tab = open_tab("/")
+  tab = open_game()
   tab.press("space")
   wait(2s)
   for key in ["right", "space", "right", "right", "space"] { tab.press(key) }
@@ -20,7 +20,7 @@ test "a whole game can be played from the keyboard" {
 }
 
 test "Space releases a pair, and doesn't press the button that was last clicked" {
-  tab = open_tab("/")
+  tab = open_game()
   start(tab)
   tab.click("Next month")
   tab.press("space")
@@ -28,7 +28,7 @@ test "Space releases a pair, and doesn't press the button that was last clicked"
 }
 
 test "holding Space down releases only one pair" {
-  tab = open_tab("/")
+  tab = open_game()
   start(tab)
   tab.key_down("space")
   wait(3s)
@@ -38,7 +38,7 @@ test "holding Space down releases only one pair" {
 }
 
 test "the help pauses the game, and P resumes it" {
-  tab = open_tab("/")
+  tab = open_game()
   start(tab)
   tab.press("?")
   wait(10s)
@@ -50,7 +50,7 @@ test "the help pauses the game, and P resumes it" {
 }
 
 test "the pace sets how long a month lasts, and is remembered" {
-  tab = open_tab("/")
+  tab = open_game()
   tab.click("Pace: Steady")
   tab.reload()
   start(tab)
@@ -59,7 +59,7 @@ test "the pace sets how long a month lasts, and is remembered" {
 }
 
 test "Space still releases a pair after the pace is changed in a game" {
-  tab = open_tab("/")
+  tab = open_game()
   start(tab)
   tab.click("Pace: Steady")
   tab.press("space")

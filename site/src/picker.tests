@@ -1,11 +1,11 @@
-import test_tabs { BrowserTab, css, open_tab, wait }
+import test_tabs { BrowserTab, css, wait }
 
-import ./playing { go_to_fair, play, start, text_of, this_month }
+import ./playing { open_game, go_to_fair, play, start, text_of, this_month }
 
 with test_tabs
 
 test "another fair brings its own order, breed and calendar" {
-  tab = open_tab("/")
+  tab = open_game()
   go_to_fair(tab, 6)
   expect text_of(tab, "#place") == "6. Haystack Show" and text_of(tab, ".wanted strong") == "51"
   expect text_of(tab, ".month .worth") == "41 | 28 | 19 | 13 | 9 | 6 | 4 | 3 | 2 | 1 | 1 | 1"
@@ -20,7 +20,7 @@ fn first_ribbon(tab: BrowserTab) -> Text? {
 }
 
 test "a fair keeps its best ribbon, and a reload goes on to the next fair" {
-  tab = open_tab("/")
+  tab = open_game()
   play(tab, [0])
   expect first_ribbon(tab) is none and not tab.is_visible("Next fair")
   tab.click("Try again")
@@ -37,7 +37,7 @@ test "a fair keeps its best ribbon, and a reload goes on to the next fair" {
 }
 
 test "two tabs that play at once keep each other's ribbons" {
-  (first, second) = (open_tab("/"), open_tab("/"))
+  (first, second) = (open_game(), open_game())
   go_to_fair(second, 2)
   play(first, [1, 3])
   play(second, [1, 6, 8])
@@ -46,14 +46,14 @@ test "two tabs that play at once keep each other's ribbons" {
 }
 
 test "damaged progress starts the season afresh" {
-  tab = open_tab("/")
+  tab = open_game()
   tab.store(:local, "progress", `{"ribbons": 7}`)
   tab.reload()
   expect text_of(tab, "#place") == "1. Village Green"
 }
 
 test "the picker pauses a game, and choosing a fair ends it" {
-  tab = open_tab("/")
+  tab = open_game()
   start(tab)
   tab.click("Release a pair")
   tab.click(css("#place"))
@@ -68,7 +68,7 @@ test "the picker pauses a game, and choosing a fair ends it" {
 }
 
 test "the open market has an order for the chosen breed, and gives no fair a ribbon" {
-  tab = open_tab("/")
+  tab = open_game()
   tab.click(css("#place"))
   tab.click("Quicksilver")
   expect text_of(tab, "#place") == "Open market"

@@ -1,5 +1,12 @@
 // Steps that the page tests share.
-import test_tabs { BrowserTab, css, wait }
+import test_tabs { BrowserTab, css, open_tab, wait }
+
+// The simulated browser has no sound, so turning that off keeps a test out of the slower real one.
+pub fn open_game() -> BrowserTab {
+  tab = open_tab("/")
+  tab.store(:local, "settings", `{"has_sound": false}`)
+  tab
+}
 
 pub fn start(tab: BrowserTab) {
   tab.click("Start the calendar")

@@ -1,11 +1,11 @@
-import test_tabs { css, open_tab }
+import test_tabs { css }
 
-import ./playing { play, text_of }
+import ./playing { open_game, play, text_of }
 
 with test_tabs
 
 test "the parade names and counts each founding family" {
-  tab = open_tab("/")
+  tab = open_game()
   play(tab, [1, 4, 7])
   expect text_of(tab, ".family b") == "The Marigolds | The Bluebells | The Clovers"
   expect text_of(tab, ".family small")
@@ -15,7 +15,7 @@ test "the parade names and counts each founding family" {
 }
 
 test "choosing a family dims the others, until it's chosen again or the game starts over" {
-  tab = open_tab("/")
+  tab = open_game()
   play(tab, [1, 3])
   tab.click(css(".family.family-1"))
   expect tab.count(css(".dim")) == 13 and tab.count(css(".dim.family-1")) == 0
@@ -28,7 +28,7 @@ test "choosing a family dims the others, until it's chosen again or the game sta
 }
 
 test "an empty parade says why" {
-  tab = open_tab("/")
+  tab = open_game()
   play(tab, [])
   expect tab.is_visible("No pairs were released, so there's nobody to march.")
   expect tab.is_visible("18 pairs short")

@@ -1,11 +1,11 @@
-import test_tabs { css, open_tab }
+import test_tabs { css }
 
-import ./playing { start, text_of }
+import ./playing { open_game, start, text_of }
 
 with test_tabs
 
 test "the meadow has every pair, month by month, in its family's color" {
-  tab = open_tab("/")
+  tab = open_game()
   start(tab)
   var counts = List<Int>()
   for month in 0..8 {
@@ -19,7 +19,7 @@ test "the meadow has every pair, month by month, in its family's color" {
 }
 
 test "the meadow says what month it is, and how many are there" {
-  tab = open_tab("/")
+  tab = open_game()
   start(tab)
   tab.click("Release a pair")
   for _ in 0..4 { tab.click("Next month") }
@@ -30,7 +30,7 @@ test "the meadow says what month it is, and how many are there" {
 }
 
 test "before the start, the meadow shows the breeding rule" {
-  tab = open_tab("/")
+  tab = open_game()
   expect text_of(tab, ".life .age") == "Newborn | 1 month | 2 months | 3 months | 4 months"
   expect text_of(tab, ".life .stage") == "young | young | +1 pair | +1 pair | and so on"
 }

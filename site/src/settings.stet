@@ -10,12 +10,15 @@ pub table Pace | title: Str | month_ms: F64 {
 
 pub Pace is Json
 
-data Settings { pace: Pace = :steady }
+data Settings { pace: Pace = :steady, has_sound: Bool = true }
 Settings is Json
 
 live saved = storage.slot("settings", Settings {})
 
 pub live pace = @saved.value.pace
+pub live has_sound = @saved.value.has_sound
+
+pub fn toggle_sound() { @saved.change(it => it.has_sound = not it.has_sound) }
 
 // One button goes round the paces. A select would keep Space for itself in the middle of a game.
 pub fn change_pace() {
