@@ -8,6 +8,8 @@
   --paper: light-dark(#fbf2df, #221c19);
   --leaf: light-dark(#fffdf7, #322a25);
   --edge: light-dark(#e3d2b0, #51443a);
+  --secondary: light-dark(#f0e2c4, #4a3e35);
+  --input: light-dark(#7d6c58, #a8998a);
   --ink: #3d2b22;
   --good: light-dark(#2c7236, #8fd694);
 }
@@ -25,6 +27,7 @@ body { background: var(--paper) }
 }
 
 .page > header { display: flex; align-items: center; gap: 0.4rem }
+.page > header > button { background: var(--secondary) }
 h1 { margin: 0 auto 0 0; font-size: 1.75rem; font-weight: 700; letter-spacing: 0 }
 
 main {
@@ -54,9 +57,9 @@ main {
 .family-0 { --fur: #f2a65a }
 .family-1 { --fur: #8fb8ed }
 .family-2 { --fur: #f7b7cd }
-.family-3 { --fur: #fbf6ea }
+.family-3 { --fur: #f5dc5c }
 .family-4 { --fur: #b89ae0 }
-.family-5 { --fur: #f5dc5c }
+.family-5 { --fur: #fbf6ea }
 .family-6 { --fur: #b9825a }
 .family-7 { --fur: #72d2c6 }
 .family-8 { --fur: #ee7f72 }
@@ -76,3 +79,23 @@ main {
 .ribbon-red { --ribbon: #d13f34 }
 .ribbon-yellow { --ribbon: #e3ac1c }
 .ribbon-missed { --ribbon: #b9ad9c }
+
+@media (max-width: 900px) {
+  .page { padding: 0.5rem 0.6rem 0 }
+
+  main {
+    grid-template:
+      "scene" minmax(min(64vw, 30dvh), 1fr)
+      "calendar" auto
+      "slip" auto
+      "controls" auto / minmax(0, 1fr);
+    gap: 0.5rem;
+  }
+
+  .slip { gap: 0.4rem; padding: 0.6rem 0.75rem }
+}
+
+@media (max-width: 640px) {
+  h1 { font-size: 1.05rem; line-height: 1.05 }
+  .page > header > button { flex: none }
+}

@@ -1,6 +1,6 @@
 import test_tabs { css, open_tab, wait }
 
-import ./playing { open_game, play, start, text_of, this_month }
+import ./playing { go_to_fair, open_game, play, start, text_of, this_month }
 
 with test_tabs
 
@@ -128,4 +128,16 @@ test "a game plays through with its sound, which can then be turned off for good
   tab.click("Sound")
   tab.reload()
   expect tab.attribute("Sound", "aria-pressed") == "false"
+}
+
+test "on a small phone, the longest calendar and the big button can both be seen" {
+  tab = open_game()
+  tab.resize(360, 640)
+  go_to_fair(tab, 11)
+  expect not tab.overflows_horizontally(css("html"))
+  go_to_fair(tab, 12)
+  start(tab)
+  (calendar, controls) = (tab.bounding_box(css(".calendar")), tab.bounding_box(css(".controls")))
+  expect calendar.y + calendar.height <= controls.y and controls.y + controls.height <= 640.5
+  expect not tab.overflows_horizontally(css("html"))
 }

@@ -63,5 +63,5 @@ pub fn Breed.worths(self, months: Size) -> List<Int> {
 pub fn Breed.rule(self) -> Text {
   start = "A pair has its first new pair at {@first_litter.with_noun("month", "months")} old"
   last = @last_litter else return "{start}, and then another every month."
-  "{start}, and one a month until it's {last} months old. Then it retires."
+  "{start}, and one a month until its last at {last}. Then it retires, but still counts."
 }

@@ -22,5 +22,5 @@ test "the displayed rule gives the breed's own ages" {
   expect Breed.quicksilver.rule()
     == "A pair has its first new pair at 1 month old, and then another every month."
   expect Breed.angora.rule()
-    == "A pair has its first new pair at 3 months old, and one a month until it's 6 months old. Then it retires."
+    == "A pair has its first new pair at 3 months old, and one a month until its last at 6. Then it retires, but still counts."
 }

@@ -18,3 +18,23 @@
 }
 
 .big:active, .big[aria-disabled="true"] { translate: 0 3px; box-shadow: none }
+
+@media (max-width: 900px) {
+  .controls {
+    position: sticky;
+    bottom: 0;
+    grid-template-columns: auto 1fr auto;
+    gap: 0.4rem;
+    padding: 0.3rem 0 0.6rem;
+    background: var(--paper);
+  }
+
+  .row { flex-wrap: nowrap; gap: 0.25rem }
+}
+
+/* On a phone, the big button has a row of its own. */
+@media (max-width: 640px) {
+  .controls { grid-template-columns: 1fr 1fr; gap: 0.35rem 0.25rem }
+  .row button { flex: 1; gap: 0.2rem; min-width: 0; padding-inline: 0.2rem; font-size: 0.72rem; white-space: nowrap }
+  .big { grid-area: 2 / 1 / 3 / 3; height: 3rem }
+}

@@ -27,3 +27,18 @@ dd { margin: 0; font: 700 1.6rem var(--font-heading) }
 .urgent { font: 700 1.6rem var(--font-heading) }
 .good { background: light-dark(#e1f3d8, #23391f); color: var(--good); font-weight: 700 }
 .bad { background: light-dark(#fce0d9, #45231d); color: light-dark(#9c2617, #ffb4a8); font-weight: 700 }
+
+@media (max-width: 900px) {
+  .slip { display: grid; grid-template-columns: 1fr 1.25fr; align-items: center }
+  .wanted { font-size: 0.85rem; line-height: 1.2 }
+  .wanted strong { display: inline; font-size: 2.2rem }
+  .lead { display: block }
+  .figures { grid-area: 1 / 2 }
+  dt { font-size: 0.75rem }
+  dd { font-size: 1.3rem }
+  .gauge, .advice, .rule { grid-column: 1 / -1 }
+  .gauge { height: 0.75rem }
+  .advice { min-height: 2.9rem; padding: 0.25rem 0.5rem; font-size: 0.85rem }
+  .urgent { font-size: 1.3rem }
+  .rule { font-size: 0.8rem; line-height: 1.3 }
+}

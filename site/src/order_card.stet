@@ -6,7 +6,8 @@ import ./judging { outlook }
 pub view OrderCard() {
   <section class="slip" aria-label="The order">
     <h2 class="wanted">
-      "Wanted for the fair: exactly " <strong>{game.order.wanted}</strong> " pairs"
+      <span class="lead">"The fair wants exactly "</span> <strong>{game.order.wanted}</strong>
+      " pairs"
     </h2>
     <Gauge/>
     <dl class="figures">

@@ -3,7 +3,7 @@
 .fur, .white, .hats { stroke: var(--ink); stroke-width: 1.7; paint-order: stroke }
 .shadow { fill: #0002 }
 .markings { fill: #fffd }
-.markings.dark { fill: #3d2b22b0 }
+.markings.dark { fill: #3d2b2270 }
 .white { fill: #fff }
 .pink { fill: #f59aa5 }
 .eye { fill: #24160f }

@@ -27,6 +27,17 @@ test "choosing a family dims the others, until it's chosen again or the game sta
   expect tab.count(css(".pair")) == 21 and tab.count(css(".dim")) == 0
 }
 
+test "the parade can be zoomed, and the next game isn't" {
+  tab = open_game()
+  expect not tab.is_visible("Zoom in")
+  play(tab, [0])
+  tab.click("Zoom in")
+  expect not tab.is_disabled("Zoom out")
+  tab.click("Try again")
+  play(tab, [0])
+  expect tab.is_disabled("Zoom out")
+}
+
 test "an empty parade says why" {
   tab = open_game()
   play(tab, [])

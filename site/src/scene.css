@@ -1,7 +1,12 @@
-.scene { grid-area: scene; position: relative; overflow: hidden; border-radius: 16px; background: #9fd07a }
+.scene { grid-area: scene; position: relative; container-type: size; overflow: hidden; border-radius: 16px }
+
+/* Zooming is for the parade, where the rabbits are smallest and there's time to look. */
+.scene:not(.parade) { pointer-events: none }
+.scene:not(.parade) :global(button) { display: none }
+.parade :global(:has(> button)) { top: 0.5rem; bottom: auto }
 
 /* The scenery runs on past the picture's edges, to fill a frame of any shape. */
-svg { position: absolute; inset: 0; width: 100%; height: 100%; overflow: visible }
+svg { display: block; width: 100cqw; height: 100cqh; overflow: visible }
 
 .pair {
   color: var(--fur);
@@ -46,7 +51,7 @@ text { fill: var(--ink); text-anchor: middle }
 .stage { font: italic 19px var(--font-heading) }
 .arrow { fill: none; stroke: var(--ink); stroke-width: 2.5; stroke-linecap: round; stroke-linejoin: round }
 
-.marching .pair { transition-duration: 1.5s }
+.parade .pair { transition-duration: 1.5s }
 .dim { color: #c9cfa5; fill-opacity: 0.5; stroke-opacity: 0.15 }
 
 .flag { animation: appear 0.5s 1.1s backwards }
@@ -68,4 +73,9 @@ text { fill: var(--ink); text-anchor: middle }
   color: #fff;
   font: 700 1.2rem var(--font-heading);
   translate: -50%;
+}
+
+@media (max-width: 640px) {
+  .today { inset: 0.4rem auto auto 0.4rem; min-width: 6rem; padding-bottom: 0.15rem; font-size: 0.72rem; line-height: 1.3 }
+  .today strong { margin-bottom: 0.15rem; padding-block: 0.05rem; font-size: 0.95rem }
 }

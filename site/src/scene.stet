@@ -1,4 +1,6 @@
 // The picture, in which every pair in the warren is drawn.
+import extra/zoomable { Zoomable }
+
 import ./breed { Breed }
 import ./game
 import ./layout { Place, meadow_places, parade_blocks, parade_places, picture_height }
@@ -28,14 +30,21 @@ pub view Scene() {
     else => "A meadow with {words.pairs(game.warren.pairs.size)} of rabbits"
   }
 
-  <div class="scene">
-    <svg viewBox="{-@width / 2.0} 0 {@width} {picture_height}" role="img" aria-label={@description}>
-      <defs><PairDrawing breed={game.order.breed}/></defs>
-      <Scenery season={@season} width={@width}/>
-      if game.phase == :parade { <Bunting/> }
-      if game.phase == :planning { <LifeStory breed={game.order.breed}/> } else { <Crowd/> }
-      if game.phase == :parade { <Flags/> }
-    </svg>
+  <div class="scene" class.parade={game.phase == :parade}>
+    // The key takes the zoom back out for each new game.
+    <Zoomable label="The meadow" fills={true} key={game.phase == :planning}>
+      <svg
+        viewBox="{-@width / 2.0} 0 {@width} {picture_height}"
+        role="img"
+        aria-label={@description}
+      >
+        <defs><PairDrawing breed={game.order.breed}/></defs>
+        <Scenery season={@season} width={@width}/>
+        if game.phase == :parade { <Bunting/> }
+        if game.phase == :planning { <LifeStory breed={game.order.breed}/> } else { <Crowd/> }
+        if game.phase == :parade { <Flags/> }
+      </svg>
+    </Zoomable>
     if game.is_under_way { <Today/> }
     if game.is_paused and game.is_under_way { <p class="paused">"Paused"</p> }
   </div>
@@ -110,7 +119,7 @@ view Crowd() {
     meadow_places(game.warren.pairs.size, @width)
   }
 
-  <g class.marching={game.phase == :parade} class.few={game.warren.pairs.size <= 60}>
+  <g class.few={game.warren.pairs.size <= 60}>
     for i, pair in game.warren.pairs key i {
       place = @places[i]
       age = game.warren.month - pair.born

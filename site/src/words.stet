@@ -12,7 +12,7 @@ pub fn month_name(month: Int, months: Int) -> Text { month_names[month_of_year(m
 
 // There's one for each month of the longest calendar.
 const family_names: List<Text> = [
-  "Marigolds", "Bluebells", "Clovers", "Daisies", "Thistles", "Buttercups", "Hazels", "Mints",
+  "Marigolds", "Bluebells", "Clovers", "Buttercups", "Thistles", "Daisies", "Hazels", "Mints",
   "Poppies", "Willows", "Sorrels", "Foxgloves", "Snowdrops", "Barleys", "Irises", "Mosses",
 ]
 
