@@ -7,14 +7,16 @@
   --radius: 12px;
   --paper: light-dark(#fbf2df, #221c19);
   --leaf: light-dark(#fffdf7, #322a25);
-  --edge: light-dark(#e3d2b0, #51443a);
-  --secondary: light-dark(#f0e2c4, #4a3e35);
-  --input: light-dark(#7d6c58, #a8998a);
+  --edge: light-dark(#e3d2b0, #5a4c41);
+  --button: light-dark(#f0e2c4, #4a3e35);
   --ink: #3d2b22;
   --good: light-dark(#2c7236, #8fd694);
 }
 
 body { background: var(--paper) }
+
+button:not(.primary, .plain, .ghost) { background: var(--button) }
+button:not(.primary, .plain, .ghost):enabled:hover { background: var(--edge) }
 
 .page {
   display: grid;
@@ -27,7 +29,6 @@ body { background: var(--paper) }
 }
 
 .page > header { display: flex; align-items: center; gap: 0.4rem }
-.page > header > button { background: var(--secondary) }
 h1 { margin: 0 auto 0 0; font-size: 1.75rem; font-weight: 700; letter-spacing: 0 }
 
 main {
