@@ -52,7 +52,10 @@ pub fn judge(warren: Warren) -> Verdict {
   surplus = warren.pairs.size - warren.order.wanted
   if surplus < 0 { return :short(-surplus) }
   if surplus > 0 { return :over(surplus) }
+
+  // The head count is what the presses promised, so they're a plan that meets the order.
   prove warren.promised() == warren.pairs.size
+  prove meets(warren.pressed, order.worths, order.wanted)
   match presses(warren.pressed) - warren.order.par() {
     0 => :won(:blue)
     1 => :won(:red)

@@ -23,6 +23,11 @@ pub type Warren {
       none => pair.born == pair.family
     }
   }
+  // Each press brought exactly one founding pair.
+  claim every month, is_pressed in @pressed {
+    @pairs.count(pair => pair.parent is none and pair.family == month)
+      == if is_pressed { 1 } else { 0 }
+  }
   // The pairs that are here will grow into just what the calendar promised for the presses.
   claim @pairs.sum(pair => at_the_fair(@order, @month, pair)) == brings(@pressed, @order.worths)
 
