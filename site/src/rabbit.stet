@@ -3,6 +3,17 @@ import math { pi }
 
 import ./breed { Breed }
 
+// This uses the PairDrawing, which has to be somewhere in the picture.
+pub view Rabbits(breed: Breed, age: Int) {
+  <use href="#pair"/>
+  if breed.stage_at(age) == :retired { <use class="retired" href="#hats"/> }
+}
+
+// A pair's size, as a share of a grown one's.
+pub fn growth(breed: Breed, age: Int) -> F64 {
+  if age >= breed.first_litter { 1.0 } else { 0.62 + 0.38 * F64(age) / F64(breed.first_litter) }
+}
+
 // A meadow can hold over a thousand pairs, so each color is a single path for both rabbits.
 pub view PairDrawing(breed: Breed) {
   <g id="pair">

@@ -8,26 +8,6 @@
 /* The scenery runs on past the picture's edges, to fill a frame of any shape. */
 svg { display: block; width: 100cqw; height: 100cqh; overflow: visible }
 
-.pair {
-  color: var(--fur);
-  transform: translate(var(--x), var(--y)) scale(var(--size));
-  transition: transform 0.6s ease-in-out;
-  animation: arrive 0.6s ease-out;
-}
-
-.few .pair > use { animation: hop 2.6s 0.7s infinite }
-.few .pair:nth-child(3n) > use { animation-duration: 3.7s }
-.few .pair:nth-child(3n + 2) > use { animation-duration: 3.1s; animation-delay: 1.3s }
-
-@keyframes arrive {
-  from { transform: translate(var(--from-left), var(--from-top)) scale(calc(var(--size) * 0.3)) }
-}
-
-@keyframes hop {
-  0%, 12% { transform: none }
-  6% { transform: translateY(-4px) }
-}
-
 .today {
   position: absolute;
   inset: 0.75rem auto auto 0.75rem;
@@ -44,23 +24,6 @@ svg { display: block; width: 100cqw; height: 100cqh; overflow: visible }
 
 .today strong { margin-bottom: 0.3rem; padding: 0.2rem 0.7rem; background: #c8402f; color: #fff; font: 700 1.25rem var(--font-heading) }
 #head-count { font-weight: 700 }
-
-text { fill: var(--ink); text-anchor: middle }
-.life { color: var(--fur) }
-.age { font: 700 22px var(--font-heading) }
-.stage { font: italic 19px var(--font-heading) }
-.arrow { fill: none; stroke: var(--ink); stroke-width: 2.5; stroke-linecap: round; stroke-linejoin: round }
-
-.parade .pair { transition-duration: 1.5s }
-.dim { color: #c9cfa5; fill-opacity: 0.5; stroke-opacity: 0.15 }
-
-.flag { animation: appear 0.5s 1.1s backwards }
-.flag path { fill: var(--fur); stroke: var(--ink); stroke-width: 1.5; stroke-linejoin: round }
-.flag text { font: 700 23px var(--font-heading) }
-
-@keyframes appear {
-  from { opacity: 0 }
-}
 
 .paused {
   position: absolute;
