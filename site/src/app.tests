@@ -141,3 +141,33 @@ test "on a small phone, the longest calendar and the big button can both be seen
   expect calendar.y + calendar.height <= controls.y and controls.y + controls.height <= 640.5
   expect not tab.overflows_horizontally(css("html"))
 }
+
+// These were worked out by hand, from the worths that the calendars show.
+const winning_months: List<List<Int>> = [
+  [1, 3], [1, 6, 8], [0, 3, 7, 13], [0, 2, 5, 8], [1, 2, 4, 6, 7], [1, 2, 6], [1, 2, 5], [1, 3, 7],
+  [1, 2], [0, 1, 3, 4], [0, 2, 4, 6], [0, 2, 4, 6, 8],
+]
+
+test "the whole season can be won, and every parade draws just the pairs that were ordered" {
+  set_time_limit(120s)
+  tab = open_game()
+  for i, months in winning_months {
+    if i > 0 { tab.click("Next fair") }
+    wanted = text_of(tab, ".wanted strong")
+    play(tab, months)
+    expect tab.is_visible("Blue ribbon!") and "{tab.count(css(".pair"))}" == wanted
+    expect tab.texts(css(".flag")) == tab.texts(css(".month.pressed .worth"))
+  }
+
+  tab.click("Surprise order")
+  tab.click(css("#place"))
+  expect text_of(tab, "#place") == "Open market"
+    and text_of(tab, "#blues") == "12 of 12 blue ribbons"
+}
+
+test "clicking at random never breaks the page" {
+  set_time_limit(120s)
+  tab = open_game()
+  start(tab)
+  tab.run_random_steps(80)
+}

@@ -1,6 +1,6 @@
 import test_tabs { css }
 
-import ./playing { open_game, start, text_of }
+import ./playing { go_to_fair, open_game, start, text_of }
 
 with test_tabs
 
@@ -33,4 +33,16 @@ test "before the start, the meadow shows the breeding rule" {
   tab = open_game()
   expect text_of(tab, ".life .age") == "Newborn | 1 month | 2 months | 3 months | 4 months"
   expect text_of(tab, ".life .stage") == "young | young | +1 pair | +1 pair | and so on"
+}
+
+test "a breed that retires shows when, and its retired pairs wear hats" {
+  tab = open_game()
+  go_to_fair(tab, 8)
+  expect text_of(tab, ".life .stage") == "young | +1 pair | +1 pair | retired"
+  start(tab)
+  tab.click("Release a pair")
+  for _ in 0..5 { tab.click("Next month") }
+
+  // The pairs that are over two months old are the founders, their first young, and two more.
+  expect tab.count(css(".pair")) == 20 and tab.count(css(".pair .retired")) == 4
 }
