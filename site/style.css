@@ -13,7 +13,7 @@
   --good: light-dark(#2c7236, #8fd694);
 }
 
-body { background: var(--paper) }
+html, body { background: var(--paper) }
 
 button:not(.primary, .plain, .ghost) { background: var(--button) }
 button:not(.primary, .plain, .ghost):enabled:hover { background: var(--edge) }
@@ -23,7 +23,7 @@ button:not(.primary, .plain, .ghost):enabled:hover { background: var(--edge) }
   grid-template-rows: auto 1fr;
   gap: 0.6rem;
   max-width: 88rem;
-  min-height: min(100dvh, 60rem);
+  min-height: min(100dvh, 54rem);
   margin: 0 auto;
   padding: 0.6rem 1.25rem 1rem;
 }

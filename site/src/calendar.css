@@ -70,10 +70,14 @@ li { flex: 0 1 6rem; min-width: 0; margin: 0 }
 
 @media (max-width: 900px) {
   .caption { font-size: 0.75rem; line-height: 1.25; min-height: 2.5em; margin-bottom: 0.3rem }
-  ol { flex-wrap: wrap; gap: 0.3rem 0.2rem }
-  li { flex: 0 0 calc(12.5% - 0.2rem) }
+  ol { gap: 0.3rem 0.2rem }
   .name { padding: 0; font-size: 0.65rem }
   .worth { font-size: 1.15rem; line-height: 2.1rem }
   .blot::before { inset: 20% calc(50% - 0.75rem) }
   [aria-current] { translate: 0 -2px }
+}
+
+@media (max-width: 640px) {
+  ol { flex-wrap: wrap }
+  li { flex: 0 0 calc(100% / var(--across) - 0.2rem) }
 }

@@ -6,6 +6,11 @@ import ./words
 live blotted = if game.fair is some(fair) { blots(fair) } else { [] }
 
 pub view Calendar() {
+  live months = game.order.months()
+
+  // On a phone, a long calendar folds into two rows.
+  live across = if @months <= 9 { @months } else { @months.ceil_div(2) }
+
   <section class="calendar" aria-label="Calendar">
     <p class="caption">
       if game.phase == :planning and game.penciled.has(true) {
@@ -15,8 +20,8 @@ pub view Calendar() {
         if game.phase == :planning { " Pick months to pencil in a plan." }
       }
     </p>
-    <ol>
-      for month in 0..game.order.months() { <li><Month month={month}/></li> }
+    <ol style.--across={@across}>
+      for month in 0..@months { <li><Month month={month}/></li> }
     </ol>
   </section>
 }

@@ -1,3 +1,5 @@
+.slip { justify-content: space-evenly }
+
 .wanted { font: italic 400 1.15rem var(--font-heading); letter-spacing: 0; text-align: center }
 .wanted strong { display: block; color: var(--primary-text); font: normal 700 4.25rem/1 var(--font-heading) }
 
@@ -15,6 +17,7 @@ dd { margin: 0; font: 700 1.6rem var(--font-heading) }
   flex: 1;
   place-items: center;
   min-height: 3.8rem;
+  max-height: 10rem;
   padding: 0.5rem 0.8rem;
   border-radius: 10px;
   background: var(--paper);
@@ -33,8 +36,8 @@ dd { margin: 0; font: 700 1.6rem var(--font-heading) }
   .wanted { font-size: 0.85rem; line-height: 1.2 }
   .wanted strong { display: inline; font-size: 2.2rem }
   .lead { display: block }
-  .figures { grid-area: 1 / 2 }
-  dt { font-size: 0.75rem }
+  .figures { grid-area: 1 / 2; grid-template-columns: repeat(3, auto) }
+  dt { font-size: 0.75rem; white-space: nowrap }
   dd { font-size: 1.3rem }
   .gauge, .advice, .rule { grid-column: 1 / -1 }
   .gauge { height: 0.75rem }

@@ -1,8 +1,8 @@
 .picker { width: min(50rem, 100vw - 1.5rem); max-width: none; background: var(--paper) }
 
-header { display: flex; align-items: center; gap: 0.75rem; margin-bottom: 0.75rem }
-h2 { margin: 0; font: 700 1.5rem var(--font-heading) }
-#blues { margin: 0 0 0 auto; color: var(--muted-foreground) }
+header { display: flex; flex-wrap: nowrap; align-items: center; gap: 0.75rem; margin-bottom: 0.75rem }
+h2 { flex: none; margin: 0; font: 700 1.5rem var(--font-heading) }
+#blues { margin: 0 0 0 auto; text-align: end; color: var(--muted-foreground) }
 h3 { margin: 1.25rem 0 0.6rem; font: 700 1.1rem var(--font-heading) }
 
 .fairs { display: grid; grid-template-columns: repeat(auto-fill, minmax(14rem, 1fr)); gap: 0.5rem }

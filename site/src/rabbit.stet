@@ -20,6 +20,8 @@ pub view PairDrawing(breed: Breed) {
     <ellipse class="shadow" cy="-0.5" rx="30" ry="3.5"/>
     <path class="fur" d={both(body + ears(breed) + fluff(breed))}/>
     <path class="markings" class.dark={breed == :harlequin} d={both(markings(breed))}/>
+    // A lop's ear hangs in front of its body, so it needs an outline of its own.
+    if breed == :lop { <path class="fur" d={both(ears(breed))}/> }
     <path class="white" d={both(tail)}/>
     <path class="pink" d={both(nose + inner_ear(breed))}/>
     <path class="eye" d={both(eye)}/>
@@ -50,7 +52,7 @@ const hat: List<Oval> = [oval(-9.0, -24.5, 5.0, 4.2), oval(-9.0, -22.8, 9.0, 1.7
 
 fn ears(breed: Breed) -> List<Oval> {
   match breed {
-    :lop => [oval(-15.0, -16.5, 8.0, 3.3, tilt: -62.0)]
+    :lop => [oval(-15.0, -16.0, 8.6, 3.2, tilt: -70.0)]
     :quicksilver => [
       oval(-19.0, -26.0, 9.5, 2.7, tilt: 28.0),
       oval(-15.0, -29.5, 9.5, 2.5, tilt: 55.0),
