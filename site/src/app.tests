@@ -44,6 +44,8 @@ test "a miss says by how much, and can be tried again" {
   tab = open_game()
   play(tab, [0])
   expect tab.is_visible("3 pairs too many")
+  expect text_of(tab, "#summary")
+    == "You brought 21 pairs for an order of 18, with 1 press. Par is 2."
   tab.click("Try again")
   expect text_of(tab, "#promised") == "0" and tab.count(css(".month.pressed")) == 0
   play(tab, [1, 4, 7])
@@ -65,6 +67,16 @@ test "starting over stops the calendar, even before its first month" {
   tab.click("Start over")
   wait(5s)
   expect tab.is_visible("Start the calendar") and this_month(tab) == ""
+}
+
+test "a game that's started over gets the whole of its first month" {
+  tab = open_game()
+  start(tab)
+  wait(2s)
+  tab.click("Start over")
+  start(tab)
+  wait(2s)
+  expect this_month(tab) == "Mar"
 }
 
 test "no month goes by while the tab is hidden" {
@@ -106,6 +118,8 @@ test "the order's card says how the game stands" {
   tab.click("Next month")
   tab.click("Release a pair")
   expect text_of(tab, ".advice") == "That's 3 too many. Start over, or stay for the parade."
+  expect tab.attribute(css(".surplus"), "x") == "18"
+    and tab.attribute(css(".surplus"), "width") == "3"
 }
 
 test "the card says so as soon as the order is out of reach" {

@@ -1,4 +1,4 @@
-import test_tabs { css }
+import test_tabs { BrowserTab, css }
 
 import ./playing { open_game, play, text_of }
 
@@ -12,6 +12,23 @@ test "the parade names and counts each founding family" {
     == "13 pairs, since April | 3 pairs, since July | 1 pair, since October"
   expect text_of(tab, ".flag") == "13 | 3 | 1" and text_of(tab, ".rosette") == "17"
   expect tab.count(css(".pair")) == 17 and tab.count(css(".pair.family-1")) == 3
+}
+
+// How far across the picture a pair is drawn. The first pair is 0.
+fn pair_x(tab: BrowserTab, pair: Int) -> F64 {
+  style = tab.attribute(css(".pair:nth-child({pair + 1})"), "style") else panic("it has no style")
+  (_, some(rest)) = style.cut_text("--x:") else panic("it has no place")
+  rest.cut_text("px").0.trim().to_float() else panic("its place isn't a number")
+}
+
+test "the families march from left to right, and aren't mixed" {
+  tab = open_game()
+  play(tab, [4, 5])
+
+  // The first family is pairs 0, 2 and 3, and the second is 1 and 4.
+  for (first, second) in [(0, 1), (2, 1), (3, 1), (0, 4), (2, 4), (3, 4)] {
+    expect pair_x(tab, first) < pair_x(tab, second)
+  }
 }
 
 test "choosing a family dims the others, until it's chosen again or the game starts over" {
