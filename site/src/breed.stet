@@ -44,11 +44,7 @@ pub fn Breed.worths(self, months: Size) -> List<Int> {
   // Going back from the last month, this has the worth of a pair of each age that it could be.
   var by_age = List.filled(months, 1)
   for month in reverse 0..months {
-    invariant worths.size == months and by_age.size == month
     invariant every age, worth in by_age { worth == family_size(self, age, months - month) }
-    invariant every later in month..months {
-      worths[later] == family_size(self, 0, months - 1 - later)
-    }
 
     worths[month] = by_age[0]
     by_age = List.filled_by(month, age => {

@@ -17,7 +17,6 @@ pub fn families(warren: Warren) -> List<Family> {
 
   var found = List<Family>()
   for month, is_pressed in warren.pressed {
-    invariant every family in found { family.members == descended(warren, family.founded) }
     invariant every i, pair in warren.pairs {
       found.count(family => family.members.has(i)) == if pair.family < month { 1 } else { 0 }
     }

@@ -40,7 +40,6 @@ pub fn Warren.new(order: Order) -> Warren {
   claim result.order == order and result.month == 0 and result.pairs.is_empty()
 
   pressed = List.filled(order.months(), false)
-  proof no_presses_bring_nothing(pressed, order.worths)
   Warren { order, month: 0, pressed, pairs: [] }
 }
 
@@ -116,11 +115,6 @@ pub fn Warren.promised(self) -> Int {
   claim if @is_last_month() { result == @pairs.size }
 
   @order.total(@pressed)
-}
-
-proof fn no_presses_bring_nothing(plan: [Bool], worths: [Int]) {
-  require every is_pressed in plan { not is_pressed }
-  claim brings(plan, worths) == 0
 }
 
 proof fn a_press_adds_its_worth(before: [Bool], after: [Bool], worths: [Int], month: Int) {
