@@ -23,12 +23,14 @@ fn pair_x(tab: BrowserTab, pair: Int) -> F64 {
 
 test "the families march from left to right, and aren't mixed" {
   tab = open_game()
-  play(tab, [4, 5])
-
-  // The first family is pairs 0, 2 and 3, and the second is 1 and 4.
-  for (first, second) in [(0, 1), (2, 1), (3, 1), (0, 4), (2, 4), (3, 4)] {
-    expect pair_x(tab, first) < pair_x(tab, second)
+  play(tab, [1, 3])
+  var first = List<F64>(), second = List<F64>()
+  for pair in 0..18 {
+    is_first = tab.count(css(".pair.family-0:nth-child({pair + 1})")) == 1
+    if is_first { first.push(pair_x(tab, pair)) } else { second.push(pair_x(tab, pair)) }
   }
+
+  expect first.size == 13 and first.all(left => second.all(right => left < right))
 }
 
 test "choosing a family dims the others, until it's chosen again or the game starts over" {
