@@ -71,4 +71,4 @@ The tests play a game with the sound on, but nobody has listened to it.
 
 It uses Stet's look, icons, dialog, shortcuts and extra/zoomable. It leaves extra/data_table, since
 the calendar, the fairs and the families are rows of buttons with nothing to sort or filter, and
-tooltips, since all but three familiar icons have their words beside them.
+tooltips, since the few icons that have no words beside them are familiar ones.
