@@ -1,7 +1,7 @@
 // How the judges mark a game.
 import json { Json }
 
-import ./plan { meets, presses }
+import ./plan { meets, presses, times_pressed }
 import ./warren { Warren }
 
 // The best comes first.
@@ -32,21 +32,30 @@ pub fn outlook(warren: Warren) -> Outlook {
 pub fn judge(warren: Warren) -> Verdict {
   require warren.is_last_month()
   spec order = warren.order
+  spec used = times_pressed(warren.pressed)
   claim (result is :won(_)) == (warren.pairs.size == order.wanted)
   claim if result is :short(by) { by > 0 and warren.pairs.size + by == order.wanted }
   claim if result is :over(by) { by > 0 and warren.pairs.size - by == order.wanted }
 
-  // Nobody beats par, and everyone who matches it gets the blue ribbon.
+  // Nobody beats par, and everyone who matches it gets the blue ribbon. One press more gets the
+  // red, and any more the yellow.
   claim if result is :won(ribbon) {
-    presses(warren.pressed) >= order.par()
-      and (ribbon == :blue) == (presses(warren.pressed) == order.par())
+    used >= order.par()
+      and (ribbon == :blue) == (used == order.par())
+      and (ribbon == :red) == (used == order.par() + 1)
+      and (ribbon == :yellow) == (used > order.par() + 1)
   }
 
   // No plan would have done better than one that gets the blue ribbon.
   claim every other: List<Bool> {
     if result == :won(:blue) and meets(other, order.worths, order.wanted) {
-      presses(warren.pressed) <= presses(other)
+      used <= times_pressed(other)
     }
+  }
+
+  // Nobody gets a lesser ribbon unless they could have done better.
+  claim if result is :won(:red | :yellow) {
+    meets(order.best, order.worths, order.wanted) and times_pressed(order.best) < used
   }
 
   surplus = warren.pairs.size - warren.order.wanted

@@ -1,6 +1,6 @@
 // An order from the fair. One that can't be met can't be made.
 import ./breed { Breed, family_size }
-import ./plan { best_plan, brings, has_no_gaps, meets, presses }
+import ./plan { best_plan, brings, has_no_gaps, meets, presses, times_pressed }
 
 pub type Order {
   pub readonly breed: Breed,
@@ -14,7 +14,7 @@ pub type Order {
   // The order can be met, and no plan meets it in fewer presses than the best one.
   claim meets(@best, @worths, @wanted)
   claim every other: List<Bool> {
-    if meets(other, @worths, @wanted) { presses(@best) <= presses(other) }
+    if meets(other, @worths, @wanted) { times_pressed(@best) <= times_pressed(other) }
   }
 
 // Any number can be ordered, from one pair up to what a press in every month would bring.
@@ -34,7 +34,15 @@ pub fn Order.of(breed: Breed, months: Size, wanted: Int) -> Order? {
 
 pub fn Order.months(self) -> Size { @worths.size }
 
-pub fn Order.par(self) -> Int { presses(@best) }
+// Some plan fills the order in this many presses, and none in fewer.
+pub fn Order.par(self) -> Int {
+  claim meets(@best, @worths, @wanted) and times_pressed(@best) == result
+  claim every plan: List<Bool> {
+    if meets(plan, @worths, @wanted) { times_pressed(plan) >= result }
+  }
+
+  presses(@best)
+}
 
 // The pairs that a plan would bring to this fair.
 pub fn Order.total(self, plan: [Bool]) -> Int {

@@ -7,7 +7,25 @@ pub spec fn brings(plan: [Bool], worths: [Int]) -> Int {
   (if plan[0] { worths[0] } else { 0 }) + brings(plan[1..], worths[1..])
 }
 
-pub fn presses(plan: [Bool]) -> Int { plan.count(is_pressed => is_pressed) }
+// The claims count presses with this, and the code with `presses`. Keep the two apart, so that a
+// slip in either is caught.
+pub spec fn times_pressed(plan: [Bool]) -> Int {
+  if plan.is_empty() { return 0 }
+  (if plan[0] { 1 } else { 0 }) + times_pressed(plan[1..])
+}
+
+pub fn presses(plan: [Bool]) -> Int {
+  claim result == times_pressed(plan)
+
+  proof counting_agrees(plan)
+  plan.count(is_pressed => is_pressed)
+}
+
+proof fn counting_agrees(plan: [Bool]) {
+  claim plan.count(is_pressed => is_pressed) == times_pressed(plan)
+
+  if not plan.is_empty() { counting_agrees(plan[1..]) }
+}
 
 pub spec fn meets(plan: [Bool], worths: [Int], wanted: Int) -> Bool {
   plan.size == worths.size and brings(plan, worths) == wanted
@@ -24,7 +42,9 @@ pub fn best_plan(worths: [Int], wanted: Int) -> List<Bool>? {
   proved require every worth in worths { worth >= 0 }
   claim if result is some(best) { meets(best, worths, wanted) }
   claim every other: List<Bool> {
-    if meets(other, worths, wanted) { result is some(best) and presses(best) <= presses(other) }
+    if meets(other, worths, wanted) {
+      result is some(best) and times_pressed(best) <= times_pressed(other)
+    }
   }
 
   claim if has_no_gaps(worths) and 0 <= wanted <= worths.sum() { result is not none }
