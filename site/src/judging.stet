@@ -15,19 +15,6 @@ pub Ribbon is Json
 
 pub type Verdict = won(Ribbon) | short(Int) | over(Int)
 
-// How a game stands while its calendar is running.
-pub type Outlook = exact | needs(Int) | too_many(Int) | out_of_reach
-
-pub fn outlook(warren: Warren) -> Outlook {
-  needed = warren.order.wanted - warren.promised()
-  if needed == 0 { return :exact }
-  if needed < 0 { return :too_many(-needed) }
-
-  // The months that are left can make any total up to their sum.
-  first_open = if warren.pressed[warren.month] { warren.month + 1 } else { warren.month }
-  if needed <= warren.order.worths[first_open..].sum() { :needs(needed) } else { :out_of_reach }
-}
-
 // The judges count the pairs that are really there.
 pub fn judge(warren: Warren) -> Verdict {
   require warren.is_last_month()

@@ -71,7 +71,7 @@ proof fn at_most_doubles(breed: Breed, age: Int, months: Int) {
 }
 
 // A family at most doubles in a month, so the later months can always make up for an earlier one.
-proof fn worths_have_no_gaps(breed: Breed, worths: [Int]) {
+pub proof fn worths_have_no_gaps(breed: Breed, worths: [Int]) {
   require every month, worth in worths { worth == family_size(breed, 0, worths.size - 1 - month) }
   claim has_no_gaps(worths)
   claim family_size(breed, 0, worths.size) <= 1 + worths.sum()

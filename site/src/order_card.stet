@@ -1,7 +1,7 @@
 // The order, and how near the player has come to it.
 import ./fairs { tip }
 import ./game
-import ./judging { outlook }
+import ./outlook { outlook }
 
 pub view OrderCard() {
   <section class="slip" aria-label="The order">
