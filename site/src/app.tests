@@ -1,6 +1,6 @@
 import test_tabs { css, open_tab, wait }
 
-import ./playing { go_to_fair, open_game, play, start, text_of, this_month }
+import ./playing { go_to_fair, medals, open_game, play, start, text_of, this_month }
 
 with test_tabs
 
@@ -171,6 +171,9 @@ test "the whole season can be won, and every parade draws just the pairs that we
     play(tab, months)
     expect tab.is_visible("Blue ribbon!") and "{tab.count(css(".pair"))}" == wanted
     expect tab.texts(css(".flag")) == tab.texts(css(".month.pressed .worth"))
+
+    // The ribbon goes to this fair, and to no other.
+    expect medals(tab) == List<Text>.filled(i + 1, "Blue ribbon") + List<Text>.filled(11 - i, "")
   }
 
   tab.click("Surprise order")

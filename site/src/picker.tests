@@ -1,6 +1,6 @@
 import test_tabs { BrowserTab, css, wait }
 
-import ./playing { open_game, go_to_fair, play, start, text_of, this_month }
+import ./playing { open_game, go_to_fair, medals, play, start, text_of, this_month }
 
 with test_tabs
 
@@ -43,6 +43,37 @@ test "two tabs that play at once keep each other's ribbons" {
   play(second, [1, 6, 8])
   first.click(css("#place"))
   expect text_of(first, "#blues") == "2 of 12 blue ribbons"
+}
+
+// Browsers already hold these names, so a fair that's renamed in the source would lose its ribbon.
+test "the ribbons that were saved on an earlier visit are shown, each at its own fair" {
+  tab = open_game()
+  saved = `
+    {"ribbons": {
+      "green": "blue", "market": "red", "leonardo": "yellow", "mill": "red",
+      "tinkers": "blue", "haystack": "yellow", "lantern": "blue", "tulip": "blue",
+      "wool": "red", "michaelmas": "red", "mummers": "yellow", "royal": "yellow"
+    }}
+    `
+  tab.store(:local, "progress", saved)
+  tab.reload()
+  expect medals(tab).map(title => title.replace(" ribbon", "")).join(" ")
+    == "Blue Red Yellow Red Blue Yellow Blue Blue Red Red Yellow Yellow"
+  tab.click(css("#place"))
+  expect text_of(tab, "#blues") == "4 of 12 blue ribbons"
+}
+
+test "a ribbon won after Show me par is kept, but a game that's under way isn't" {
+  tab = open_game()
+  play(tab, [0])
+  tab.click("Show me par")
+  play(tab, [1, 3])
+  tab.click("Next fair")
+  start(tab)
+  tab.click("Release a pair")
+  tab.reload()
+  expect first_ribbon(tab) == "Blue ribbon"
+  expect text_of(tab, "#presses") == "0" and tab.is_visible("Start the calendar")
 }
 
 test "damaged progress starts the season afresh" {

@@ -35,3 +35,14 @@ pub fn click_month(tab: BrowserTab, month: Int) {
 pub fn text_of(tab: BrowserTab, selector: Str) -> Text { tab.texts(css(selector)).join(" | ") }
 
 pub fn this_month(tab: BrowserTab) -> Text { text_of(tab, ".month[aria-current] .name") }
+
+// Each fair's ribbon as the picker shows it, or "" if it has none.
+pub fn medals(tab: BrowserTab) -> List<Text> {
+  tab.click(css("#place"))
+  shown = List.filled_by(tab.count(css(".fair")), fair => {
+    tab.attribute(css(".fair:nth-child({fair + 1}) .medal"), "aria-label") else ""
+  })
+
+  tab.click("Close")
+  shown
+}
