@@ -3,7 +3,7 @@ test "every fair has its par" {
   expect Fair.all.map(fair => fair.order().par()) == [2, 3, 4, 4, 5, 3, 3, 3, 2, 4, 4, 5]
 }
 
-fn greedy_presses(order: Order) -> Int {
+pub fn greedy_presses(order: Order) -> Int {
   var left = order.wanted, count = 0
   for worth in order.worths {
     if worth > left { continue }
