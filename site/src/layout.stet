@@ -8,9 +8,9 @@ const field_top = 186.0
 const field_bottom = 468.0
 const margin = 14.0
 
-// The room that a pair takes at a scale of 1.
+// The room that a pair takes at a scale of 1, from its shadow to the outline of its ears.
 const pair_width = 66.0
-const pair_height = 40.0
+const pair_height = 42.0
 const largest_scale = 2.2
 
 // A pair's feet are at x and y.
