@@ -1,0 +1,214 @@
+// These compare the page with a plain model, which knows only the rule and the order on display.
+import random
+import test_tabs { BrowserTab, css }
+
+import ./breed { Breed }
+import ./fairs { Fair }
+import ./playing { go_to_fair, open_game, start, text_of }
+import ./reading { numbers_in }
+
+with test_tabs
+
+// The ages at which a pair has young.
+type Rule { first: Int, last: Int }
+
+fn displayed_rule(tab: BrowserTab) -> Rule {
+  said = text_of(tab, ".rule").replace("months old", "month old")
+  opening = "A pair has its first new pair at # month old"
+  if numbers_in(said, "{opening}, and then another every month") is some([first]) {
+    return Rule { first, last: Int.max_value() }
+  }
+
+  [first, last] = numbers_in(said, "{opening}, and one a month until its last at #")
+    else panic("this isn't a breeding rule: {said}")
+  Rule { first, last }
+}
+
+// The pairs there are in a month, found by following each of them from the start.
+fn Rule.head_count(self, presses: [Int], month: Int) -> Int {
+  var ages = List<Int>()
+  for now in 0..=month {
+    ages = ages.map(age => age + 1)
+    for _ in 0..ages.count(age => @first <= age <= @last) { ages.push(0) }
+    if presses.has(now) { ages.push(0) }
+  }
+
+  ages.size
+}
+
+fn figure(tab: BrowserTab, selector: Str) -> Int {
+  text_of(tab, selector).to_int() else panic("{selector} doesn't show a number")
+}
+
+type Model { rule: Rule, wanted: Int, months: Int, month: Int = 0, presses: List<Int> = [] }
+
+fn model_of(tab: BrowserTab) -> Model {
+  Model {
+    rule: displayed_rule(tab),
+    wanted: figure(tab, ".wanted strong"),
+    months: tab.count(css(".month")),
+  }
+}
+
+fn Model.at_the_fair(self, presses: [Int]) -> Int { @rule.head_count(presses, @months - 1) }
+
+// The fewest more presses that would fill the order, found by trying every total.
+fn Model.presses_to_go(self) -> Int? {
+  var fewest = Map<Int, Int>()
+  fewest[@at_the_fair(@presses)] = 0
+  for month in @month..@months {
+    if @presses.has(month) { continue }
+    worth = @at_the_fair([month])
+    for total, count in copy fewest {
+      fewest[total + worth] = min(count + 1, fewest.get(total + worth) else count + 1)
+    }
+  }
+
+  copy fewest.get(@wanted)
+}
+
+fn Model.par(self) -> Int {
+  Model { ..self, month: 0, presses: [] }.presses_to_go() else panic("the order can't be met")
+}
+
+fn Model.advice(self) -> Text {
+  surplus = @at_the_fair(@presses) - @wanted
+  if surplus > 0 {
+    return "That's {surplus} too many. Start over, or stay for the parade."
+  }
+
+  if surplus == 0 { return "That's exactly right. Hands off until the fair!" }
+  if @presses_to_go() is none {
+    return "It's too late to fill this order. Start over to try again."
+  }
+
+  "You need {-surplus} more."
+}
+
+fn Model.headline(self) -> Text {
+  surplus = @at_the_fair(@presses) - @wanted
+  if surplus > 0 { return "{surplus.with_noun("pair", "pairs")} too many" }
+  if surplus < 0 { return "{(-surplus).with_noun("pair", "pairs")} short" }
+  match @presses.size - @par() {
+    0 => "Blue ribbon!"
+    1 => "Red ribbon!"
+    else => "Yellow ribbon!"
+  }
+}
+
+fn expect_opening(tab: BrowserTab) {
+  model = model_of(tab)
+  expect figure(tab, "#par") == model.par()
+  for month, shown in tab.texts(css(".month .worth")) {
+    expect shown == "?" or shown == "{model.at_the_fair([month])}"
+  }
+
+  // The picture of the rule runs past the last change in a pair's life.
+  (rule, stages) = (model.rule, tab.texts(css(".life .stage")))
+  retires = rule.last < Int.max_value()
+  expect stages.size > if retires { rule.last + 1 } else { rule.first }
+  for age, label in tab.texts(css(".life .age")) {
+    expect label.starts_with("{age} mo") or (age == 0 and label == "Newborn")
+    expect stages[age] == match age {
+      _ if age < rule.first => "young"
+      _ if age > rule.last => "retired"
+      _ if age == stages.size - 1 => "and so on"
+      else => "+1 pair"
+    }
+  }
+}
+
+test "each fair's calendar, par and picture follow the rule that it displays" {
+  fair = Fair.all[each(0..Fair.all.size)]
+  tab = open_game()
+  go_to_fair(tab, fair.number())
+  expect figure(tab, ".wanted strong") == fair.wanted
+  expect_opening(tab)
+}
+
+test "the market's calendar, par and picture follow the rule that it displays" {
+  breed = Breed.all[each(0..Breed.all.size)]
+  tab = open_game()
+  tab.click(css("#place"))
+  tab.click(breed.title)
+  expect text_of(tab, ".rule b") == "{breed.title}."
+  expect_opening(tab)
+}
+
+type Step = press | next_month | pause | change_pace | start_over
+
+fn expect_meadow(tab: BrowserTab, model: Model) {
+  here = model.rule.head_count(model.presses, model.month)
+  expect tab.count(css(".pair")) == here
+  expect text_of(tab, "#head-count") == "{here.with_noun("pair", "pairs")} here"
+  expect figure(tab, "#promised") == model.at_the_fair(model.presses)
+  expect figure(tab, "#presses") == model.presses.size
+  expect text_of(tab, ".advice") == model.advice()
+}
+
+fn expect_parade(tab: BrowserTab, model: Model) {
+  expect text_of(tab, ".result h2") == model.headline()
+  expect tab.count(css(".pair")) == model.at_the_fair(model.presses)
+  expect tab.count(css(".family")) == model.presses.size
+  for family, month in model.presses {
+    expect tab.count(css(".pair.family-{family}")) == model.at_the_fair([month])
+    expect figure(tab, ".flag.family-{family}") == model.at_the_fair([month])
+  }
+}
+
+// Takes the steps as far as the last month, and then goes on to the fair.
+fn play_beside_model(fair: Fair, steps: [Step]) {
+  tab = open_game()
+  go_to_fair(tab, fair.number())
+  var model = model_of(tab)
+  start(tab)
+  for step in steps {
+    match step {
+      :press => {
+        tab.press("space")
+        if not model.presses.has(model.month) { model.presses.push(model.month) }
+      }
+      :next_month if model.month == model.months - 1 => break
+      :next_month => {
+        tab.press("right")
+        model.month += 1
+      }
+      :pause => tab.press("p")
+      :change_pace => tab.click(css(".before button:first-child"))
+      :start_over => {
+        tab.press("r")
+        start(tab)
+        model = Model { ..model, month: 0, presses: [] }
+      }
+    }
+
+    expect_meadow(tab, model)
+  }
+
+  for month in model.month..model.months {
+    expect_meadow(tab, Model { ..model, month })
+    tab.press("right")
+  }
+
+  expect_parade(tab, model)
+}
+
+// These are weighted so that most games reach the later months.
+const likely_steps: List<Step> = List<Step>.filled(10, :next_month)
+  + List<Step>.filled(6, :press)
+  + [:pause, :pause, :change_pace, :start_over]
+
+test "random games at every fair go as the displayed rule says" {
+  set_time_limit(120s)
+  (fair, game) = (Fair.all[each(0..Fair.all.size)], each(0..4))
+  var rng = random.new(u64(10 * fair.number() + game))
+  play_beside_model(fair, List.filled_by(40, _ => likely_steps[rng.below(likely_steps.size)]))
+}
+
+// Random steps seldom fill an order.
+test "a game that's paused and paced on its way to par still gets the blue ribbon" {
+  steps: List<Step> = [
+    :pause, :next_month, :press, :press, :change_pace, :next_month, :next_month, :press,
+  ]
+  play_beside_model(:green, steps)
+}
