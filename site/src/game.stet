@@ -34,6 +34,9 @@ pub var is_paused = false
 // How much of this month has gone, from 0 to 1.
 pub var month_gone = 0.0
 
+// No time passes in a hidden tab.
+var is_in_view = Window.is_visible()
+
 // The founding month of the family that has been picked out in the parade.
 pub var spotlit: Int? = none
 
@@ -111,21 +114,28 @@ pub fn toggle_spotlight(founded: Int) {
   @spotlit = if @spotlit == founded { none } else { some(founded) }
 }
 
+task follow_visibility {
+  loop {
+    await Window.wait_for(["visibilitychange"])
+    @is_in_view = Window.is_visible()
+  }
+}
+
 task get_ready {
-  run while @phase == :ready
+  run while @phase == :ready and @is_in_view
 
   await sleep(lead_in)
   @phase = :running
 }
 
 task turn_calendar {
-  run while @phase == :running and not @is_paused
+  run while @phase == :running and not @is_paused and @is_in_view
 
   var last_frame = await Window.next_frame()
   loop {
     now = await Window.next_frame()
 
-    // A hidden tab gets no frames, so a long gap counts as a short one, and no month is missed.
+    // If the browser stalls, the long gap counts as a short one.
     @month_gone += min(now - last_frame, 250.0) / settings.pace.month_ms
     last_frame = now
     if @month_gone >= 1.0 { end_month() }
