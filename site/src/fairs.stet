@@ -1,6 +1,6 @@
 // The season's twelve fairs, and the open market.
-import ./breed { Breed }
-import ./order { Order }
+import ./breed { Breed, family_size }
+import ./order { Order, worths_have_no_gaps }
 
 pub table Fair | title: Str        | breed: Breed | months: Size | wanted: Int {
   green        | "Village Green"   | :pisan       | 8            | 18
@@ -43,6 +43,8 @@ pub table blots(fair: Fair) -> List<Int> {
 }
 
 pub fn Fair.order(self) -> Order {
+  claim result.breed == @breed and result.months() == @months and result.wanted == @wanted
+
   Order.of(@breed, @months, @wanted)
     else panic("{@title} asks for more than its calendar can bring")
 }
@@ -61,9 +63,23 @@ table market_months(breed: Breed) -> Size {
   :angora      => 16
 }
 
-// Any luck gives an order from the middle half of what the breed can bring.
 pub fn market_order(breed: Breed, luck: Size) -> Order {
+  claim result.breed == breed
+
   months = market_months(breed)
-  most = breed.worths(months).sum()
-  Order.of(breed, months, most / 4 + luck % (most / 2)) else panic("the market asked for too many")
+  Order.of(breed, months, market_size(breed, months, luck))
+    else panic("the market asked for too many")
+}
+
+// Any luck gives an order from the middle half of what the breed can bring.
+fn market_size(breed: Breed, months: Size, luck: Size) -> Int {
+  proved require months >= 4
+
+  // These are the numbers that `Order.of` accepts.
+  claim 1 <= result <= range_list(0, months).sum(left => family_size(breed, 0, left))
+
+  worths = breed.worths(months)
+  proof worths_have_no_gaps(breed, worths)
+  most = worths.sum()
+  most / 4 + luck % (most / 2)
 }

@@ -1,5 +1,5 @@
 // The parade, in which everyone marches with their founding family.
-import ./warren { Warren }
+import ./warren { Warren, family_is_as_promised }
 
 // The members are positions in the warren's list, oldest first.
 pub data Family { key founded: Int, members: List<Int> }
@@ -15,6 +15,11 @@ pub fn families(warren: Warren) -> List<Family> {
   // That's the family of its own founders, which has nobody else, and nobody twice.
   claim every family in result { family.members == descended(warren, family.founded) }
 
+  // At the fair, each family is as large as the calendar said that its press would become.
+  claim every family in result {
+    if warren.is_last_month() { family.members.size == warren.order.worths[family.founded] }
+  }
+
   var found = List<Family>()
   for month, is_pressed in warren.pressed {
     invariant every i, pair in warren.pairs {
@@ -22,6 +27,7 @@ pub fn families(warren: Warren) -> List<Family> {
     }
 
     if is_pressed {
+      proof family_is_as_promised(warren, month)
       found.push(Family { founded: month, members: members_of(warren, month) })
     }
   }
@@ -36,6 +42,7 @@ spec fn descended(warren: Warren, founded: Int) -> [Int] {
 fn members_of(warren: Warren, founded: Int) -> List<Int> {
   claim result == descended(warren, founded)
   claim every i, pair in warren.pairs { result.has(i) == (pair.family == founded) }
+  claim result.size == warren.pairs.count(pair => pair.family == founded)
 
   var members = List<Int>()
   for i, pair in warren.pairs {

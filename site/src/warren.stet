@@ -23,6 +23,10 @@ pub type Warren {
       none => pair.born == pair.family
     }
   }
+  // Nobody was born to a pair that was too young, or had retired.
+  claim every pair in @pairs {
+    if pair.parent is some(parent) { has_litter(@order.breed, pair.born - @pairs[parent].born) }
+  }
   // Each press brought exactly one founding pair.
   claim every month, is_pressed in @pressed {
     @pairs.count(pair => pair.parent is none and pair.family == month)
@@ -30,10 +34,19 @@ pub type Warren {
   }
   // The pairs that are here will grow into just what the calendar promised for the presses.
   claim @pairs.sum(pair => at_the_fair(@order, @month, pair)) == brings(@pressed, @order.worths)
+  // So will each family, for its own press.
+  claim every month, is_pressed in @pressed {
+    @pairs.sum(pair => share_of(month, @order, @month, pair))
+      == if is_pressed { @order.worths[month] } else { 0 }
+  }
 
 // What a pair that's here in this month will have become by the fair.
 spec fn at_the_fair(order: Order, month: Int, pair: Pair) -> Int {
   family_size(order.breed, month - pair.born, order.worths.size - 1 - month)
+}
+
+spec fn share_of(family: Int, order: Order, month: Int, pair: Pair) -> Int {
+  if pair.family == family { at_the_fair(order, month, pair) } else { 0 }
 }
 
 pub fn Warren.new(order: Order) -> Warren {
@@ -85,6 +98,7 @@ fn litters(order: Order, pairs: [Pair], month: Size) -> List<Pair> {
       and child.parent is some(parent)
       and parent < pairs.size
       and child.family == pairs[parent].family
+      and has_litter(order.breed, month - pairs[parent].born)
   }
 
   claim every i, pair in pairs {
@@ -95,11 +109,21 @@ fn litters(order: Order, pairs: [Pair], month: Size) -> List<Pair> {
   claim pairs.sum(pair => at_the_fair(order, month - 1, pair))
     == (pairs + result).sum(pair => at_the_fair(order, month, pair))
 
+  claim every family in 0..order.months() {
+    pairs.sum(pair => share_of(family, order, month - 1, pair))
+      == (pairs + result).sum(pair => share_of(family, order, month, pair))
+  }
+
   var born = List<Pair>()
   for i, pair in pairs {
     invariant pairs[..i].sum(done => at_the_fair(order, month - 1, done))
       == pairs[..i].sum(done => at_the_fair(order, month, done))
         + born.sum(child => at_the_fair(order, month, child))
+    invariant every family in 0..order.months() {
+      pairs[..i].sum(done => share_of(family, order, month - 1, done))
+        == pairs[..i].sum(done => share_of(family, order, month, done))
+          + born.sum(child => share_of(family, order, month, child))
+    }
 
     if order.breed.stage_at(month - pair.born) == :breeding {
       born.push(Pair { born: month, parent: i, family: pair.family })
@@ -115,6 +139,13 @@ pub fn Warren.promised(self) -> Int {
   claim if @is_last_month() { result == @pairs.size }
 
   @order.total(@pressed)
+}
+
+pub proof fn family_is_as_promised(warren: Warren, founded: Int) {
+  require 0 <= founded < warren.pressed.size and warren.pressed[founded]
+  claim if warren.is_last_month() {
+    warren.pairs.count(pair => pair.family == founded) == warren.order.worths[founded]
+  }
 }
 
 proof fn a_press_adds_its_worth(before: [Bool], after: [Bool], worths: [Int], month: Int) {
