@@ -67,3 +67,9 @@ test "a long calendar can be followed by a short one" {
   go_to_fair(tab, 1)
   expect text_of(tab, ".month .worth") == "21 | 13 | 8 | 5 | 3 | 2 | 1 | 1"
 }
+
+test "a blot hides its worth from a screen reader too" {
+  tab = open_game()
+  go_to_fair(tab, 5)
+  expect tab.name_of(css(".calendar li:first-child .month")) == "Month 1, February, worth ?"
+}

@@ -1,6 +1,7 @@
 import test_tabs { BrowserTab, css }
 
-import ./playing { open_game, play, text_of }
+import ./fairs { Fair }
+import ./playing { go_to_fair, open_game, play, text_of }
 
 with test_tabs
 
@@ -62,4 +63,25 @@ test "an empty parade says why" {
   play(tab, [])
   expect tab.is_visible("No pairs were released, so there's nobody to march.")
   expect tab.is_visible("18 pairs short")
+}
+
+const styles: [u8] = embed "../style.css"
+
+test "with a press in every month of the longest calendar, no two families share a name or a coat" {
+  set_time_limit(120s)
+  longest = Fair.all.max_by(fair => fair.months) else panic("there are no fairs")
+  tab = open_game()
+  go_to_fair(tab, longest.number())
+  play(tab, List.filled_by(longest.months, month => month))
+  expect Set.of(tab.texts(css(".family b"))).size == longest.months
+
+  var coats = Set<Text>()
+  for family in 0..longest.months {
+    expect tab.count(css(".family.family-{family}")) == 1
+    (_, some(rest)) = styles.utf8_lossy().cut_text(".family-{family} \{ --fur: ")
+      else panic("family {family} has no coat")
+    coats.add(rest.cut(' ').0)
+  }
+
+  expect coats.size == longest.months
 }
