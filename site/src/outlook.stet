@@ -70,6 +70,8 @@ proof fn open_months_decide(warren: Warren, first_open: Int, needed: Int) {
   if is_in_reach {
     worths_have_no_gaps(warren.order.breed, worths[first_open..])
     topping_up_is_exact(warren.pressed, worths, first_open, needed)
+
+    // This is the plan that wins.
     prove could_win_by(warren, topped_up(warren.pressed, worths, first_open, needed))
   }
 }

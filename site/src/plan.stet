@@ -17,14 +17,7 @@ pub spec fn times_pressed(plan: [Bool]) -> Int {
 pub fn presses(plan: [Bool]) -> Int {
   claim result == times_pressed(plan)
 
-  proof counting_agrees(plan)
   plan.count(is_pressed => is_pressed)
-}
-
-proof fn counting_agrees(plan: [Bool]) {
-  claim plan.count(is_pressed => is_pressed) == times_pressed(plan)
-
-  if not plan.is_empty() { counting_agrees(plan[1..]) }
 }
 
 pub spec fn meets(plan: [Bool], worths: [Int], wanted: Int) -> Bool {
