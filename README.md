@@ -27,24 +27,49 @@ or Space in those months. → skips to the next month, P pauses, R starts over a
 
 - **Populations follow the breeding rule.** A press adds one newborn pair, and a second in the same
   month adds none. At each flip, every pair of breeding age has exactly one new pair, no other pair
-  has any, and nobody leaves. The head count at the fair is the sum of the pressed months' worths.
+  has any, and nobody leaves. At the fair, each family is as large as its month's worth, and the head
+  count is their sum.
 - **Every order can be met** with at most one press a month. An order that can't be met can't be
-  made, and any number from 1 up to what pressing every month would bring can be ordered.
+  made, and any number from 1 up to what pressing every month would bring can be ordered. The market
+  picks only such numbers.
 - **Par is the true minimum.** Some plan fills the order in that many presses, and none in fewer.
+  The claims count presses and pairs with functions of their own, which the code never calls.
 - **Each pair in the parade is in exactly one family.** That's its parents' family, and each family
   has one founding pair, from one press.
-- A ribbon is won just when the head count equals the order, and it's blue just when that took par.
-  Recording a ribbon never replaces a better one.
+- **The advice is right.** "You need N more" and "N too many" give the true difference. After "You
+  need N more", some choice of the months that are left wins. After "too many" or "too late", none does.
+- **A ribbon** is won just when the head count equals the order. It's blue for par, red for one press
+  more, and otherwise yellow. Recording it leaves that fair with the better of its two ribbons, and
+  every other fair as it was.
+- The fair that's chosen to open a visit has no ribbon, if any has none, and otherwise no blue one,
+  unless all are blue.
+
+**Where the proofs stop**
+
+They're about the values that the rules work out, from the ages in the table of breeds. None covers a
+view, the wording, the layout, the clock, the keys or the browser's storage, nor game.stet, which joins
+those to the rules. Nor do they say that a call returns, and doesn't panic.
+
+**Checked at run time**
+
+Each of these panics if it's broken, so that no wrong number is shown.
+
+- A count never overflows.
+- The calendar isn't flipped past its last month, and a game isn't judged before it.
+- Each of the twelve fairs asks for an order that can be made. One test also wins them all.
 
 **Only tested**
 
-- That the page shows those numbers, and draws each pair once, apart from the rest and with its own
-  family. No proof covers a view, the clock, the keys or the browser's storage.
-- That the sentence and the picture of each breed's rule match its ages, and that the tips for
-  reading blots are right.
-- That the twelve fairs and the market ask only for orders that can be made. One test wins them all.
-- The red and yellow ribbons, and the advice that an order is out of reach.
-- Counting a plan's presses, which is one line that the claims about par share with the code.
+- That the page shows the right numbers and advice, and that the sentence and the picture of each
+  breed's rule are true. A model reads the ages from that sentence, follows each pair, and is compared
+  with the page at every fair, in 48 random games. For the market, it checks each breed's first screen.
+- That the tips are right. The tests read their words, work out every blot as they say, and check
+  what they say about par against every plan.
+- That each pair is drawn once, apart from the rest and under its own family's flag. That's measured
+  in Chromium with the rabbits at rest, in the last meadow and the parade of one game for each breed,
+  on a desktop or a phone. Rabbits can cross while they move.
+- That the page records a win at the fair where it was won, and that ribbons last through a reload.
+- The clock, the keys and the rest of "Where the brief was silent".
 
 The tests play a game with the sound on, but nobody has listened to it.
 
@@ -63,11 +88,12 @@ The tests play a game with the sound on, but nobody has listened to it.
 
 | Files | What they have |
 |-|-|
-| breed, plan, order, warren, parade, judging, progress | The rules and their claims |
+| breed, plan, order, warren, parade, outlook, judging, progress | The rules and their claims |
 | fairs, words, layout | The levels, the names, and where each pair stands |
 | game, settings, keys, sound | The state, the clock and the input |
 | scene, scenery, crowd, rabbit, life_story | The picture |
 | app, calendar, controls, order_card, result_card, roll, picker, help | The rest of the page |
+| model, tips and clock (.tests) | Tests that span the page, which share playing.tests and reading.tests |
 
 It uses Stet's look, icons, dialog, shortcuts and extra/zoomable. It leaves extra/data_table, since
 the calendar, the fairs and the families are rows of buttons with nothing to sort or filter, and
