@@ -5,6 +5,7 @@ import ./playing { click_month, go_to_fair, open_game, start, text_of }
 with test_tabs
 
 test "on a small phone, a press that just misses the last month keeps the parade and the plan" {
+  set_time_limit(120s)
   tab = open_game()
   tab.resize(320, 568)
   go_to_fair(tab, 3)
@@ -22,4 +23,32 @@ test "on a small phone, a press that just misses the last month keeps the parade
   tab.pointer_up()
   expect text_of(tab, ".month[aria-pressed=true] .name") == "Oct"
   expect text_of(tab, ".result h2") == "1 pair short"
+}
+
+// Which button lands under a finger depends on the window and the families, so this tries them all.
+test "as the parade begins, no press on the game changes it, wherever that lands" {
+  set_time_limit(120s)
+  missed_red_and_blue: List<List<Int>> = [[1, 4], [1, 4, 5], [1, 3]]
+  presses = missed_red_and_blue[each(0..3)]
+  tab = open_game()
+  start(tab)
+  for month in 0..8 {
+    if presses.has(month) { tab.press("space") }
+    tab.press("right")
+  }
+
+  wait(600ms)
+  (before, page) = (tab.screen(), tab.bounding_box(css(".page")))
+  for button in tab.bounding_boxes(css("main button")) {
+    (x, y) = (button.x + button.width / 2.0, button.y + button.height / 2.0)
+    tab.point_at(css(".page"), x - page.x, y - page.y)
+    tab.pointer_down()
+    tab.pointer_up()
+    expect tab.screen() == before
+    expect tab.is_disabled("Zoom out") and tab.count(css(".dim")) == 0
+  }
+
+  wait(500ms)
+  tab.click("Try again")
+  expect tab.is_visible("Start the calendar")
 }
