@@ -40,6 +40,9 @@ main {
   gap: 0.75rem 1rem;
 }
 
+/* The parade's buttons take the big button's place, so a late press could land on any of them. */
+.parade-beginning { pointer-events: none }
+
 /* This is the card beside the meadow, which has the order and then the result. */
 .slip {
   grid-area: slip;

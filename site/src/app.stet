@@ -61,7 +61,7 @@ view Page() {
         <Icon name={icons.circle_question_mark}/>
       </button>
     </header>
-    <main>
+    <main class.parade-beginning={game.is_parade_beginning}>
       <Scene/>
       if game.verdict is some(verdict) { <ResultCard verdict={verdict}/> } else { <OrderCard/> }
       <Calendar/>

@@ -15,6 +15,9 @@ import ./warren { Warren }
 // This gives time to find the button, and keeps a double click on Start from releasing a pair.
 const lead_in = 1500ms
 
+// A press that comes this soon after the last month was meant for that month.
+const lead_out = 1s
+
 pub type Phase = planning | ready | running | parade
 
 live saved = storage.slot("progress", Progress {})
@@ -43,6 +46,7 @@ pub var spotlit: Int? = none
 pub live order = @warren.order
 pub live press_count = presses(@warren.pressed)
 pub live is_under_way = @phase == :ready or @phase == :running
+pub live is_parade_beginning = @phase == :parade and wait_for_late_presses.running
 pub live can_release = @phase == :running and not @warren.pressed[@warren.month]
 pub live verdict: Verdict? = if @phase == :parade { judge(@warren) } else { none }
 pub live families: List<Family> = if @phase == :parade { parade.families(@warren) } else { [] }
@@ -102,12 +106,19 @@ pub fn end_month() {
 
 fn hold_parade() {
   @phase = :parade
+  wait_for_late_presses()
   decision = judge(@warren)
   if @fair is some(fair) and decision is :won(ribbon) {
     @saved.change(it => it.record(fair, ribbon))
   }
 
   sound.fanfare(decision)
+}
+
+action wait_for_late_presses() {
+  restart if running
+
+  await sleep(lead_out)
 }
 
 pub fn toggle_spotlight(founded: Int) {

@@ -20,6 +20,9 @@ pub fn play(tab: BrowserTab, presses: [Int]) {
     if presses.has(month) { tab.click("Release a pair") }
     tab.click("Next month")
   }
+
+  // The parade takes no clicks in its first second.
+  wait(1100ms)
 }
 
 // The first fair is number 1.
