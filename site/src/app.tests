@@ -188,3 +188,11 @@ test "clicking at random never breaks the page" {
   start(tab)
   tab.run_random_steps(80)
 }
+
+test "on a phone that's held sideways, the first screen shows the order and the big button" {
+  tab = open_game()
+  tab.resize(915, 412)
+  tab.reload()
+  (order, button) = (tab.bounding_box(css(".wanted strong")), tab.bounding_box(css(".big")))
+  expect order.y >= 0.0 and button.y + button.height <= 412.0
+}
