@@ -84,7 +84,7 @@ main {
 .ribbon-yellow { --ribbon: #e3ac1c }
 .ribbon-missed { --ribbon: #b9ad9c }
 
-@media (max-width: 900px) {
+@media (max-width: 900px), (max-height: 640px) {
   .page { padding: 0.5rem 0.6rem 0 }
 
   main {
@@ -102,4 +102,20 @@ main {
 @media (max-width: 640px) {
   h1 { font-size: 1.05rem; line-height: 1.05 }
   .page > header > button { flex: none }
+}
+
+/* In a short window, such as a sideways phone's, the order's card scrolls and the page doesn't. */
+@media (min-width: 560px) and (max-height: 640px) {
+  .page { gap: 0.3rem; padding-top: 0.3rem }
+  h1 { font-size: 1.25rem }
+
+  main {
+    grid-template:
+      "scene slip" minmax(min-content, 1fr)
+      "calendar calendar" auto
+      "controls controls" auto / minmax(0, 1fr) clamp(21rem, 48%, 25rem);
+    gap: 0.25rem 0.5rem;
+  }
+
+  .slip:not(.result) { contain: size; min-height: 7rem; overflow-y: auto; padding-block: 0.3rem }
 }

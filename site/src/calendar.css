@@ -68,7 +68,7 @@ li { flex: 0 1 6rem; min-width: 0; margin: 0 }
   from { transform: perspective(20rem) rotateX(-80deg) }
 }
 
-@media (max-width: 900px) {
+@media (max-width: 900px), (max-height: 640px) {
   .caption { font-size: 0.75rem; line-height: 1.25; min-height: 2.5em; margin-bottom: 0.3rem }
   ol { gap: 0.3rem 0.2rem }
   .name { padding: 0; font-size: 0.65rem }
@@ -77,7 +77,12 @@ li { flex: 0 1 6rem; min-width: 0; margin: 0 }
   [aria-current] { translate: 0 -2px }
 }
 
-@media (max-width: 640px) {
+@media (width < 560px), (max-width: 640px) and (height > 640px) {
   ol { flex-wrap: wrap }
   li { flex: 0 0 calc(100% / var(--across) - 0.2rem) }
+}
+
+@media (min-width: 560px) and (max-height: 640px) {
+  .caption { min-height: 0 }
+  .worth { font-size: 1rem; line-height: 1.8rem }
 }

@@ -19,7 +19,7 @@
 
 .big:active, .big[aria-disabled="true"] { translate: 0 3px; box-shadow: none }
 
-@media (max-width: 900px) {
+@media (max-width: 900px), (max-height: 640px) {
   .controls {
     position: sticky;
     bottom: 0;
@@ -32,9 +32,15 @@
   .row { flex-wrap: nowrap; gap: 0.25rem }
 }
 
-/* On a phone, the big button has a row of its own. */
-@media (max-width: 640px) {
+/* On an upright phone, the big button has a row of its own. */
+@media (width < 560px), (max-width: 640px) and (height > 640px) {
   .controls { grid-template-columns: 1fr 1fr; gap: 0.35rem 0.25rem }
   .row button { flex: 1; gap: 0.2rem; min-width: 0; padding-inline: 0.2rem; font-size: 0.72rem; white-space: nowrap }
   .big { grid-area: 2 / 1 / 3 / 3; height: 3rem }
+}
+
+@media (min-width: 560px) and (max-height: 640px) {
+  .controls { grid-template-columns: auto minmax(0, 20rem) auto; justify-content: center; min-height: 0 }
+  .row button { gap: 0.2rem; padding-inline: 0.4rem; font-size: 0.72rem; white-space: nowrap }
+  .big { height: 2.5rem; font-size: 1.1rem }
 }

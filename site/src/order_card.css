@@ -31,7 +31,7 @@ dd { margin: 0; font: 700 1.6rem var(--font-heading) }
 .good { background: light-dark(#e1f3d8, #23391f); color: var(--good); font-weight: 700 }
 .bad { background: light-dark(#fce0d9, #45231d); color: light-dark(#9c2617, #ffb4a8); font-weight: 700 }
 
-@media (max-width: 900px) {
+@media (max-width: 900px), (max-height: 540px) {
   .slip { display: grid; grid-template-columns: 1fr 1.25fr; align-items: center }
   .wanted { font-size: 0.85rem; line-height: 1.2 }
   .wanted strong { display: inline; font-size: 2.2rem }

@@ -38,7 +38,13 @@ svg { display: block; width: 100cqw; height: 100cqh; overflow: visible }
   translate: -50%;
 }
 
-@media (max-width: 640px) {
+@media (max-width: 640px), (max-height: 640px) {
   .today { inset: 0.4rem auto auto 0.4rem; min-width: 6rem; padding-bottom: 0.15rem; font-size: 0.72rem; line-height: 1.3 }
   .today strong { margin-bottom: 0.15rem; padding-block: 0.05rem; font-size: 0.95rem }
+}
+
+/* The frame is small here, so Paused keeps off the leaf, and the zoom buttons off the flags. */
+@media (min-width: 560px) and (max-height: 640px) {
+  .paused { inset: 0.4rem 0.4rem auto auto; font-size: 0.9rem; translate: none }
+  .parade { min-height: 13rem }
 }

@@ -7,7 +7,7 @@ with test_tabs
 
 const upright: List<(Int, Int)> = [(320, 568), (375, 553), (390, 844), (768, 1024)]
 const sideways: List<(Int, Int)> = [(568, 320), (640, 360), (667, 331), (844, 390), (932, 430)]
-const desktops: List<(Int, Int)> = [(960, 540), (1280, 561), (1366, 625)]
+const desktops: List<(Int, Int)> = [(960, 540), (1280, 561), (1366, 625), (1280, 641)]
 
 fn expect_playable(tab: BrowserTab, height: Int) {
   expect not tab.overflows_horizontally(css("html, .worth, .big"))
