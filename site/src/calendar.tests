@@ -73,3 +73,10 @@ test "a blot hides its worth from a screen reader too" {
   go_to_fair(tab, 5)
   expect tab.name_of(css(".calendar li:first-child .month")) == "Month 1, February, worth ?"
 }
+
+test "choosing the fair that's already open keeps the pencil marks" {
+  tab = open_game()
+  click_month(tab, 1)
+  go_to_fair(tab, 1)
+  expect marked(tab) == "Apr"
+}
