@@ -80,3 +80,47 @@ test "choosing the fair that's already open keeps the pencil marks" {
   go_to_fair(tab, 1)
   expect marked(tab) == "Apr"
 }
+
+type Step = pencil(u8) | choose(is_first: Bool) | close_picker | read_help | start_over | try_again
+type Steps = List<Step> where it.size <= 10
+
+test "a plan changes only by penciling, or with the order" (steps: Steps) {
+  set_time_limit(120s)
+  tab = open_game()
+  tab.set_frame_rate(4)
+  var fair = 1, marks = Set<Int>()
+  for step in steps {
+    match step {
+      :pencil(luck) => {
+        month = Int(luck) % 8
+        click_month(tab, month)
+        if marks.swap_remove(month) is false { marks.add(month) }
+      }
+      :choose(is_first) => {
+        chosen = if is_first { 1 } else { 2 }
+        go_to_fair(tab, chosen)
+        if chosen != fair { marks.clear() }
+        fair = chosen
+      }
+      :close_picker => {
+        tab.click(css("#place"))
+        tab.click("Close")
+      }
+      :read_help => {
+        tab.click("How to play")
+        tab.click("Got it")
+      }
+      :start_over => {
+        tab.click("Start the calendar")
+        tab.press("r")
+      }
+      :try_again => {
+        play(tab, [7])
+        tab.click("Try again")
+      }
+    }
+
+    names = tab.texts(css(".month .name"))
+    expect marked(tab) == marks.keys().sorted().map(month => copy names[month]).join(" | ")
+  }
+}
