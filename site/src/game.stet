@@ -69,7 +69,7 @@ pub fn go_to_market(breed: Breed) {
 }
 
 fn take_order(next: Order) {
-  @penciled = List.filled(next.months(), false)
+  if next != @order { @penciled = List.filled(next.months(), false) }
   set_out(next)
 }
 
