@@ -1,0 +1,35 @@
+import test_tabs { css }
+
+import ./playing { medals, open_game, play }
+
+with test_tabs
+
+const styles: [u8] = embed "../style.css"
+
+// The selectors of the rules in style.css that set one of these.
+fn selectors_setting(properties: [Text]) -> List<Text> {
+  var found = List<Text>()
+  for rule in styles.utf8_lossy().split('}') {
+    (head, some(body)) = rule.cut_last('{') else continue
+    selector = head.lines().last() else panic("a rule has no selector")
+    if not selector.starts_with("@") and properties.any(name => body.contains(name)) {
+      found.push(selector.trim())
+    }
+  }
+
+  found
+}
+
+// A test can't read an element's colors, so this asks which of our rules reach it.
+test "a ribbon that can't be saved gets a notice, which keeps its own colors" {
+  tab = open_game()
+  tab.set_storage_full(true)
+  play(tab, [1, 3])
+  expect tab.has_text(css("#notices"), "couldn't be saved")
+  tab.hover("Dismiss")
+  ours = selectors_setting(["background"])
+  expect ours.any(selector => tab.count(css("main button:is({selector})")) > 0)
+  expect ours.filter(selector => tab.count(css("#notices button:is({selector})")) > 0) == []
+  tab.click("Dismiss")
+  expect medals(tab)[0] == "Blue ribbon"
+}
