@@ -27,9 +27,10 @@ test "a ribbon that can't be saved gets a notice, which keeps its own colors" {
   play(tab, [1, 3])
   expect tab.has_text(css("#notices"), "couldn't be saved")
   tab.hover("Dismiss")
-  ours = selectors_setting(["background"])
+  notice = ":is(#notices, #notices *)"
+  ours = selectors_setting(["background", "color", "opacity"])
   expect ours.any(selector => tab.count(css("main button:is({selector})")) > 0)
-  expect ours.filter(selector => tab.count(css("#notices button:is({selector})")) > 0) == []
+  expect ours.filter(selector => tab.count(css("{notice}:is({selector})")) > 0) == []
   tab.click("Dismiss")
   expect medals(tab)[0] == "Blue ribbon"
 }
