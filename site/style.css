@@ -15,8 +15,9 @@
 
 html, body { background: var(--paper) }
 
-button:not(.primary, .plain, .ghost) { background: var(--button) }
-button:not(.primary, .plain, .ghost):enabled:hover { background: var(--edge) }
+/* A notice has colors of its own, and its words can't be read on ours. */
+button:not(.primary, .plain, .ghost, :where(#notices *)) { background: var(--button) }
+button:not(.primary, .plain, .ghost, :where(#notices *)):enabled:hover { background: var(--edge) }
 
 .page {
   display: grid;
