@@ -1,3 +1,4 @@
+import random
 import test_tabs { BrowserTab, css }
 
 import ./playing { open_game, click_month, go_to_fair, play, start, text_of }
@@ -81,23 +82,23 @@ test "choosing the fair that's already open keeps the pencil marks" {
   expect marked(tab) == "Apr"
 }
 
-type Step = pencil(u8) | choose(is_first: Bool) | close_picker | read_help | start_over | try_again
-type Steps = List<Step> where it.size <= 10
+type Step = pencil | choose | close_picker | read_help | start_over | try_again
 
-test "a plan changes only by penciling, or with the order" (steps: Steps) {
+test "a plan changes only by penciling, or with the order" {
   set_time_limit(120s)
   tab = open_game()
   tab.set_frame_rate(4)
   var fair = 1, marks = Set<Int>()
-  for step in steps {
-    match step {
-      :pencil(luck) => {
-        month = Int(luck) % 8
+  var rng = random.new(u64(each(0..6)))
+  for _ in 0..30 {
+    match Step.all[rng.below(Step.all.size)] {
+      :pencil => {
+        month: Int = rng.below(8)
         click_month(tab, month)
-        if marks.swap_remove(month) is false { marks.add(month) }
+        if not marks.swap_remove(month) { marks.add(month) }
       }
-      :choose(is_first) => {
-        chosen = if is_first { 1 } else { 2 }
+      :choose => {
+        chosen: Int = 1 + rng.below(2)
         go_to_fair(tab, chosen)
         if chosen != fair { marks.clear() }
         fair = chosen
