@@ -28,6 +28,12 @@ test "the market has an order for any luck" (breed: Breed, luck: Size) {
   expect order.breed == breed and 90 <= order.wanted <= 460
 }
 
+test "the market's order depends on the luck" {
+  breed = Breed.all[each(0..Breed.all.size)]
+  sizes = List.filled_by(100, luck => market_order(breed, Size(luck)).wanted)
+  expect Set.of(sizes).size == 100
+}
+
 test "each tip's way to read a blot gives the right answer" {
   fair = Fair.all[each(0..12)]
   for month in blots(fair) {

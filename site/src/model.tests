@@ -157,9 +157,7 @@ fn expect_parade(tab: BrowserTab, model: Model) {
 }
 
 // Takes the steps as far as the last month, and then goes on to the fair.
-fn play_beside_model(fair: Fair, steps: [Step]) {
-  tab = open_game()
-  go_to_fair(tab, fair.number())
+fn play_beside_model(tab: BrowserTab, steps: [Step]) {
   var model = model_of(tab)
   start(tab)
   for step in steps {
@@ -198,11 +196,26 @@ const likely_steps: List<Step> = List<Step>.filled(10, :next_month)
   + List<Step>.filled(6, :press)
   + [:pause, :pause, :change_pace, :start_over]
 
+fn random_steps(seed: Int) -> List<Step> {
+  var rng = random.new(u64(seed))
+  List.filled_by(40, _ => likely_steps[rng.below(likely_steps.size)])
+}
+
 test "random games at every fair go as the displayed rule says" {
   set_time_limit(120s)
   (fair, game) = (Fair.all[each(0..Fair.all.size)], each(0..4))
-  var rng = random.new(u64(10 * fair.number() + game))
-  play_beside_model(fair, List.filled_by(40, _ => likely_steps[rng.below(likely_steps.size)]))
+  tab = open_game()
+  go_to_fair(tab, fair.number())
+  play_beside_model(tab, random_steps(10 * fair.number() + game))
+}
+
+test "a random game with each breed at the market goes as the displayed rule says" {
+  set_time_limit(120s)
+  breed = Breed.all[each(0..Breed.all.size)]
+  tab = open_game()
+  tab.click(css("#place"))
+  tab.click(breed.title)
+  play_beside_model(tab, random_steps(Int(breed)))
 }
 
 // Random steps seldom fill an order.
@@ -210,5 +223,5 @@ test "a game that's paused and paced on its way to par still gets the blue ribbo
   steps: List<Step> = [
     :pause, :next_month, :press, :press, :change_pace, :next_month, :next_month, :press,
   ]
-  play_beside_model(:green, steps)
+  play_beside_model(open_game(), steps)
 }

@@ -109,4 +109,8 @@ test "the open market has an order for the chosen breed, and gives no fair a rib
   play(tab, List.filled_by(9, month => month).filter(month => ((wanted >> (8 - month)) & 1) == 1))
   expect tab.is_visible("Blue ribbon!") and tab.is_visible("Surprise order")
   expect tab.stored(:local, "progress") is none
+
+  // The next order is a new one, for the same breed.
+  tab.click("Surprise order")
+  expect text_of(tab, ".rule b") == "Quicksilver." and text_of(tab, ".wanted strong") != "{wanted}"
 }
