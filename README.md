@@ -48,7 +48,7 @@ or Space in those months. → skips to the next month, P pauses, R starts over a
 
 They're about the values that the rules work out, from the ages in the table of breeds. None covers a
 view, the wording, the layout, the clock, the keys or the browser's storage, nor game.stet, which joins
-those to the rules. Nor do they say that a call returns, and doesn't panic.
+those to the rules. They don't rule out a panic or a hang.
 
 **Checked at run time**
 
@@ -62,12 +62,15 @@ Each of these panics if it's broken, so that no wrong number is shown.
 
 - That the page shows the right numbers and advice, and that the sentence and the picture of each
   breed's rule are true. A model reads the ages from that sentence, follows each pair, and is compared
-  with the page at every fair, in 48 random games. For the market, it checks each breed's first screen.
+  with the page in 54 random games, at every fair and with each breed at the market.
+- That the market's orders vary.
 - That the tips are right. The tests read their words, work out every blot as they say, and check
   what they say about par against every plan.
 - That each pair is drawn once, apart from the rest and under its own family's flag. That's measured
   in Chromium with the rabbits at rest, in the last meadow and the parade of one game for each breed,
   on a desktop or a phone. Rabbits can cross while they move.
+- That the order, par, the months and the buttons are in sight together, in 13 sizes of window. On a
+  small phone, you may have to scroll to the advice and the breed's rule.
 - That the page records a win at the fair where it was won, and that ribbons last through a reload.
 - The clock, the keys and the rest of "Where the brief was silent".
 
@@ -80,9 +83,13 @@ The tests play a game with the sound on, but nobody has listened to it.
 - A retired pair stops breeding, but is still counted. A press can't be taken back.
 - A month lasts 5, 3 or 1.5 seconds, by the pace. Neither the pace nor pausing affects a ribbon, and
   you can press while paused. A dialog pauses the game, and no time passes in a hidden tab.
+- Space counts when it goes down, and a click or a tap when it's let go. The parade ignores clicks and
+  taps for its first second, since they were meant for the last month.
+- Pencil marks last until the order changes, "Show me par" replaces them, or the page is reloaded.
 - Every fair is open from the start. The browser keeps each one's best ribbon, even one won after
   "Show me par", along with the pace and the sound. It doesn't keep a game that's under way, or
-  anything from the market.
+  anything from the market. If it can't save, a notice says so. If the saved ribbons can't be read,
+  the season starts afresh.
 
 ## The code, in site/src
 
@@ -93,7 +100,7 @@ The tests play a game with the sound on, but nobody has listened to it.
 | game, settings, keys, sound | The state, the clock and the input |
 | scene, scenery, crowd, rabbit, life_story | The picture |
 | app, calendar, controls, order_card, result_card, roll, picker, help | The rest of the page |
-| model, tips and clock (.tests) | Tests that span the page, which share playing.tests and reading.tests |
+| model, tips, clock, windows and notice (.tests) | Tests that span the page, which share playing.tests and reading.tests |
 
 It uses Stet's look, icons, dialog, shortcuts and extra/zoomable. It leaves extra/data_table, since
 the calendar, the fairs and the families are rows of buttons with nothing to sort or filter, and
