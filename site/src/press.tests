@@ -1,4 +1,5 @@
 // A press counts when it goes down, in the month that's showing then.
+import random
 import test_tabs { BrowserTab, css, wait }
 
 import ./playing { open_game, start, text_of, this_month }
@@ -87,4 +88,138 @@ test "holding Enter down releases only one pair" {
   tab.key_repeat("enter")
   tab.key_up("enter")
   expect this_month(tab) == "Apr" and released(tab) == "Mar"
+}
+
+test "a press on next month's leaf releases nothing, even if it comes up in that month" {
+  pointer = each(Pointer.mouse, Pointer.finger)
+  tab = open_still_game()
+  start(tab)
+  put_down(tab, pointer, ".calendar li:nth-child(2)")
+  tab.press("right")
+  lift(tab, pointer)
+  expect this_month(tab) == "Apr" and released(tab) == ""
+}
+
+test "starting and penciling wait for the press to be let go, and then it releases nothing" {
+  set_time_limit(120s)
+  (pointer, target) =
+    (each(Pointer.mouse, Pointer.finger), each(big_button, "li:first-child .month"))
+  tab = open_still_game()
+  before = tab.screen()
+  put_down(tab, pointer, target)
+  expect tab.screen() == before
+  lift(tab, pointer)
+  expect tab.is_visible("Get ready…") == (target == big_button)
+  expect tab.count(css(".month[aria-pressed=true]")) == if target == big_button { 0 } else { 1 }
+
+  // This time the game begins under it.
+  tab.press("r")
+  put_down(tab, pointer, target)
+  tab.press_in(css(big_button), "enter")
+  wait(2s)
+  lift(tab, pointer)
+  expect this_month(tab) == "Mar" and released(tab) == ""
+}
+
+test "a finger that presses doesn't scroll the page, as one before the start does" {
+  set_time_limit(120s)
+  (is_started, target) = each((true, big_button), (true, todays_leaf), (false, big_button))
+  tab = open_still_game()
+  tab.resize(320, 400)
+  if is_started { start(tab) }
+  top = tab.bounding_box(css("h1")).y
+  put_down(tab, :finger, target)
+  tab.finger_move(css(target), 10.0, -120.0)
+  tab.finger_up()
+  expect (tab.bounding_box(css("h1")).y == top) == is_started
+  expect released(tab) == if is_started { "Mar" } else { "" }
+}
+
+type Step =
+  | pointer_down
+  | slide
+  | pointer_up
+  | space_down
+  | space_up
+  | enter
+  | spoken_click
+  | right_click
+  | pass_time
+  | skip
+  | start_over
+
+// These are weighted so that many presses outlast their month, and some their game.
+const likely_steps: List<Step> =
+  Step.all.list() + [:pointer_down, :pointer_up, :pass_time, :skip, :skip]
+
+// What's being held down, and the months that were showing when a press went down.
+type Player { pointer: Pointer? = none, holds_space: Bool = false, months: List<Text> = [] }
+
+fn Player.count_press(edit self, tab: BrowserTab) {
+  month = this_month(tab)
+  if month != "" and not @months.has(month) { @months.push(month) }
+}
+
+fn Player.take_step(edit self, tab: BrowserTab, step: Step, pointer: Pointer, target: Str) {
+  is_in_game = tab.is_visible(css(".today"))
+  before = tab.screen()
+  match step {
+    :pointer_down if is_in_game and @pointer is none => {
+      @count_press(tab)
+      @pointer = pointer
+      put_down(tab, pointer, target)
+    }
+    :space_down if is_in_game and not @holds_space => {
+      @count_press(tab)
+      @holds_space = true
+      tab.key_down("space")
+    }
+    :enter if is_in_game => {
+      @count_press(tab)
+      tab.press_in(css(target), "enter")
+    }
+    :spoken_click if is_in_game and @pointer is none => {
+      @count_press(tab)
+      tab.fire_event(css(target), "click")
+    }
+    :right_click if is_in_game and @pointer is none => tab.right_click(css(target))
+    :slide if @pointer == :mouse => tab.point_at(css(".scene"), 50.0, 200.0)
+    :slide if @pointer == :finger => tab.finger_move(css(".scene"), 50.0, 200.0)
+    :pointer_up if @pointer is some(held) => {
+      lift(tab, held)
+      @pointer = none
+    }
+    :space_up if @holds_space => {
+      tab.key_up("space")
+      @holds_space = false
+    }
+    :pass_time => wait(2s)
+    :skip => tab.press("right")
+    :start_over if tab.is_visible("Start the calendar") => tab.press_in(css(big_button), "enter")
+    :start_over => {
+      tab.press("r")
+      @months = []
+    }
+    else => return
+  }
+
+  if step is :slide | :pointer_up | :space_up | :right_click { expect tab.screen() == before }
+}
+
+test "however presses are held and mixed, each releases just the month that it went down in" {
+  set_time_limit(120s)
+  var rng = random.new(u64(each(0..12))), player = Player {}
+  tab = open_still_game()
+  start(tab)
+  for _ in 0..70 {
+    target = if rng.below(2) == 0 and this_month(tab) != "" { todays_leaf } else { big_button }
+    step = if tab.is_visible("Start the calendar") and rng.below(2) == 0 {
+      Step.start_over
+    } else {
+      likely_steps[rng.below(likely_steps.size)]
+    }
+
+    player.take_step(tab, step, Pointer.all[rng.below(2)], target)
+    expect released(tab) == player.months.join(" | ")
+  }
 }
