@@ -83,8 +83,13 @@ The tests play a game with the sound on, but nobody has listened to it.
 - A retired pair stops breeding, but is still counted. A press can't be taken back.
 - A month lasts 5, 3 or 1.5 seconds, by the pace. Neither the pace nor pausing affects a ribbon, and
   you can press while paused. A dialog pauses the game, and no time passes in a hidden tab.
-- Space counts when it goes down, and a click or a tap when it's let go. The parade ignores clicks and
-  taps for its first second, since they were meant for the last month.
+- A press counts when it goes down, whether it's Space, or the main mouse button or a finger on the big
+  button or this month's leaf. It releases at most one pair, and only in that month, so one that goes
+  down before the first month releases nothing. Holding it, sliding it and letting it go do nothing
+  more, and the finger doesn't scroll the page. If a busy page hears of a press only after its month
+  has ended, it's dropped. Enter and a screen reader's click release a pair too.
+- Starting the calendar and penciling take an ordinary click. The parade ignores clicks and taps for
+  its first second, since they were meant for the last month.
 - Pencil marks last until the order changes, "Show me par" replaces them, or the page is reloaded.
 - Every fair is open from the start. The browser keeps each one's best ribbon, even one won after
   "Show me par", along with the pace and the sound. It doesn't keep a game that's under way, or
@@ -97,7 +102,7 @@ The tests play a game with the sound on, but nobody has listened to it.
 |-|-|
 | breed, plan, order, warren, parade, outlook, judging, progress | The rules and their claims |
 | fairs, words, layout | The levels, the names, and where each pair stands |
-| game, settings, keys, sound | The state, the clock and the input |
+| game, settings, keys, press, sound | The state, the clock and the input |
 | scene, scenery, crowd, rabbit, life_story | The picture |
 | app, calendar, controls, order_card, result_card, roll, picker, help | The rest of the page |
 | model, tips, clock, windows and notice (.tests) | Tests that span the page, which share playing.tests and reading.tests |

@@ -1,6 +1,7 @@
 // The calendar, with what a press is worth in each month. Before the start, it takes pencil marks.
 import ./fairs { blots }
 import ./game
+import ./press { PressButton }
 import ./words
 
 live blotted = if game.fair is some(fair) { blots(fair) } else { [] }
@@ -51,7 +52,7 @@ view Month(month: Int) {
   live is_now = game.phase == :running and month == game.warren.month
   live is_pressed = game.warren.pressed[month]
 
-  <button
+  <PressButton
     class="plain month family-{game.family_number(month)}"
     class.past={is_past(month)}
     class.pressed={@is_pressed}
@@ -59,12 +60,13 @@ view Month(month: Int) {
     aria-current={if @is_now { "date" } else { none }}
     aria-pressed={game.penciled[month]}
     disabled={not (game.phase == :planning or @is_now)}
-    on.click={if @is_now { game.release() } else { game.toggle_pencil(month) }}
+    is_in_play={@is_now}
+    on.choose={game.toggle_pencil(month)}
   >
     <span class="name">{@name.first_bytes(3)}</span>
     <span class="worth" class.blot={is_hidden(month)}>{shown_worth(month)}</span>
     if @is_now { <Sand/> }
-  </button>
+  </PressButton>
 }
 
 // This is a view of its own, since it's the only thing that changes in every frame.

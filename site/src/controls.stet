@@ -2,6 +2,7 @@
 import icons { Icon }
 
 import ./game
+import ./press { PressButton }
 import ./settings
 
 pub view Controls() {
@@ -42,12 +43,13 @@ view BigButton() {
     else => "Released!"
   }
 
-  <button
+  <PressButton
     class="primary big"
     autofocus={@is_planning}
     aria-disabled={not (@is_planning or game.can_release)}
-    on.click={if @is_planning { game.start() } else { game.release() }}
+    is_in_play={game.is_under_way}
+    on.choose={game.start()}
   >
     {@label}
-  </button>
+  </PressButton>
 }

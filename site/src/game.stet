@@ -1,4 +1,5 @@
 // The game that's being played, and the clock that turns its calendar.
+import browser
 import storage
 
 import ./breed { Breed }
@@ -36,6 +37,9 @@ pub var is_paused = false
 
 // How much of this month has gone, from 0 to 1.
 pub var month_gone = 0.0
+
+// When this month began, on the clock that stamps events.
+var month_began = 0.0
 
 // No time passes in a hidden tab.
 var is_in_view = Window.is_visible()
@@ -92,7 +96,9 @@ fn set_out(next: Order) {
 
 pub fn set_paused(pauses: Bool) { @is_paused = pauses and @is_under_way }
 
-pub fn release() {
+// A busy page may hear of a press only after the month that it went down in has ended.
+pub fn release(went_down: F64) {
+  if went_down < @month_began { return }
   if @phase == :running and @warren.release() { sound.announce(family_number(@warren.month)) }
 }
 
@@ -101,6 +107,7 @@ pub fn end_month() {
   @month_gone = 0.0
   if @warren.is_last_month() { return hold_parade() }
   @warren.flip()
+  @month_began = window.performance.now()
   sound.tick()
 }
 
@@ -137,6 +144,7 @@ task get_ready {
 
   await sleep(lead_in)
   @phase = :running
+  @month_began = window.performance.now()
 }
 
 task turn_calendar {

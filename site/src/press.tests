@@ -29,7 +29,7 @@ fn released(tab: BrowserTab) -> Text { text_of(tab, ".month.pressed .name") }
 fn open_still_game() -> BrowserTab {
   tab = open_game()
   tab.set_reduced_motion(true)
-  tab.set_frame_rate(10)
+  tab.set_frame_rate(5)
   tab
 }
 
@@ -162,8 +162,13 @@ fn Player.count_press(edit self, tab: BrowserTab) {
 
 fn Player.take_step(edit self, tab: BrowserTab, step: Step, pointer: Pointer, target: Str) {
   is_in_game = tab.is_visible(css(".today"))
-  before = tab.screen()
+  changes_nothing = step is :slide | :pointer_up | :space_up | :right_click
+  before = if changes_nothing { tab.screen() } else { "" }
   match step {
+    :skip | :pass_time if tab.is_visible("Start the calendar") => {
+      tab.press_in(css(big_button), "enter")
+      wait(if step == :skip { 1600ms } else { 1s })
+    }
     :pointer_down if is_in_game and @pointer is none => {
       @count_press(tab)
       @pointer = pointer
@@ -195,7 +200,6 @@ fn Player.take_step(edit self, tab: BrowserTab, step: Step, pointer: Pointer, ta
     }
     :pass_time => wait(2s)
     :skip => tab.press("right")
-    :start_over if tab.is_visible("Start the calendar") => tab.press_in(css(big_button), "enter")
     :start_over => {
       tab.press("r")
       @months = []
@@ -203,7 +207,7 @@ fn Player.take_step(edit self, tab: BrowserTab, step: Step, pointer: Pointer, ta
     else => return
   }
 
-  if step is :slide | :pointer_up | :space_up | :right_click { expect tab.screen() == before }
+  if changes_nothing { expect tab.screen() == before }
 }
 
 test "however presses are held and mixed, each releases just the month that it went down in" {
@@ -213,13 +217,18 @@ test "however presses are held and mixed, each releases just the month that it w
   start(tab)
   for _ in 0..70 {
     target = if rng.below(2) == 0 and this_month(tab) != "" { todays_leaf } else { big_button }
-    step = if tab.is_visible("Start the calendar") and rng.below(2) == 0 {
-      Step.start_over
-    } else {
-      likely_steps[rng.below(likely_steps.size)]
-    }
-
+    step = likely_steps[rng.below(likely_steps.size)]
     player.take_step(tab, step, Pointer.all[rng.below(2)], target)
     expect released(tab) == player.months.join(" | ")
   }
+}
+
+test "letting go of Space releases nothing, even while the mouse holds the button down" {
+  tab = open_still_game()
+  start(tab)
+  tab.key_down("space")
+  put_down(tab, :mouse, big_button)
+  wait(4s)
+  tab.key_up("space")
+  expect this_month(tab) == "Apr" and released(tab) == "Mar"
 }

@@ -1,0 +1,54 @@
+// The buttons that release a pair. A mouse or a finger presses one as it goes down.
+import ./game
+
+// A pointer's click comes within this many milliseconds of its coming up.
+const click_delay = 500.0
+
+// What a pointer was doing when it went down, which doesn't change while it's held.
+type Intent = choosing | pressing | nothing
+
+// While `is_in_play`, a press releases a pair. Before the start, a click sends `on.choose`.
+pub view PressButton(is_in_play: Bool, on.choose, children: view(), ...button) {
+  var intent = Intent.nothing
+  var click_due_by = 0.0
+
+  fn go_down(event: PointerEvent) {
+    if event.button != 0 { return }
+    @intent = if is_in_play {
+      :pressing
+    } else if game.phase == :planning {
+      :choosing
+    } else {
+      :nothing
+    }
+
+    if is_in_play { game.release(event.time_stamp) }
+  }
+
+  fn come_up(event: PointerEvent) {
+    is_prevented = event.touch and @intent == :pressing
+    if event.button == 0 and not is_prevented { @click_due_by = event.time_stamp + click_delay }
+  }
+
+  // A screen reader's click may have a count, as a pointer's does, but nothing came up before it.
+  fn click(event: PointerEvent) {
+    is_from_pointer = event.click_count > 0 and event.time_stamp < @click_due_by
+    @click_due_by = 0.0
+    if is_from_pointer and (is_in_play or @intent != :choosing) { return }
+    if is_in_play { game.release(event.time_stamp) } else { on.choose() }
+  }
+
+  // A touch that's prevented can't click what the parade has put under the finger. Space is the
+  // page's shortcut, and mustn't click the button too as it comes up.
+  <button
+    ...
+    style.touch-action={if is_in_play { "none" } else { none }}
+    on.pointerdown={go_down(event)}
+    on.touchstart={if is_in_play { event.prevent_default() }}
+    on.pointerup={come_up(event)}
+    on.keyup={if is_in_play and event.key == " " { event.prevent_default() }}
+    on.click={click(event)}
+  >
+    children()
+  </button>
+}
