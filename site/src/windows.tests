@@ -1,11 +1,12 @@
 // The calendar doesn't wait for anyone to scroll, so a game has to fit its window.
-import test_tabs { BrowserTab, css }
+import test_tabs { BrowserTab, css, open_blank_tab }
 
-import ./playing { go_to_fair, open_game, start, text_of }
+import ./fairs { Fair }
+import ./playing { click_month, go_to_fair, open_game, start, text_of }
 
 with test_tabs
 
-const upright: List<(Int, Int)> = [(320, 568), (375, 553), (390, 844), (768, 1024)]
+const upright: List<(Int, Int)> = [(320, 568), (360, 640), (375, 553), (390, 844), (768, 1024)]
 const sideways: List<(Int, Int)> = [(568, 320), (640, 360), (667, 331), (844, 390), (932, 430)]
 const desktops: List<(Int, Int)> = [(960, 540), (1280, 561), (1366, 625), (1280, 641)]
 
@@ -62,4 +63,62 @@ test "at 320 wide, the page keeps its right margin" {
   go_to_fair(tab, 12)
   last = tab.bounding_box("Next month")
   expect last.x + last.width <= 312.0 and not tab.overflows_horizontally("Next month")
+}
+
+// All that a player acts on is whole, and is inside both of the page's margins.
+fn expect_advised(tab: BrowserTab, width: Int, height: Int) {
+  expect_playable(tab, height)
+  (advice, controls) = (tab.bounding_box(css(".advice")), tab.bounding_box(css(".controls")))
+  expect advice.y + advice.height <= controls.y
+  expect not tab.overflows_horizontally(css(".slip, .advice, .controls button"))
+  for box in tab.bounding_boxes(css("header > *, main > *, .month, .controls button")) {
+    expect box.y >= 0.0 and box.x >= 8.0 and box.x + box.width <= F64(width) - 8.0
+  }
+
+  // There's still a meadow to watch.
+  expect tab.bounding_box(css(".scene")).height >= 80.0
+}
+
+test "every upright window shows each tip and each kind of advice whole, with no scrolling" {
+  set_time_limit(120s)
+  (width, height) = upright[each(0..upright.size)]
+  tab = open_blank_tab()
+
+  // A touch screen has larger buttons.
+  if each(false, true) { tab.add_touch_screen() }
+  tab.store(:local, "settings", `{"has_sound": false}`)
+  tab.set_reduced_motion(true)
+  tab.set_frame_rate(10)
+  tab.resize(width, height)
+  tab.visit("/")
+  tab.click(css("#place"))
+  tab.click("Grand Angora")
+  expect_advised(tab, width, height)
+  for fair in Fair.all {
+    go_to_fair(tab, fair.number())
+    expect_advised(tab, width, height)
+  }
+
+  // The longest sum takes more lines than the caption that it replaces.
+  for month in 0..16 { click_month(tab, month) }
+  expect_advised(tab, width, height)
+
+  games: List<(List<Int>, Text)> = [
+    ([0], "You need"),
+    ([0, 2, 4, 6, 8], "exactly right"),
+    ([0, 1, 2, 3, 4, 5, 6], "too many"),
+    ([8], "too late"),
+  ]
+  for (presses, advice) in games {
+    start(tab)
+    tab.press("p")
+    for month in 0..=presses[presses.size - 1] {
+      if month > 0 { tab.press("right") }
+      if presses.has(month) { tab.press("space") }
+    }
+
+    expect tab.has_text(css(".advice"), advice)
+    expect_advised(tab, width, height)
+    tab.press("r")
+  }
 }
