@@ -69,8 +69,9 @@ Each of these panics if it's broken, so that no wrong number is shown.
 - That each pair is drawn once, apart from the rest and under its own family's flag. That's measured
   in Chromium with the rabbits at rest, in the last meadow and the parade of one game for each breed,
   on a desktop or a phone. Rabbits can cross while they move.
-- That the order, par, the months and the buttons are in sight together, in 13 sizes of window. On a
-  small phone, you may have to scroll to the advice and the breed's rule.
+- That the order, par, the months and the buttons are in sight together, in 14 sizes of window. In
+  the five upright ones, so is the whole of each tip and each kind of advice, and the meadow shrinks to
+  make room. You may have to scroll to the breed's rule, and on a sideways phone to the advice.
 - That the page records a win at the fair where it was won, and that ribbons last through a reload.
 - The clock, the keys and the rest of "Where the brief was silent".
 

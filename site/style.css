@@ -105,6 +105,21 @@ main {
   .page > header > button { flex: none }
 }
 
+/* On an upright phone, the page may run past the window only by the breed's rule, which is the last
+   thing behind the buttons. The meadow shrinks to keep it so, until there's no more to give. */
+@media (width < 560px), (max-width: 640px) and (height > 640px) {
+  .page { --rule-height: 3.1rem; grid-template: auto minmax(0, 1fr) / minmax(0, 1fr); gap: 0.35rem }
+  .page:has(.controls) { max-height: max(100dvh + var(--rule-height) + 0.6rem, 37rem) }
+  main:has(.controls) { grid-template-rows: minmax(5rem, 1fr) auto auto auto; gap: 0.3rem }
+  .slip { gap: 0.25rem; padding: 0.35rem 0.5rem }
+}
+
+@media (max-width: 400px) {
+  .page > header { gap: 0.25rem }
+  h1 { flex: 1 0 4.4rem; font-size: 0.9rem }
+  #place { flex: 0 1 auto; gap: 0.15rem; min-width: 0; padding-inline: 0.45rem; font-size: 0.75rem; line-height: 1.1; white-space: normal }
+}
+
 /* In a short window, such as a sideways phone's, the order's card scrolls and the page doesn't. */
 @media (min-width: 560px) and (max-height: 640px) {
   .page { gap: 0.3rem; padding-top: 0.3rem }

@@ -82,6 +82,10 @@ li { flex: 0 1 6rem; min-width: 0; margin: 0 }
   li { flex: 0 0 calc(100% / var(--across) - 0.2rem) }
 }
 
+@media (width < 560px) and (max-height: 640px) {
+  .worth { line-height: 1.7rem }
+}
+
 @media (min-width: 560px) and (max-height: 640px) {
   .caption { min-height: 0 }
   .worth { font-size: 1rem; line-height: 1.8rem }

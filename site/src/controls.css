@@ -35,8 +35,12 @@
 /* On an upright phone, the big button has a row of its own. */
 @media (width < 560px), (max-width: 640px) and (height > 640px) {
   .controls { grid-template-columns: 1fr 1fr; gap: 0.35rem 0.25rem }
-  .row button { flex: 1; gap: 0.2rem; min-width: 0; padding-inline: 0.2rem; font-size: 0.72rem; white-space: nowrap }
+  .row button { flex: auto; gap: 0.2rem; min-width: 0; padding-inline: 0.2rem; font-size: 0.72rem; white-space: nowrap }
   .big { grid-area: 2 / 1 / 3 / 3; height: 3rem }
+}
+
+@media (max-width: 340px) {
+  .row button { font-size: 0.68rem }
 }
 
 @media (min-width: 560px) and (max-height: 640px) {

@@ -64,9 +64,10 @@ fn expect_under_flags(tab: BrowserTab, families: Int) {
 
 const desktop = (1280, 800)
 const phone = (360, 640)
+const smallest_phone = (320, 568)
 
-// There's a game for each breed, since their ears and hats differ, and the largest crowd there can
-// be.
+// There's a game for each breed, since their ears and hats differ. The last two have the largest
+// crowd there can be, and the smallest meadow.
 const games: List<(Int, List<Int>, Int, (Int, Int))> = [
   (1, [1, 3], 18, phone),
   (4, [0, 2, 5, 8], 329, desktop),
@@ -74,6 +75,7 @@ const games: List<(Int, List<Int>, Int, (Int, Int))> = [
   (8, [1, 3, 7], 204, desktop),
   (10, [0, 1, 3, 4], 263, desktop),
   (12, List.filled_by(16, month => month), 1103, phone),
+  (12, [0, 2, 4, 6, 8], 644, smallest_phone),
 ]
 
 test "every pair is drawn apart from the rest, and parades under its own family's flag" {

@@ -43,6 +43,18 @@ svg { display: block; width: 100cqw; height: 100cqh; overflow: visible }
   .today strong { margin-bottom: 0.15rem; padding-block: 0.05rem; font-size: 0.95rem }
 }
 
+@media (width < 560px), (max-width: 640px) and (height > 640px) {
+  /* This is the meadow's height on an upright phone, unless the page has less room than that. */
+  .scene { contain-intrinsic-height: min(64vw, 30dvh) }
+
+  /* When it has shrunk, the leaf lies along the sky, where it hides no rabbits. */
+  @container (height < 11rem) {
+    .today { inset: 0.25rem 0.25rem auto; grid-auto-flow: column; align-items: center; padding: 0; font-size: 0.65rem; white-space: nowrap }
+    .today strong { margin: 0; padding-inline: 0.3rem; font-size: 0.8rem }
+    .paused { inset: auto 0.25rem 0.25rem auto; padding: 0.15rem 0.6rem; font-size: 0.85rem; translate: none }
+  }
+}
+
 /* The frame is small here, so Paused keeps off the leaf, and the zoom buttons off the flags. */
 @media (min-width: 560px) and (max-height: 640px) {
   .paused { inset: 0.4rem 0.4rem auto auto; font-size: 0.9rem; translate: none }

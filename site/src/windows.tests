@@ -57,6 +57,14 @@ test "on a small upright phone, The Royal Show's tip and advice are clear of the
   expect_playable(tab, height)
 }
 
+test "an upright window that's too short for the advice still has the buttons in sight" {
+  tab = open_game()
+  tab.resize(320, 440)
+  go_to_fair(tab, 12)
+  (title, big) = (tab.bounding_box(css("h1")), tab.bounding_box(css(".big")))
+  expect title.y >= 0.0 and big.y + big.height <= 440.0
+}
+
 test "at 320 wide, the page keeps its right margin" {
   tab = open_game()
   tab.resize(320, 568)
