@@ -81,6 +81,9 @@ The tests play a game with the sound on, but nobody has listened to it.
 
 - A classic pair spends a month maturing and has its first young at two months old, so it grows as
   1, 1, 2, 3, 5. The fair is at the end of the last month, when a press is worth 1.
+- In a calendar of more than twelve months, year 1 runs to the first December, and year 2 begins in
+  January. The calendar has a heading for each, and the roll, the leaf on the meadow and each month's
+  spoken name give the year, as in "July, year 1".
 - A retired pair stops breeding, but is still counted. A press can't be taken back.
 - A month lasts 5, 3 or 1.5 seconds, by the pace. Neither the pace nor pausing affects a ribbon, and
   you can press while paused. A dialog pauses the game, and no time passes in a hidden tab.
@@ -106,7 +109,7 @@ The tests play a game with the sound on, but nobody has listened to it.
 | game, settings, keys, press, sound | The state, the clock and the input |
 | scene, scenery, crowd, rabbit, life_story | The picture |
 | app, calendar, controls, order_card, result_card, roll, picker, help | The rest of the page |
-| model, tips, clock, windows and notice (.tests) | Tests that span the page, which share playing.tests and reading.tests |
+| model, tips, clock, windows, years and notice (.tests) | Tests that span the page, which share playing.tests and reading.tests |
 
 It uses Stet's look, icons, dialog, shortcuts and extra/zoomable. It leaves extra/data_table, since
 the calendar, the fairs and the families are rows of buttons with nothing to sort or filter, and

@@ -1,10 +1,25 @@
 .calendar { grid-area: calendar }
 .caption { margin: 0 0 0.55rem; text-align: center; font-size: 0.85rem; color: var(--muted-foreground) }
 
-ol { display: flex; justify-content: center; gap: 0.4rem; margin: 0; padding: 0; list-style: none }
+ol { --between: 0.4rem; display: flex; justify-content: center; gap: var(--between); margin: 0; padding: 0; list-style: none }
 
-li { flex: 0 1 6rem; min-width: 0; margin: 0 }
+li { position: relative; flex: 0 1 6rem; min-width: 0; margin: 0 }
 #pencil-sum { color: var(--foreground) }
+
+/* A year's heading stands on a rule that runs down beside its first month, in the top row. */
+ol:has(.year) { --year-height: 1.15rem; margin-top: -0.45rem; padding-top: var(--year-height) }
+
+.year {
+  position: absolute;
+  inset: calc(-1 * var(--year-height)) auto 0 calc(-0.5 * var(--between) - 1px);
+  padding-left: 0.3rem;
+  border-left: 2px solid var(--muted-foreground);
+  font-size: 0.75rem;
+  font-weight: 700;
+  line-height: 1;
+  white-space: nowrap;
+  pointer-events: none;
+}
 
 .month {
   position: relative;
@@ -70,7 +85,9 @@ li { flex: 0 1 6rem; min-width: 0; margin: 0 }
 
 @media (max-width: 900px), (max-height: 640px) {
   .caption { font-size: 0.75rem; line-height: 1.25; min-height: 2.5em; margin-bottom: 0.3rem }
-  ol { gap: 0.3rem 0.2rem }
+  ol { --between: 0.2rem; row-gap: 0.3rem }
+  ol:has(.year) { --year-height: 0.9rem; margin-top: -0.2rem }
+  .year { font-size: 0.65rem }
   .name { padding: 0; font-size: 0.65rem }
   .worth { font-size: 1.15rem; line-height: 2.1rem }
   .blot::before { inset: 20% calc(50% - 0.75rem) }
@@ -89,4 +106,5 @@ li { flex: 0 1 6rem; min-width: 0; margin: 0 }
 @media (min-width: 560px) and (max-height: 640px) {
   .caption { min-height: 0 }
   .worth { font-size: 1rem; line-height: 1.8rem }
+  ol:has(.year) .worth { line-height: 1.4rem }
 }

@@ -22,7 +22,14 @@ pub view Calendar() {
       }
     </p>
     <ol style.--across={@across}>
-      for month in 0..@months { <li><Month month={month}/></li> }
+      for month in 0..@months {
+        <li>
+          if words.year(month, @months) is some(year) and (month == 0 or words.year(month - 1, @months) != year) {
+            <span class="year" aria-hidden="true">"Year {year}"</span>
+          }
+          <Month month={month}/>
+        </li>
+      }
     </ol>
   </section>
 }

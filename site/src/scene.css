@@ -40,7 +40,8 @@ svg { display: block; width: 100cqw; height: 100cqh; overflow: visible }
 
 @media (max-width: 640px), (max-height: 640px) {
   .today { inset: 0.4rem auto auto 0.4rem; min-width: 6rem; padding-bottom: 0.15rem; font-size: 0.72rem; line-height: 1.3 }
-  .today strong { margin-bottom: 0.15rem; padding-block: 0.05rem; font-size: 0.95rem }
+  .today strong { margin-bottom: 0.15rem; padding-block: 0.05rem; font-size: 0.85rem }
+  .paused { inset: 0.4rem 0.4rem auto auto; padding-inline: 0.6rem; font-size: 0.9rem; translate: none }
 }
 
 @media (width < 560px), (max-width: 640px) and (height > 640px) {
@@ -51,12 +52,11 @@ svg { display: block; width: 100cqw; height: 100cqh; overflow: visible }
   @container (height < 11rem) {
     .today { inset: 0.25rem 0.25rem auto; grid-auto-flow: column; align-items: center; padding: 0; font-size: 0.65rem; white-space: nowrap }
     .today strong { margin: 0; padding-inline: 0.3rem; font-size: 0.8rem }
-    .paused { inset: auto 0.25rem 0.25rem auto; padding: 0.15rem 0.6rem; font-size: 0.85rem; translate: none }
+    .paused { inset: auto 0.25rem 0.25rem auto; padding-block: 0.15rem }
   }
 }
 
-/* The frame is small here, so Paused keeps off the leaf, and the zoom buttons off the flags. */
+/* The frame is small here, so this keeps the zoom buttons off the flags. */
 @media (min-width: 560px) and (max-height: 640px) {
-  .paused { inset: 0.4rem 0.4rem auto auto; font-size: 0.9rem; translate: none }
   .parade { min-height: 13rem }
 }

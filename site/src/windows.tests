@@ -37,6 +37,11 @@ test "in any window, the order, par, every month and the buttons are in sight to
   go_to_fair(tab, 12)
   start(tab)
   expect_playable(tab, height)
+
+  // September of year 1 has the widest leaf.
+  for key in ["space", "right", "right", "p"] { tab.press(key) }
+  expect not tab.overflows_horizontally(css(".today"))
+  expect not tab.bounding_box(css(".today")).overlaps(tab.bounding_box(css(".paused")))
 }
 
 test "on a small upright phone, The Royal Show's tip and advice are clear of the buttons" {

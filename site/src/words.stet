@@ -8,7 +8,16 @@ const month_names: List<Text> = [
 // Every calendar ends in October, so a longer one starts earlier. January is 0.
 pub fn month_of_year(month: Int, months: Int) -> Int { (9 - (months - 1 - month)).floor_mod(12) }
 
-pub fn month_name(month: Int, months: Int) -> Text { month_names[month_of_year(month, months)] }
+// Only a calendar of more than twelve months has years. The first runs to its first December.
+pub fn year(month: Int, months: Int) -> Int? {
+  if months > 12 { (month_of_year(0, months) + month) / 12 + 1 } else { none }
+}
+
+// No two months of a calendar have the same name.
+pub fn month_name(month: Int, months: Int) -> Text {
+  name = month_names[month_of_year(month, months)]
+  if year(month, months) is some(number) { "{name}, year {number}" } else { name }
+}
 
 // There's one for each month of the longest calendar.
 const family_names: List<Text> = [
@@ -23,4 +32,5 @@ pub fn pairs(count: Int) -> Text { count.with_noun("pair", "pairs") }
 pub fn presses(count: Int) -> Text { count.with_noun("press", "presses") }
 
 expect month_name(7, 8) == "October" and month_name(0, 8) == "March"
-expect month_name(0, 16) == "July"
+expect month_name(0, 12) == "November" and month_name(0, 13) == "October, year 1"
+expect month_name(5, 16) == "December, year 1" and month_name(6, 16) == "January, year 2"
