@@ -107,4 +107,5 @@ ol:has(.year) { --year-height: 1.15rem; margin-top: -0.45rem; padding-top: var(-
   .caption { min-height: 0 }
   .worth { font-size: 1rem; line-height: 1.8rem }
   ol:has(.year) .worth { line-height: 1.4rem }
+  ol:has(.year) .blot::before { inset-block: 12% }
 }

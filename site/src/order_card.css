@@ -43,5 +43,5 @@ dd { margin: 0; font: 700 1.6rem var(--font-heading) }
   .gauge { height: 0.75rem }
   .advice { min-height: 2.9rem; padding: 0.25rem 0.5rem; font-size: 0.85rem }
   .urgent { font-size: 1.3rem }
-  .rule { align-content: center; min-height: var(--rule-height, 0); font-size: 0.8rem; line-height: 1.3 }
+  .rule { align-content: center; min-height: var(--rule-height, auto); font-size: 0.8rem; line-height: 1.3 }
 }

@@ -12,6 +12,7 @@ const desktops: List<(Int, Int)> = [(960, 540), (1280, 561), (1366, 625), (1280,
 
 fn expect_playable(tab: BrowserTab, height: Int) {
   expect not tab.overflows_horizontally(css("html, .worth, .big"))
+  expect not tab.bounding_box(css(".rule")).overlaps(tab.bounding_box(css(".advice")))
   controls = tab.bounding_box(css(".controls"))
   for box in tab.bounding_boxes(css(".wanted strong, #par, .month")) {
     expect box.y >= 0.0 and box.y + box.height <= controls.y
