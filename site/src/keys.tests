@@ -1,6 +1,6 @@
 import test_tabs { css, wait }
 
-import ./playing { open_game, start, text_of, this_month }
+import ./playing { go_to_fair, open_game, start, text_of, this_month }
 
 with test_tabs
 
@@ -64,4 +64,17 @@ test "Space still releases a pair after the pace is changed in a game" {
   tab.click("Pace: Steady")
   tab.press("space")
   expect text_of(tab, "#presses") == "1"
+}
+
+const meadow = "[aria-label='The meadow']"
+
+test "in a game, + doesn't zoom the meadow, and the right arrow ends the month" {
+  tab = open_game()
+  tab.set_reduced_motion(true)
+  go_to_fair(tab, 2)
+  start(tab)
+  before = tab.bounding_box(css(".scene svg[role=img]"))
+  tab.press_in(css(meadow), "+")
+  tab.press("right")
+  expect this_month(tab) == "Dec" and tab.bounding_box(css(".scene svg[role=img]")) == before
 }
