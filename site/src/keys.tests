@@ -67,14 +67,45 @@ test "Space still releases a pair after the pace is changed in a game" {
 }
 
 const meadow = "[aria-label='The meadow']"
+const picture = ".scene svg[role=img]"
 
 test "in a game, + doesn't zoom the meadow, and the right arrow ends the month" {
   tab = open_game()
   tab.set_reduced_motion(true)
   go_to_fair(tab, 2)
   start(tab)
-  before = tab.bounding_box(css(".scene svg[role=img]"))
+  before = tab.bounding_box(css(picture))
   tab.press_in(css(meadow), "+")
   tab.press("right")
-  expect this_month(tab) == "Dec" and tab.bounding_box(css(".scene svg[role=img]")) == before
+  expect this_month(tab) == "Dec" and tab.bounding_box(css(picture)) == before
+}
+
+test "wherever the focus is in a game, the meadow keeps still, and Space and the arrow work" {
+  set_time_limit(120s)
+  tab = open_game()
+  tab.set_reduced_motion(true)
+  go_to_fair(tab, 12)
+  before = tab.bounding_box(css(picture))
+  if each(false, true) { tab.press_in(css(meadow), "+") }
+  start(tab)
+
+  // Tab goes round the whole page in fewer steps than there are months.
+  var has_met_meadow = false
+  for month in 1..16 {
+    tab.press("tab")
+    if tab.is_focused(css(meadow)) { has_met_meadow = true }
+    for key in ["-", "0", "=", "+", "left", "up", "down"] { tab.press(key) }
+    expect tab.bounding_box(css(picture)) == before
+    for key in ["space", "right"] { tab.press(key) }
+    expect text_of(tab, "#presses") == "{month}"
+    expect tab.count(css(".month.past")) == month
+  }
+
+  expect has_met_meadow
+
+  // The parade still zooms.
+  tab.press("right")
+  whole = tab.bounding_box(css(picture))
+  tab.press_in(css(meadow), "+")
+  expect tab.bounding_box(css(picture)).width > whole.width
 }
