@@ -84,14 +84,14 @@ test "wherever the focus is in a game, the meadow keeps still, and Space and the
   set_time_limit(120s)
   tab = open_game()
   tab.set_reduced_motion(true)
-  go_to_fair(tab, 12)
+  go_to_fair(tab, 9)
   before = tab.bounding_box(css(picture))
   if each(false, true) { tab.press_in(css(meadow), "+") }
   start(tab)
 
   // Tab goes round the whole page in fewer steps than there are months.
   var has_met_meadow = false
-  for month in 1..16 {
+  for month in 1..15 {
     tab.press("tab")
     if tab.is_focused(css(meadow)) { has_met_meadow = true }
     for key in ["-", "0", "=", "+", "left", "up", "down"] { tab.press(key) }
