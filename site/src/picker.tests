@@ -114,3 +114,10 @@ test "the open market has an order for the chosen breed, and gives no fair a rib
   tab.click("Surprise order")
   expect text_of(tab, ".rule b") == "Quicksilver." and text_of(tab, ".wanted strong") != "{wanted}"
 }
+
+test "after a fair is chosen, Space starts the calendar" {
+  tab = open_game()
+  go_to_fair(tab, 2)
+  tab.press("space")
+  expect text_of(tab, ".big") == "Get ready…" and not tab.is_visible("Choose a fair")
+}
