@@ -121,3 +121,49 @@ test "after a fair is chosen, Space starts the calendar" {
   tab.press("space")
   expect text_of(tab, ".big") == "Get ready…" and not tab.is_visible("Choose a fair")
 }
+
+test "whatever was showing, and however an order is picked, Space then starts the calendar" {
+  set_time_limit(120s)
+  tab = open_game()
+  match each("planning", "ready", "running", "parade") {
+    "ready" => tab.click("Start the calendar")
+    "running" => start(tab)
+    "parade" => play(tab, [1, 3])
+    else => {}
+  }
+
+  tab.click(css("#place"))
+  choice = each(css(".fair:nth-child(1)"), css(".fair:nth-child(2)"), "Quicksilver")
+  match each("click", "enter", "space") {
+    "click" => tab.click(choice)
+    key => tab.press_in(choice, key)
+  }
+
+  expect text_of(tab, ".big") == "Start the calendar"
+  tab.press("space")
+  expect text_of(tab, ".big") == "Get ready…" and not tab.is_visible("Choose a fair")
+}
+
+test "Space starts the calendar after every other way to a new game" {
+  (fair, presses, way) = each(
+    (1, 1, "Try again"),
+    (1, 1, "Show me par"),
+    (1, 2, "Next fair"),
+    (12, 5, "Surprise order"),
+    (1, 0, "Start over"),
+  )
+  tab = open_game()
+  go_to_fair(tab, fair)
+  winning: List<Int> = if fair == 1 { [1, 3] } else { [0, 2, 4, 6, 8] }
+  if presses == 0 { start(tab) } else { play(tab, winning[..presses]) }
+  tab.click(way)
+  tab.press("space")
+  expect text_of(tab, ".big") == "Get ready…"
+}
+
+test "closing the picker with no choice leaves the focus on its button" {
+  tab = open_game()
+  tab.click(css("#place"))
+  tab.press("escape")
+  expect tab.is_focused(css("#place"))
+}
