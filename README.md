@@ -94,6 +94,7 @@ The tests play a game with the sound on, but nobody has listened to it.
   has ended, it's dropped. Enter and a screen reader's click release a pair too.
 - Starting the calendar and penciling take an ordinary click. The parade ignores clicks and taps for
   its first second, since they were meant for the last month.
+- Space starts the calendar when the page opens, and after a fair or a market order is chosen.
 - During a game the meadow doesn't zoom, and → always ends the month. The parade zooms.
 - Pencil marks last until the order changes, "Show me par" replaces them, or the page is reloaded.
 - Every fair is open from the start. The browser keeps each one's best ribbon, even one won after

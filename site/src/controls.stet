@@ -44,6 +44,7 @@ view BigButton() {
   }
 
   <PressButton
+    id="big-button"
     class="primary big"
     autofocus={@is_planning}
     aria-disabled={not (@is_planning or game.can_release)}

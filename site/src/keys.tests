@@ -73,7 +73,9 @@ test "in a game, + doesn't zoom the meadow, and the right arrow ends the month" 
   tab = open_game()
   tab.set_reduced_motion(true)
   go_to_fair(tab, 2)
-  start(tab)
+  tab.press("space")
+  expect text_of(tab, ".big") == "Get ready…"
+  wait(1600ms)
   before = tab.bounding_box(css(picture))
   tab.press_in(css(meadow), "+")
   tab.press("right")

@@ -9,6 +9,12 @@ import ./game
 pub view Picker(on.close) {
   live blues = Fair.all.count(fair => game.progress.ribbon(fair) == :blue)
 
+  // The dialog would give the focus back to its own button, where Space would open it again.
+  fn leave_for_the_game() {
+    on.close()
+    Window.focus("big-button")
+  }
+
   <dialog.Dialog class="picker" aria-label="Choose a fair" on.close={on.close()}>
     <header>
       <h2>"Choose a fair"</h2>
@@ -23,7 +29,7 @@ pub view Picker(on.close) {
           fair={fair}
           on.choose={
             game.go_to(fair)
-            on.close()
+            leave_for_the_game()
           }
         />
       }
@@ -34,7 +40,7 @@ pub view Picker(on.close) {
         <button
           on.click={
             game.go_to_market(breed)
-            on.close()
+            leave_for_the_game()
           }
         >
           {breed.title}
