@@ -84,6 +84,7 @@ The tests play a game with the sound on, but nobody has listened to it.
 - In a calendar of more than twelve months, year 1 runs to the first December, and year 2 begins in
   January. The calendar has a heading for each, and the roll, the leaf on the meadow and each month's
   spoken name give the year, as in "July, year 1".
+- A count over 999 has a comma, wherever it's shown.
 - A retired pair stops breeding, but is still counted. A press can't be taken back.
 - A month lasts 5, 3 or 1.5 seconds, by the pace. Neither the pace nor pausing affects a ribbon, and
   you can press while paused. A dialog pauses the game, and no time passes in a hidden tab.

@@ -42,7 +42,7 @@ fn is_hidden(month: Int) -> Bool {
 fn is_past(month: Int) -> Bool { game.phase == :parade or month < game.warren.month }
 
 fn shown_worth(month: Int) -> Text {
-  if is_hidden(month) { "?" } else { "{game.order.worths[month]}" }
+  if is_hidden(month) { "?" } else { game.order.worths[month].with_commas() }
 }
 
 // The total mustn't give away what's under a blot.
@@ -51,7 +51,7 @@ fn pencil_sum() -> Text {
   terms = months.map(month => shown_worth(month)).join(" + ")
   if months.size == 1 { return terms }
   if months.any(month => is_hidden(month)) { return "{terms} = ?" }
-  "{terms} = {game.order.total(game.penciled)}"
+  "{terms} = {game.order.total(game.penciled).with_commas()}"
 }
 
 view Month(month: Int) {

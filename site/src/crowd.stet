@@ -40,7 +40,7 @@ pub view Flags(width: F64) {
       transform="translate({block.x} {block.top}) scale({min(1.0, (block.width + 6.0) / 54.0)})"
     >
       <path d="M-26-44h52v30L0-3L-26-14Z"/>
-      <text y="-19">{game.families[i].members.size}</text>
+      <text y="-19">{game.families[i].members.size.with_commas()}</text>
     </g>
   }
 }

@@ -37,7 +37,10 @@ fn Rule.head_count(self, presses: [Int], month: Int) -> Int {
 }
 
 fn figure(tab: BrowserTab, selector: Str) -> Int {
-  text_of(tab, selector).to_int() else panic("{selector} doesn't show a number")
+  shown = text_of(tab, selector)
+  number = shown.replace(",", "").to_int() else panic("{selector} doesn't show a number")
+  expect shown == number.with_commas()
+  number
 }
 
 type Model { rule: Rule, wanted: Int, months: Int, month: Int = 0, presses: List<Int> = [] }

@@ -6,12 +6,12 @@ import ./outlook { outlook }
 pub view OrderCard() {
   <section class="slip" aria-label="The order">
     <h2 class="wanted">
-      <span class="lead">"The fair wants exactly "</span> <strong>{game.order.wanted}</strong>
+      <span class="lead">"The fair wants exactly "</span> <strong>{game.order.wanted.with_commas()}</strong>
       " pairs"
     </h2>
     <Gauge/>
     <dl class="figures">
-      <div><dt>"On the way"</dt><dd id="promised">{game.warren.promised()}</dd></div>
+      <div><dt>"On the way"</dt><dd id="promised">{game.warren.promised().with_commas()}</dd></div>
       <div><dt>"Presses"</dt><dd id="presses">{game.press_count}</dd></div>
       <div><dt>"Par"</dt><dd id="par">{game.order.par()}</dd></div>
     </dl>
@@ -44,9 +44,9 @@ view Advice() {
   live standing = outlook(game.warren)
   live message = match @standing {
     _ if game.phase == :planning => opening_words()
-    :needs(count) => "You need {count} more."
+    :needs(count) => "You need {count.with_commas()} more."
     :exact => "That's exactly right. Hands off until the fair!"
-    :too_many(count) => "That's {count} too many. Start over, or stay for the parade."
+    :too_many(count) => "That's {count.with_commas()} too many. Start over, or stay for the parade."
     :out_of_reach => "It's too late to fill this order. Start over to try again."
   }
 

@@ -6,6 +6,7 @@ h2 { font: 700 1.8rem var(--font-heading); outline: none }
 .tails { fill: color-mix(in srgb, var(--ribbon), black 18%) }
 .middle { fill: #fffaf0; stroke: #f2d27a; stroke-width: 3 }
 text { fill: var(--ink); font: 700 24px var(--font-heading); text-anchor: middle }
+.long { font-size: 19px; translate: 0 -2px }
 
 .actions { display: flex; flex-wrap: wrap; justify-content: center; gap: 0.5rem }
 

@@ -15,7 +15,7 @@ pub view ResultCard(verdict: Verdict) {
     // The focus comes here and not to a button, so a late press can't dismiss the parade.
     <h2 tabindex="-1" autofocus>{@title}</h2>
     <p id="summary">
-      "You brought {words.pairs(game.warren.pairs.size)} for an order of {game.order.wanted}, "
+      "You brought {words.pairs(game.warren.pairs.size)} for an order of {game.order.wanted.with_commas()}, "
       "with {words.presses(game.press_count)}. Par is {game.order.par()}."
     </p>
     <div class="actions">
@@ -51,7 +51,7 @@ view Rosette(verdict: Verdict) {
       }
       <circle r="34"/>
       <circle class="middle" r="26"/>
-      <text y="9">{game.warren.pairs.size}</text>
+      <text y="9" class.long={game.warren.pairs.size >= 1000}>{game.warren.pairs.size.with_commas()}</text>
     </g>
   </svg>
 }
