@@ -24,7 +24,8 @@ pub view Calendar() {
     <ol style.--across={@across}>
       for month in 0..@months {
         <li>
-          if words.year(month, @months) is some(year) and (month == 0 or words.year(month - 1, @months) != year) {
+          if words.year(month, @months) is some(year)
+              and (month == 0 or words.year(month - 1, @months) != year) {
             <span class="year" aria-hidden="true">"Year {year}"</span>
           }
           <Month month={month}/>

@@ -6,7 +6,9 @@ import ./outlook { outlook }
 pub view OrderCard() {
   <section class="slip" aria-label="The order">
     <h2 class="wanted">
-      <span class="lead">"The fair wants exactly "</span> <strong>{game.order.wanted.with_commas()}</strong>
+      <span class="lead">"The fair wants exactly "</span> <strong>
+        {game.order.wanted.with_commas()}
+      </strong>
       " pairs"
     </h2>
     <Gauge/>

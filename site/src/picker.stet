@@ -64,6 +64,8 @@ view FairButton(fair: Fair, on.choose) {
     } else {
       <span class="medal">{fair.number()}</span>
     }
-    <span><b>{fair.title}</b><small>"{fair.wanted.with_commas()} pairs · {fair.breed.title}"</small></span>
+    <span>
+      <b>{fair.title}</b><small>"{fair.wanted.with_commas()} pairs · {fair.breed.title}"</small>
+    </span>
   </button>
 }

@@ -51,7 +51,9 @@ view Rosette(verdict: Verdict) {
       }
       <circle r="34"/>
       <circle class="middle" r="26"/>
-      <text y="9" class.long={game.warren.pairs.size >= 1000}>{game.warren.pairs.size.with_commas()}</text>
+      <text y="9" class.long={game.warren.pairs.size >= 1000}>
+        {game.warren.pairs.size.with_commas()}
+      </text>
     </g>
   </svg>
 }

@@ -32,8 +32,14 @@ pub view Scene() {
   }
 
   <div class="scene" class.parade={game.phase == :parade}>
-    // The key takes the zoom back out for each new game. A zoomed meadow would take the right arrow.
-    <Zoomable label="The meadow" fills={true} most={if game.is_under_way { 1.0 } else { 8.0 }} key={game.phase == :planning}>
+    // The key takes the zoom back out for each new game. A zoomed meadow would take the right
+    // arrow.
+    <Zoomable
+      label="The meadow"
+      fills={true}
+      most={if game.is_under_way { 1.0 } else { 8.0 }}
+      key={game.phase == :planning}
+    >
       <svg
         viewBox="{-@width / 2.0} 0 {@width} {picture_height}"
         role="img"
