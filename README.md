@@ -35,7 +35,8 @@ or Space in those months. → skips to the next month, P pauses, R starts over a
 - **Par is the true minimum.** Some plan fills the order in that many presses, and none in fewer.
   The claims count presses and pairs with functions of their own, which the code never calls.
 - **Each pair in the parade is in exactly one family.** That's its parents' family, and each family
-  has one founding pair, from one press.
+  has one founding pair, from one press. That pair is the first of its members, and was born in the
+  month of the press.
 - **The advice is right.** "You need N more" and "N too many" give the true difference. After "You
   need N more", some choice of the months that are left wins. After "too many" or "too late", none does.
 - **A ribbon** is won just when the head count equals the order. It's blue for par, red for one press

@@ -15,6 +15,9 @@ pub fn families(warren: Warren) -> List<Family> {
   // That's the family of its own founders, which has nobody else, and nobody twice.
   claim every family in result { family.members == descended(warren, family.founded) }
 
+  // Its first member is the pair that was released in its month, and no other member was released.
+  claim every family in result { is_led_by_founders(warren, family.founded, family.members) }
+
   // At the fair, each family is as large as the calendar said that its press would become.
   claim every family in result {
     if warren.is_last_month() { family.members.size == warren.order.worths[family.founded] }
@@ -39,13 +42,29 @@ spec fn descended(warren: Warren, founded: Int) -> [Int] {
   range_list(0, warren.pairs.size).filter(i => warren.pairs[i].family == founded)
 }
 
+spec fn is_led_by_founders(warren: Warren, founded: Int, members: [Int]) -> Bool {
+  members.size >= 1
+    and warren.pairs[members[0]].born == founded
+    and every rank, member in members { (warren.pairs[member].parent is none) == (rank == 0) }
+}
+
 fn members_of(warren: Warren, founded: Int) -> List<Int> {
+  proved require 0 <= founded < warren.pressed.size and warren.pressed[founded]
+  claim is_led_by_founders(warren, founded, result)
   claim result == descended(warren, founded)
   claim every i, pair in warren.pairs { result.has(i) == (pair.family == founded) }
   claim result.size == warren.pairs.count(pair => pair.family == founded)
 
   var members = List<Int>()
   for i, pair in warren.pairs {
+    invariant every earlier in 0..i {
+      warren.pairs[earlier].family != founded or not members.is_empty()
+    }
+
+    invariant members.is_empty() or is_led_by_founders(warren, founded, members)
+    invariant warren.pairs[..i].count(it => it.parent is none and it.family == founded)
+      == if members.is_empty() { 0 } else { 1 }
+
     if pair.family == founded { members.push(i) }
   }
 
