@@ -111,7 +111,7 @@ main {
   .page { --rule-height: 3.1rem; grid-template: auto minmax(0, 1fr) / minmax(0, 1fr); gap: 0.35rem }
   .page:has(.controls) { max-height: max(100dvh + var(--rule-height) + 0.6rem, 37rem) }
   main:has(.controls) { grid-template-rows: minmax(5rem, 1fr) auto auto auto; gap: 0.3rem }
-  .slip { gap: 0.25rem; padding: 0.35rem 0.5rem }
+  .slip:not(.result) { gap: 0.25rem; padding: 0.35rem 0.5rem }
 }
 
 @media (max-width: 400px) {
