@@ -70,6 +70,8 @@ Each of these panics if it's broken, so that no wrong number is shown.
 - That each pair is drawn once, apart from the rest and under its own family's flag. That's measured
   in Chromium with the rabbits at rest, in the last meadow and the parade of one game for each breed,
   on a desktop or a phone. Rabbits can cross while they move.
+- That the crown goes to the pair that was released, and to no other, in each of those random games.
+  The measured games check that it leads its family, and is at least 10 pixels wide in the largest.
 - That the order, par, the months and the buttons are in sight together, in 14 sizes of window. In
   the five upright ones, so is the whole of each tip and each kind of advice, and the meadow shrinks to
   make room. You may have to scroll to the breed's rule, and on a sideways phone to the advice.
@@ -86,6 +88,8 @@ The tests play a game with the sound on, but nobody has listened to it.
   January. The calendar has a heading for each, and the roll, the leaf on the meadow and each month's
   spoken name give the year, as in "July, year 1".
 - A count over 999 has a comma, wherever it's shown.
+- In the parade, each family's founders march at its head, under a crown. They're the pair that you
+  released, and no other pair has one.
 - A retired pair stops breeding, but is still counted. A press can't be taken back.
 - A month lasts 5, 3 or 1.5 seconds, by the pace. Neither the pace nor pausing affects a ribbon, and
   you can press while paused. A dialog pauses the game, and no time passes in a hidden tab.

@@ -21,7 +21,10 @@
 .marching .pair { transition-duration: 1.5s }
 .dim { color: #c9cfa5; fill-opacity: 0.5; stroke-opacity: 0.15 }
 
-.flag { animation: appear 0.5s 1.1s backwards }
+.crown path { fill: #ffd21f; stroke: var(--ink); stroke-width: 2; stroke-linejoin: round }
+.crown circle { fill: #d1281c }
+
+.flag, .crown { animation: appear 0.5s 1.1s backwards }
 .flag path { fill: var(--fur); stroke: var(--ink); stroke-width: 1.5; stroke-linejoin: round }
 .flag text { fill: var(--ink); text-anchor: middle; font: 700 23px var(--font-heading) }
 

@@ -62,6 +62,17 @@ fn expect_under_flags(tab: BrowserTab, families: Int) {
   }
 }
 
+// Each family's crown is ahead of all but its founders. The largest family's is no speck.
+fn expect_crowned(tab: BrowserTab, families: Int) {
+  expect tab.count(css(".crown")) == families
+  for family in 0..families {
+    crown = tab.bounding_box(css(".pair.family-{family} .crown"))
+    pairs = tab.bounding_boxes(css(".pair.family-{family}"))
+    expect pairs[1..].all(pair => pair.y > crown.y + crown.height)
+    if family == 0 { expect crown.width >= 10.0 }
+  }
+}
+
 const desktop = (1280, 800)
 const phone = (360, 640)
 const smallest_phone = (320, 568)
@@ -86,4 +97,5 @@ test "every pair is drawn apart from the rest, and parades under its own family'
   tab.click("Next month")
   expect_all_seen(tab, count, ".flag, .scene button")
   expect_under_flags(tab, presses.size)
+  expect_crowned(tab, presses.size)
 }

@@ -19,6 +19,7 @@ pub view Help(on.close) {
         "Par is the fewest presses that can fill it. Par wins a blue ribbon, one more a red one, "
         "and any other exact order a yellow one."
       </li>
+      <li>"In the parade, a crown marks each family's founders: the pair that you released."</li>
     </ol>
     <shortcuts.Sheet commands={keys.all}/>
     <footer><button class="primary" on.click={on.close()}>"Got it"</button></footer>

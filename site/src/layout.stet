@@ -11,6 +11,7 @@ const margin = 14.0
 // The room that a pair takes at a scale of 1, from its shadow to the outline of its ears.
 const pair_width = 66.0
 const pair_height = 42.0
+const shadow_depth = 3.0
 const largest_scale = 2.2
 
 // A pair's feet are at x and y.
@@ -71,11 +72,25 @@ fn wobble(a: Int, b: Int) -> F64 {
   F64((a * a * 31 + a * 17 + b * b * 53 + a * b * 7).floor_mod(23)) / 23.0
 }
 
-// In the parade, each family marches in a block of its own, with a flag above the middle.
+// In the parade, each family marches in a block of its own, with a flag above the middle. Its
+// founders have the first row to themselves, with room above them for a crown.
 pub data Block { x: F64, top: F64, width: F64, columns: Int, scale: F64 }
 
 const aisle = 8.0
 const flag_room = 54.0
+
+// The room that a crown takes at a scale of 1.
+const crown_width = 36.0
+const crown_height = 30.0
+
+// However small the rest are, the founders keep to this scale if their block is wide enough.
+const founders_scale = 0.8
+
+pub fn Block.crown_scale(self) -> F64 { min(1.0, @width / crown_width) }
+
+fn Block.lead_scale(self) -> F64 { max(@scale, min(founders_scale, @width / pair_width)) }
+
+fn Block.lead_depth(self) -> F64 { crown_height * @crown_scale() + pair_height * @lead_scale() }
 
 // The blocks go from left to right, and are drawn as large as will fit.
 pub fn parade_blocks(families: [Family], width: F64) -> List<Block> {
@@ -97,11 +112,14 @@ pub fn parade_blocks(families: [Family], width: F64) -> List<Block> {
 
 fn block_for(count: Int, scale: F64, least_width: F64) -> Block {
   height = field_bottom - field_top
-  most_rows = (height / (pair_height * scale)).floor().to_int_clamped(1, 1000)
-  columns = count.ceil_div(most_rows)
-  depth = F64(count.ceil_div(columns)) * pair_height * scale
+  behind = height - crown_height - pair_height * max(scale, founders_scale)
+  most_rows = (behind / (pair_height * scale)).floor().to_int_clamped(1, 1000)
+  followers = count - 1
+  columns = max(followers.ceil_div(most_rows), 1)
   width = max(F64(columns) * pair_width * scale, least_width)
-  Block { x: 0.0, top: field_top + (height - depth) / 2.0, width, columns, scale }
+  block = Block { x: 0.0, top: 0.0, width, columns, scale }
+  depth = block.lead_depth() + F64(followers.ceil_div(columns)) * pair_height * scale
+  Block { ..block, top: field_top + (height - depth) / 2.0 }
 }
 
 // Lines the blocks up in the middle of the picture, with some extra room between them.
@@ -128,11 +146,17 @@ pub fn parade_places(families: [Family], width: F64) -> List<Place> {
 }
 
 fn Block.place(self, rank: Int) -> Place {
-  column = F64(rank % @columns) - F64(@columns - 1) / 2.0
-  row = F64(rank / @columns + 1)
+  front = @top + @lead_depth()
+  if rank == 0 {
+    // Founders that are larger than the rest cast a deeper shadow.
+    return Place { x: @x, y: front - shadow_depth * (@lead_scale() - @scale), scale: @lead_scale() }
+  }
+
+  column = F64((rank - 1) % @columns) - F64(@columns - 1) / 2.0
+  row = F64((rank - 1) / @columns + 1)
   Place {
     x: @x + column * pair_width * @scale,
-    y: @top + row * pair_height * @scale,
+    y: front + row * pair_height * @scale,
     scale: @scale,
   }
 }

@@ -8,8 +8,9 @@ fn is_in_field(place: Place, width: F64) -> Bool {
 }
 
 fn overlap(a: Place, b: Place) -> Bool {
-  (a.x - b.x).abs() < pair_width * a.scale - 0.01
-    and (a.y - b.y).abs() < pair_height * a.scale - 0.01
+  (upper, lower) = if a.y < b.y { (a, b) } else { (b, a) }
+  (a.x - b.x).abs() < pair_width * (a.scale + b.scale) / 2.0 - 0.01
+    and lower.y - upper.y < pair_height * lower.scale - 0.01
 }
 
 fn all_can_be_seen(places: [Place], width: F64) -> Bool {

@@ -142,7 +142,7 @@ type Step = press | next_month | pause | change_pace | start_over
 
 fn expect_meadow(tab: BrowserTab, model: Model) {
   here = model.rule.head_count(model.presses, model.month)
-  expect tab.count(css(".pair")) == here
+  expect tab.count(css(".pair")) == here and tab.count(css(".crown")) == 0
   expect text_of(tab, "#head-count") == "{here.with_noun("pair", "pairs")} here"
   expect figure(tab, "#promised") == model.at_the_fair(model.presses)
   expect figure(tab, "#presses") == model.presses.size
@@ -153,7 +153,11 @@ fn expect_parade(tab: BrowserTab, model: Model) {
   expect text_of(tab, ".result h2") == model.headline()
   expect tab.count(css(".pair")) == model.at_the_fair(model.presses)
   expect tab.count(css(".family")) == model.presses.size
+  expect tab.count(css(".crown")) == model.presses.size
   for family, month in model.presses {
+    // Pairs are drawn in the order that they arrived, and a released one was the last of its month.
+    arrival = model.rule.head_count(model.presses, month)
+    expect tab.count(css(".pair.family-{family}:nth-child({arrival}) .crown")) == 1
     expect tab.count(css(".pair.family-{family}")) == model.at_the_fair([month])
     expect figure(tab, ".flag.family-{family}") == model.at_the_fair([month])
   }

@@ -15,6 +15,21 @@ test "the parade names and counts each founding family" {
   expect tab.count(css(".pair")) == 17 and tab.count(css(".pair.family-1")) == 3
 }
 
+test "each family's oldest pair has a crown in the parade, and the help says why" {
+  tab = open_game()
+  play(tab, [1, 3])
+  expect tab.count(css(".pair")) == 18 and tab.count(css(".crown")) == 2
+
+  // Pairs are drawn in the order that they arrived, and June's came after the first Marigold young.
+  expect tab.count(css(".pair.family-0:nth-child(1) .crown")) == 1
+  expect tab.count(css(".pair.family-1:nth-child(3) .crown")) == 1
+  tab.click("How to play")
+  expect tab.has_text(
+    css(".help"),
+    "a crown marks each family's founders: the pair that you released",
+  )
+}
+
 // How far across the picture a pair is drawn. The first pair is 0.
 fn pair_x(tab: BrowserTab, pair: Int) -> F64 {
   style = tab.attribute(css(".pair:nth-child({pair + 1})"), "style") else panic("it has no style")

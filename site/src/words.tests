@@ -17,6 +17,7 @@ test "the largest crowd is 1,103 on the way and on the rosette, as it is in a se
   expect text_of(tab, "#promised") == "1,103"
   tab.press("right")
   expect text_of(tab, ".rosette") == "1,103" and text_of(tab, ".result h2") == "459 pairs too many"
+  expect tab.count(css(".crown")) == 16
 }
 
 // What the page says that has four digits in a row.
