@@ -98,14 +98,15 @@ The tests play a game with the sound on, but nobody has listened to it.
   down before the first month releases nothing. Holding it, sliding it and letting it go do nothing
   more, and the finger doesn't scroll the page. If a busy page hears of a press only after its month
   has ended, it's dropped. Enter and a screen reader's click release a pair too.
+- During a game, Space releases a pair whichever button has the focus. Enter works that button.
 - Starting the calendar and penciling take an ordinary click. The parade ignores clicks and taps for
   its first second, since they were meant for the last month.
 - Space starts the calendar when the page opens, and after a fair or a market order is chosen.
 - During a game the meadow doesn't zoom, and → always ends the month. The parade zooms.
 - Pencil marks last until the order changes, "Show me par" replaces them, or the page is reloaded.
 - Every fair is open from the start. The browser keeps each one's best ribbon, even one won after
-  "Show me par", along with the pace and the sound. It doesn't keep a game that's under way, or
-  anything from the market. If it can't save, a notice says so. If the saved ribbons can't be read,
+  "Show me par" or while paused, along with the pace and the sound. A reload loses the plan, the game
+  and a market order. If the browser can't save, a notice says so. If any saved ribbon can't be read,
   the season starts afresh.
 
 ## The code, in site/src

@@ -111,3 +111,18 @@ test "wherever the focus is in a game, the meadow keeps still, and Space and the
   tab.press_in(css(meadow), "+")
   expect tab.bounding_box(css(picture)).width > whole.width
 }
+
+test "in a game, Space releases a pair whichever button has the focus, and Enter works that button" {
+  (button, shown) = each(
+    ("Pause", "Paused"),
+    ("Next month", "April"),
+    ("Start over", "Start the calendar"),
+    ("How to play", "Got it"),
+  )
+  tab = open_game()
+  start(tab)
+  tab.press_in(button, "space")
+  expect text_of(tab, "#presses") == "1" and not tab.is_visible(shown)
+  tab.press("enter")
+  expect tab.is_visible(shown)
+}

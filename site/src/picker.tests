@@ -1,6 +1,6 @@
 import test_tabs { BrowserTab, css, wait }
 
-import ./playing { open_game, go_to_fair, medals, play, start, text_of, this_month }
+import ./playing { open_game, click_month, go_to_fair, medals, play, start, text_of, this_month }
 
 with test_tabs
 
@@ -81,6 +81,24 @@ test "damaged progress starts the season afresh" {
   tab.store(:local, "progress", `{"ribbons": 7}`)
   tab.reload()
   expect text_of(tab, "#place") == "1. Village Green"
+}
+
+test "so does one ribbon that can't be read, among others that can" {
+  tab = open_game()
+  tab.store(:local, "progress", `{"ribbons": {"green": "blue", "market": "mauve"}}`)
+  tab.reload()
+  expect text_of(tab, "#place") == "1. Village Green" and medals(tab) == List<Text>.filled(12, "")
+}
+
+test "a reload loses a market order and its plan" {
+  tab = open_game()
+  tab.click(css("#place"))
+  tab.click("Quicksilver")
+  click_month(tab, 1)
+  expect tab.count(css(".month[aria-pressed=true]")) == 1
+  tab.reload()
+  expect text_of(tab, "#place") == "1. Village Green"
+  expect tab.count(css(".month[aria-pressed=true]")) == 0
 }
 
 test "the picker pauses a game, and choosing a fair ends it" {
