@@ -68,17 +68,20 @@ Each of these panics if it's broken, so that no wrong number is shown.
 - That the tips are right. The tests read their words, work out every blot as they say, and check
   what they say about par against every plan.
 - That each pair is drawn once, apart from the rest and under its own family's flag. That's measured
-  in Chromium with the rabbits at rest, in the last meadow and the parade of one game for each breed,
-  on a desktop or a phone. Rabbits can cross while they move.
+  in Chromium with the rabbits at rest, in the last meadow and the parade of seven games that cover
+  every breed, on a desktop or a phone. Rabbits can cross while they move.
 - That the crown goes to the pair that was released, and to no other, in each of those random games.
   The measured games check that it leads its family, and is at least 10 pixels wide in the largest.
 - That the order, par, the months and the buttons are in sight together, in 14 sizes of window. In
   the five upright ones, so is the whole of each tip and each kind of advice, and the meadow shrinks to
   make room. You may have to scroll to the breed's rule, and on a sideways phone to the advice.
 - That the page records a win at the fair where it was won, and that ribbons last through a reload.
+- That a press releases at most one pair, in the month when it went down. Twelve random runs in
+  Chromium hold and mix the mouse, a finger, Space, Enter and a simulated screen reader's click.
 - The clock, the keys and the rest of "Where the brief was silent".
 
-The tests play a game with the sound on, but nobody has listened to it.
+The tests play a game with the sound on, but nobody has listened to it. A test can't deliver a press
+late, so dropping one has only been tried by hand.
 
 ## Where the brief was silent
 
