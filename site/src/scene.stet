@@ -32,8 +32,8 @@ pub view Scene() {
   }
 
   <div class="scene" class.parade={game.phase == :parade}>
-    // The key takes the zoom back out for each new game. A zoomed meadow would take the right
-    // arrow.
+    // The key takes the zoom back out for each new game. There's none during one, since a zoomed
+    // meadow would take the right arrow for panning.
     <Zoomable
       label="The meadow"
       fills={true}
