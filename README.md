@@ -4,8 +4,10 @@ A game about Fibonacci's rabbits. The fair orders an exact number of pairs. The 
 itself, and once in each month you may release a newborn pair, whose descendants multiply until the
 fair. Fill the order in as few presses as you can, and watch everyone parade by family.
 
-There are twelve fairs and six breeds, which mature and retire at different ages, and an open market
-of random orders. At five of the fairs, always taking the largest month that fits misses par.
+There are eighteen fairs and six breeds, which mature and retire at different ages, and an open market
+of random orders. The first twelve fairs order one breed, and at five of them, always taking the
+largest month that fits misses par. The last six are double orders, where two breeds compete for the
+months.
 
 It's written in Stet, in HTML and SVG. Stet's pages are experimental, and this one has been tried
 only in Chromium.
@@ -20,6 +22,26 @@ only in Chromium.
 Each month on the calendar shows what one press becomes by the fair, unless it's under an ink blot
 for you to work out. Pick months to pencil in a plan, start the calendar, and press the big button
 or Space in those months. → skips to the next month, P pauses, R starts over and ? explains.
+
+A pencil sum ends with its distance from the order: "3 short", "3 too many" or "exactly right". A sum
+with a blot in it gives no distance.
+
+### Double orders
+
+- A double order names two breeds, with an exact count for each. They share the calendar and the
+  meadow. Each month allows one newborn pair, of either breed, and a family keeps its founders' breed.
+- Par counts the presses of both breeds, and is always more than the two counts' own pars together.
+- Each month shows both worths, each beside its breed's initial. Picking one pencils that breed in,
+  in place of the other, and picking it again rubs it out. Each breed has its own pencil sum.
+- There's a big button for each breed. Keys 1 and 2 work them, and so do the two worths on this
+  month's leaf. Space releases the breed that's penciled for this month, and nothing if neither is.
+  The month's first press stands.
+- The advice names each breed that's over its count. Otherwise it says that it's too late, as soon as
+  no choice of the months that are left fills both counts. Otherwise it says what each still needs.
+- Both counts must be exact, and a miss says how far off each was. The roll names each family's breed.
+- "Two breeds" at the market is a random double order, with at least 10 pairs of each breed and a par
+  of at most 8. It lasts 9 months with Quicksilver, and otherwise 11. After a double order, "Surprise
+  order" gives another.
 
 ## The rules that it keeps
 
