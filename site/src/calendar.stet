@@ -46,13 +46,17 @@ fn shown_worth(month: Int) -> Text {
   if is_hidden(month) { "?" } else { game.order.worths[month].with_commas() }
 }
 
-// The total mustn't give away what's under a blot.
+// Neither the total nor its distance from the order may give away what's under a blot.
 fn pencil_sum() -> Text {
   months = List.filled_by(game.order.months(), month => month).filter(month => game.penciled[month])
   terms = months.map(month => shown_worth(month)).join(" + ")
-  if months.size == 1 { return terms }
-  if months.any(month => is_hidden(month)) { return "{terms} = ?" }
-  "{terms} = {game.order.total(game.penciled).with_commas()}"
+  if months.any(month => is_hidden(month)) {
+    return if months.size == 1 { terms } else { "{terms} = ?" }
+  }
+
+  total = game.order.total(game.penciled)
+  sum = if months.size > 1 { "{terms} = {total.with_commas()}" } else { total.with_commas() }
+  "{sum}, {words.distance(total - game.order.wanted)}"
 }
 
 view Month(month: Int) {

@@ -10,12 +10,28 @@ fn marked(tab: BrowserTab) -> Text { text_of(tab, ".month[aria-pressed=true] .na
 test "pencil marks add up, and can be rubbed out" {
   tab = open_game()
   click_month(tab, 3)
-  expect text_of(tab, "#pencil-sum") == "5"
+  expect text_of(tab, "#pencil-sum") == "5, 13 short"
   click_month(tab, 0)
   click_month(tab, 1)
-  expect text_of(tab, "#pencil-sum") == "21 + 13 + 5 = 39"
+  expect text_of(tab, "#pencil-sum") == "21 + 13 + 5 = 39, 21 too many"
   click_month(tab, 0)
-  expect text_of(tab, "#pencil-sum") == "13 + 5 = 18" and marked(tab) == "Apr | Jun"
+  expect text_of(tab, "#pencil-sum") == "13 + 5 = 18, exactly right" and marked(tab) == "Apr | Jun"
+}
+
+test "a pencil sum ends with its distance from the order, unless it has a blot in it" {
+  tab = open_game()
+  go_to_fair(tab, 2)
+  for month in [1, 6] { click_month(tab, month) }
+  expect marked(tab) == "Dec | May" and text_of(tab, "#pencil-sum") == "89 + 8 = 97, 3 short"
+  click_month(tab, 7)
+  expect text_of(tab, "#pencil-sum") == "89 + 8 + 5 = 102, 2 too many"
+  go_to_fair(tab, 3)
+  click_month(tab, 0)
+  expect text_of(tab, "#pencil-sum") == "?"
+  click_month(tab, 1)
+  expect text_of(tab, "#pencil-sum") == "? + 233 = ?"
+  click_month(tab, 0)
+  expect text_of(tab, "#pencil-sum") == "233, 247 short"
 }
 
 test "pencil marks release nobody, and last until the order changes" {
@@ -56,7 +72,7 @@ test "after a greedy game, Show me par pencils in a plan that wins the blue ribb
   play(tab, [0, 5, 9])
   expect tab.is_visible("Red ribbon!")
   tab.click("Show me par")
-  expect text_of(tab, "#pencil-sum") == "58 + 42 = 100"
+  expect text_of(tab, "#pencil-sum") == "58 + 42 = 100, exactly right"
   play(tab, [1, 2])
   expect tab.is_visible("Blue ribbon!") and not tab.is_visible("Show me par")
 }

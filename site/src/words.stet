@@ -31,6 +31,13 @@ pub fn pairs(count: Int) -> Text { count.with_noun("pair", "pairs") }
 
 pub fn presses(count: Int) -> Text { count.with_noun("press", "presses") }
 
+// How far a number of pairs is from the number that was ordered.
+pub fn distance(surplus: Int) -> Text {
+  if surplus == 0 { return "exactly right" }
+  "{surplus.abs().with_commas()} {if surplus < 0 { "short" } else { "too many" }}"
+}
+
+expect distance(-1) == "1 short" and distance(1000) == "1,000 too many"
 expect month_name(7, 8) == "October" and month_name(0, 8) == "March"
 expect month_name(0, 12) == "November" and month_name(0, 13) == "October, year 1"
 expect month_name(5, 16) == "December, year 1" and month_name(6, 16) == "January, year 2"
