@@ -3,7 +3,11 @@
 /* Zooming is for the parade, where the rabbits are smallest and there's time to look. */
 .scene:not(.parade) { pointer-events: none }
 .scene:not(.parade) :global(button) { display: none }
-.parade :global(:has(> button)) { top: 0.5rem; bottom: auto }
+
+/* The buttons have a solid plate, so that the wheel and the bunting never show through them. */
+.parade :global(.zoomable-buttons) { top: 0.5rem; bottom: auto; gap: 0; border-radius: 12px; background: var(--ink); box-shadow: 0 0 0 2px #fff }
+.scene.parade :global(.zoomable-buttons button) { border: 0; background: none; box-shadow: none; color: #fff }
+.scene.parade :global(.zoomable-buttons button:enabled:hover) { background: #fff3 }
 
 /* The scenery runs on past the picture's edges, to fill a frame of any shape. */
 svg { display: block; width: 100cqw; height: 100cqh; overflow: visible }
