@@ -73,6 +73,20 @@ test "the parade can be zoomed, and the next game isn't" {
   expect tab.is_disabled("Zoom out")
 }
 
+test "on a phone, the roll's cards all have one width" {
+  set_time_limit(120s)
+  (width, height) = each((320, 568), (390, 844), (667, 331), (932, 430))
+  tab = open_game()
+  tab.set_reduced_motion(true)
+  tab.set_frame_rate(5)
+  tab.resize(width, height)
+  go_to_fair(tab, 12)
+  play(tab, [6, 8, 14, 15])
+  cards = tab.bounding_boxes(css(".family"))
+  expect cards.size == 4 and cards.all(card => (card.width - cards[0].width).abs() < 0.1)
+  expect not tab.overflows_horizontally(css("html, .family"))
+}
+
 test "an empty parade says why" {
   tab = open_game()
   play(tab, [])
