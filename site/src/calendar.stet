@@ -1,6 +1,7 @@
 // The calendar, with what a press is worth in each month. Before the start, it takes pencil marks.
 import ./fairs { blots }
 import ./game
+import ./plan { Quota, presses }
 import ./press { PressButton }
 import ./words
 
@@ -14,8 +15,10 @@ pub view Calendar() {
 
   <section class="calendar" aria-label="Calendar">
     <p class="caption">
-      if game.phase == :planning and game.penciled.has(true) {
-        "Penciled in: " <b id="pencil-sum">{pencil_sum()}</b> ". Start, and press in those months."
+      if game.phase == :planning and presses(game.penciled) > 0 {
+        "Penciled in: "
+        <b id="pencil-sum">{pencil_sum(game.order.quotas[0])}</b>
+        ". Start, and press in those months."
       } else {
         "Each month shows how many pairs one press will become by the fair."
         if game.phase == :planning { " Pick months to pencil in a plan." }
@@ -28,7 +31,7 @@ pub view Calendar() {
               and (month == 0 or words.year(month - 1, @months) != year) {
             <span class="year" aria-hidden="true">"Year {year}"</span>
           }
-          <Month month={month}/>
+          <Month month={month} quota={game.order.quotas[0]}/>
         </li>
       }
     </ol>
@@ -37,46 +40,49 @@ pub view Calendar() {
 
 // A blot comes off once its month has been pressed, or has gone.
 fn is_hidden(month: Int) -> Bool {
-  @blotted.has(month) and not is_past(month) and not game.warren.pressed[month]
+  @blotted.has(month) and not is_past(month) and game.warren.pressed[month] is none
 }
 
 fn is_past(month: Int) -> Bool { game.phase == :parade or month < game.warren.month }
 
-fn shown_worth(month: Int) -> Text {
-  if is_hidden(month) { "?" } else { game.order.worths[month].with_commas() }
+fn shown_worth(month: Int, quota: Quota) -> Text {
+  if is_hidden(month) { "?" } else { quota.worths[month].with_commas() }
 }
 
 // Neither the total nor its distance from the order may give away what's under a blot.
-fn pencil_sum() -> Text {
-  months = List.filled_by(game.order.months(), month => month).filter(month => game.penciled[month])
-  terms = months.map(month => shown_worth(month)).join(" + ")
+fn pencil_sum(quota: Quota) -> Text {
+  months = List
+    .filled_by(game.order.months(), month => month)
+    .filter(month => game.penciled[month] == quota.breed)
+  terms = months.map(month => shown_worth(month, quota)).join(" + ")
   if months.any(month => is_hidden(month)) {
     return if months.size == 1 { terms } else { "{terms} = ?" }
   }
 
-  total = game.order.total(game.penciled)
+  total = quota.total(game.penciled)
   sum = if months.size > 1 { "{terms} = {total.with_commas()}" } else { total.with_commas() }
-  "{sum}, {words.distance(total - game.order.wanted)}"
+  "{sum}, {words.distance(total - quota.wanted)}"
 }
 
-view Month(month: Int) {
+view Month(month: Int, quota: Quota) {
   live name = words.month_name(month, game.order.months())
   live is_now = game.phase == :running and month == game.warren.month
-  live is_pressed = game.warren.pressed[month]
+  live is_pressed = game.warren.pressed[month] == quota.breed
 
   <PressButton
     class="plain month family-{game.family_number(month)}"
     class.past={is_past(month)}
     class.pressed={@is_pressed}
-    aria-label="Month {month + 1}, {@name}, worth {shown_worth(month)}{if @is_pressed { ", released" } else { "" }}"
+    aria-label="Month {month + 1}, {@name}, worth {shown_worth(month, quota)}{if @is_pressed { ", released" } else { "" }}"
     aria-current={if @is_now { "date" } else { none }}
-    aria-pressed={game.penciled[month]}
+    aria-pressed={game.penciled[month] == quota.breed}
     disabled={not (game.phase == :planning or @is_now)}
+    breed={quota.breed}
     is_in_play={@is_now}
-    on.choose={game.toggle_pencil(month)}
+    on.choose={game.toggle_pencil(month, quota.breed)}
   >
     <span class="name">{@name.first_bytes(3)}</span>
-    <span class="worth" class.blot={is_hidden(month)}>{shown_worth(month)}</span>
+    <span class="worth" class.blot={is_hidden(month)}>{shown_worth(month, quota)}</span>
     if @is_now { <Sand/> }
   </PressButton>
 }

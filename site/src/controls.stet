@@ -48,6 +48,7 @@ view BigButton() {
     class="primary big"
     autofocus={@is_planning}
     aria-disabled={not (@is_planning or game.can_release)}
+    breed={game.order.quotas[0].breed}
     is_in_play={game.is_under_way}
     on.choose={game.start()}
   >

@@ -17,7 +17,7 @@ pub view Crowd(width: F64) {
     for i, pair in game.warren.pairs key i {
       place = @places[i]
       age = game.warren.month - pair.born
-      size = place.scale * growth(game.order.breed, age)
+      size = place.scale * growth(pair.breed, age)
       family = game.family_number(pair.family)
 
       // A newborn hops out from its parents, and founders are lowered from above.
@@ -31,7 +31,7 @@ pub view Crowd(width: F64) {
         style.--from-left="{start.x.round_to(1)}px"
         style.--from-top="{start.y.round_to(1)}px"
       >
-        <Rabbits breed={game.order.breed} age={age}/>
+        <Rabbits breed={pair.breed} age={age}/>
         if game.phase == :parade and pair.parent is none {
           <Crown scale={@blocks[family].crown_scale() / size}/>
         }

@@ -43,7 +43,8 @@ pub table blots(fair: Fair) -> List<Int> {
 }
 
 pub fn Fair.order(self) -> Order {
-  claim result.breed == @breed and result.months() == @months and result.wanted == @wanted
+  claim result.quotas is [only] and only.breed == @breed and only.wanted == @wanted
+  claim result.months() == @months
 
   Order.of(@breed, @months, @wanted)
     else panic("{@title} asks for more than its calendar can bring")
@@ -64,7 +65,7 @@ table market_months(breed: Breed) -> Size {
 }
 
 pub fn market_order(breed: Breed, luck: Size) -> Order {
-  claim result.breed == breed
+  claim result.quotas is [only] and only.breed == breed
 
   months = market_months(breed)
   Order.of(breed, months, market_size(breed, months, luck))

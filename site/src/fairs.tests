@@ -4,8 +4,8 @@ test "every fair has its par" {
 }
 
 pub fn greedy_presses(order: Order) -> Int {
-  var left = order.wanted, count = 0
-  for worth in order.worths {
+  var left = order.quotas[0].wanted, count = 0
+  for worth in order.quotas[0].worths {
     if worth > left { continue }
     left -= worth
     count += 1
@@ -24,21 +24,21 @@ test "the last fair has no next one" {
 }
 
 test "the market has an order for any luck" (breed: Breed, luck: Size) {
-  order = market_order(breed, luck)
-  expect order.breed == breed and 90 <= order.wanted <= 460
+  [quota] = market_order(breed, luck).quotas else panic("it isn't for one breed")
+  expect quota.breed == breed and 90 <= quota.wanted <= 460
 }
 
 test "the market's order depends on the luck" {
   breed = Breed.all[each(0..Breed.all.size)]
-  sizes = List.filled_by(100, luck => market_order(breed, Size(luck)).wanted)
+  sizes = List.filled_by(100, luck => market_order(breed, Size(luck)).quotas[0].wanted)
   expect Set.of(sizes).size == 100
 }
 
 test "each tip's way to read a blot gives the right answer" {
   fair = Fair.all[each(0..12)]
   for month in blots(fair) {
-    next = fair.order().worths[month + 1..]
-    expect fair.order().worths[month] == match fair {
+    next = fair.order().quotas[0].worths[month + 1..]
+    expect fair.order().quotas[0].worths[month] == match fair {
       :leonardo => next[0] + next[1]
       :tinkers => 2 * next[0]
       :tulip => next[0] + next[1] + 1

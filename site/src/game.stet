@@ -30,7 +30,7 @@ pub var warren = Warren(@progress.next_fair().order())
 pub var phase = Phase.planning
 
 // The player's plan. It's only a reminder, and it lasts from one try to the next.
-pub var penciled = List.filled(@warren.order.months(), false)
+pub var penciled = List<Breed?>.filled(@warren.order.months(), none)
 
 // Pausing stops the calendar, but the player can still press, and turn it by hand.
 pub var is_paused = false
@@ -51,7 +51,7 @@ pub live order = @warren.order
 pub live press_count = presses(@warren.pressed)
 pub live is_under_way = @phase == :ready or @phase == :running
 pub live is_parade_beginning = @phase == :parade and wait_for_late_presses.running
-pub live can_release = @phase == :running and not @warren.pressed[@warren.month]
+pub live can_release = @phase == :running and @warren.pressed[@warren.month] is none
 pub live verdict: Verdict? = if @phase == :parade { judge(@warren) } else { none }
 pub live families: List<Family> = if @phase == :parade { parade.families(@warren) } else { [] }
 
@@ -73,7 +73,7 @@ pub fn go_to_market(breed: Breed) {
 }
 
 fn take_order(next: Order) {
-  if next != @order { @penciled = List.filled(next.months(), false) }
+  if next != @order { @penciled = List.filled(next.months(), none) }
   set_out(next)
 }
 
@@ -84,7 +84,9 @@ pub fn pencil_in_par() {
   start_over()
 }
 
-pub fn toggle_pencil(month: Int) { @penciled[month] = not @penciled[month] }
+pub fn toggle_pencil(month: Int, breed: Breed) {
+  @penciled[month] = if @penciled[month] == breed { none } else { some(breed) }
+}
 
 fn set_out(next: Order) {
   @phase = :planning
@@ -97,9 +99,9 @@ fn set_out(next: Order) {
 pub fn set_paused(pauses: Bool) { @is_paused = pauses and @is_under_way }
 
 // A busy page may hear of a press only after the month that it went down in has ended.
-pub fn release(went_down: F64) {
+pub fn release(breed: Breed, went_down: F64) {
   if went_down < @month_began { return }
-  if @phase == :running and @warren.release() { sound.announce(family_number(@warren.month)) }
+  if @phase == :running and @warren.release(breed) { sound.announce(family_number(@warren.month)) }
 }
 
 pub fn end_month() {

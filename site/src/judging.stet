@@ -1,6 +1,7 @@
 // How the judges mark a game.
 import json { Json }
 
+import ./breed { Breed }
 import ./plan { meets, presses, times_pressed }
 import ./warren { Warren }
 
@@ -13,16 +14,23 @@ pub table Ribbon | title: Str {
 
 pub Ribbon is Json
 
-pub type Verdict = won(Ribbon) | short(Int) | over(Int)
+// A miss has each quota's surplus, which is negative if it's short.
+pub type Verdict = won(Ribbon) | missed(List<Int>)
 
 // The judges count the pairs that are really there.
 pub fn judge(warren: Warren) -> Verdict {
   require warren.is_last_month()
   spec order = warren.order
   spec used = times_pressed(warren.pressed)
-  claim (result is :won(_)) == (warren.pairs.size == order.wanted)
-  claim if result is :short(by) { by > 0 and warren.pairs.size + by == order.wanted }
-  claim if result is :over(by) { by > 0 and warren.pairs.size - by == order.wanted }
+  claim (result is :won(_)) == every quota in order.quotas {
+    warren.pairs.count(pair => pair.breed == quota.breed) == quota.wanted
+  }
+
+  claim if result is :missed(surpluses) {
+    surpluses.size == order.quotas.size and every i, quota in order.quotas {
+      warren.pairs.count(pair => pair.breed == quota.breed) == quota.wanted + surpluses[i]
+    }
+  }
 
   // Nobody beats par, and everyone who matches it gets the blue ribbon. One press more gets the
   // red, and any more the yellow.
@@ -34,24 +42,21 @@ pub fn judge(warren: Warren) -> Verdict {
   }
 
   // No plan would have done better than one that gets the blue ribbon.
-  claim every other: List<Bool> {
-    if result == :won(:blue) and meets(other, order.worths, order.wanted) {
-      used <= times_pressed(other)
-    }
+  claim every other: List<Breed?> {
+    if result == :won(:blue) and meets(other, order.quotas) { used <= times_pressed(other) }
   }
 
   // Nobody gets a lesser ribbon unless they could have done better.
   claim if result is :won(:red | :yellow) {
-    meets(order.best, order.worths, order.wanted) and times_pressed(order.best) < used
+    meets(order.best, order.quotas) and times_pressed(order.best) < used
   }
 
-  surplus = warren.pairs.size - warren.order.wanted
-  if surplus < 0 { return :short(-surplus) }
-  if surplus > 0 { return :over(surplus) }
+  surpluses = warren.order.quotas.map(quota => warren.head_count(quota.breed) - quota.wanted)
+  if surpluses.any(surplus => surplus != 0) { return :missed(surpluses) }
 
-  // The head count is what the presses promised, so they're a plan that meets the order.
-  prove warren.promised() == warren.pairs.size
-  prove meets(warren.pressed, order.worths, order.wanted)
+  // The head counts are what the presses promised, so they're a plan that meets the order.
+  prove every quota in order.quotas { warren.promised(quota) == warren.head_count(quota.breed) }
+  prove meets(warren.pressed, order.quotas)
   match presses(warren.pressed) - warren.order.par() {
     0 => :won(:blue)
     1 => :won(:red)

@@ -10,7 +10,7 @@ test "an exact order gets a ribbon, by how near it is to par" {
 }
 
 test "one pair out is a miss" {
-  expect verdict_for([1, 4, 6]) == :short(1)
-  expect verdict_for([1, 3, 7]) == :over(1)
-  expect verdict_for([]) == :short(18)
+  expect verdict_for([1, 4, 6]) == :missed([-1])
+  expect verdict_for([1, 3, 7]) == :missed([1])
+  expect verdict_for([]) == :missed([-18])
 }

@@ -44,7 +44,7 @@ test "every pair in the parade has room of its own, under its own family's flag"
   expect places.size == warren.pairs.size and all_can_be_seen(places, width)
   for i, block in parade_blocks(families, width) {
     under = places.count(place => (place.x - block.x).abs() < block.width / 2.0)
-    expect under == warren.order.worths[families[i].founded]
+    expect under == warren.order.quotas[0].worths[families[i].founded]
     expect families[i].members.all(member => (places[member].x - block.x).abs() < block.width / 2.0)
   }
 }

@@ -1,7 +1,7 @@
 test "an order of 100 classic pairs takes 89, 8 and 3" {
   order = Order.of(:pisan, 12, 100) else panic("the order was refused")
-  expect order.par() == 3 and order.total(order.best) == 100
-  expect order.best[1] and order.best[6] and order.best[8]
+  expect order.par() == 3 and order.quotas[0].total(order.best) == 100
+  expect [1, 6, 8].all(month => order.best[month] == :pisan)
 }
 
 test "an order can be for one pair, or for a press in every month, and no more" {

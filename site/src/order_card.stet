@@ -1,62 +1,71 @@
 // The order, and how near the player has come to it.
 import ./fairs { tip }
 import ./game
-import ./outlook { outlook }
+import ./outlook { outlook, still_needed }
+import ./plan { Quota }
 
 pub view OrderCard() {
+  live quota = game.order.quotas[0]
+
   <section class="slip" aria-label="The order">
     <h2 class="wanted">
       <span class="lead">"The fair wants exactly "</span> <strong>
-        {game.order.wanted.with_commas()}
+        {@quota.wanted.with_commas()}
       </strong>
       " pairs"
     </h2>
-    <Gauge/>
+    <Gauge quota={@quota}/>
     <dl class="figures">
-      <div><dt>"On the way"</dt><dd id="promised">{game.warren.promised().with_commas()}</dd></div>
+      <div>
+        <dt>"On the way"</dt><dd id="promised">{game.warren.promised(@quota).with_commas()}</dd>
+      </div>
       <div><dt>"Presses"</dt><dd id="presses">{game.press_count}</dd></div>
       <div><dt>"Par"</dt><dd id="par">{game.order.par()}</dd></div>
     </dl>
     <Advice/>
-    <p class="rule"><b>"{game.order.breed.title}. "</b>{game.order.breed.rule()}</p>
+    <p class="rule"><b>"{@quota.breed.title}. "</b>{@quota.breed.rule()}</p>
   </section>
 }
 
 // A bar that each family fills with what it will become. Its units are pairs.
-view Gauge() {
-  live worths = game.order.worths
-  live full = max(game.order.wanted, game.warren.promised())
+view Gauge(quota: Quota) {
+  live full = max(quota.wanted, game.warren.promised(quota))
 
   <svg class="gauge" viewBox="0 0 {@full} 1" preserveAspectRatio="none" aria-hidden="true">
-    for month, is_pressed in game.warren.pressed key month {
-      if not is_pressed { continue }
-      earlier = List.filled_by(@worths.size, other => other < month and game.warren.pressed[other])
+    for month, choice in game.warren.pressed key month {
+      if choice != quota.breed { continue }
+      earlier = List.filled_by(quota.worths.size, other => if other < month {
+        game.warren.pressed[other]
+      } else {
+        none
+      })
       <rect
         class="share family-{game.family_number(month)}"
-        x={game.order.total(earlier)}
-        width={@worths[month]}
+        x={quota.total(earlier)}
+        width={quota.worths[month]}
         height="1"
       />
     }
-    <rect class="surplus" x={game.order.wanted} width={@full - game.order.wanted} height="1"/>
+    <rect class="surplus" x={quota.wanted} width={@full - quota.wanted} height="1"/>
   </svg>
 }
 
 view Advice() {
   live standing = outlook(game.warren)
+  live needed = still_needed(game.warren, game.order.quotas[0])
   live message = match @standing {
     _ if game.phase == :planning => opening_words()
-    :needs(count) => "You need {count.with_commas()} more."
+    :needs_more => "You need {@needed.with_commas()} more."
     :exact => "That's exactly right. Hands off until the fair!"
-    :too_many(count) => "That's {count.with_commas()} too many. Start over, or stay for the parade."
+    :too_many => "That's {(-@needed).with_commas()} too many. Start over, or stay for the parade."
     :out_of_reach => "It's too late to fill this order. Start over to try again."
   }
 
   <p
     class="advice"
-    class.urgent={game.is_under_way and @standing is :needs(_)}
+    class.urgent={game.is_under_way and @standing == :needs_more}
     class.good={@standing == :exact}
-    class.bad={@standing is :too_many(_) | :out_of_reach}
+    class.bad={@standing is :too_many | :out_of_reach}
     role="status"
   >
     {@message}

@@ -1,13 +1,14 @@
 // The parade, in which everyone marches with their founding family.
+import ./breed { Breed }
 import ./warren { Warren, family_is_as_promised }
 
 // The members are positions in the warren's list, oldest first.
-pub data Family { key founded: Int, members: List<Int> }
+pub data Family { key founded: Int, breed: Breed, members: List<Int> }
 
 // There's a family for each press, in the order of the calendar.
 pub fn families(warren: Warren) -> List<Family> {
   claim result.map(family => family.founded)
-    == range_list(0, warren.pressed.size).filter(month => warren.pressed[month])
+    == range_list(0, warren.pressed.size).filter(month => warren.pressed[month] is not none)
 
   // Every pair marches in exactly one family.
   claim every i in 0..warren.pairs.size { result.count(family => family.members.has(i)) == 1 }
@@ -18,20 +19,30 @@ pub fn families(warren: Warren) -> List<Family> {
   // Its first member is the pair that was released in its month, and no other member was released.
   claim every family in result { is_led_by_founders(warren, family.founded, family.members) }
 
+  // Every member is of the breed that was released in its month.
+  claim every family in result {
+    warren.pressed[family.founded] == family.breed
+      and every member in family.members { warren.pairs[member].breed == family.breed }
+  }
+
   // At the fair, each family is as large as the calendar said that its press would become.
   claim every family in result {
-    if warren.is_last_month() { family.members.size == warren.order.worths[family.founded] }
+    every quota in warren.order.quotas {
+      if warren.is_last_month() and quota.breed == family.breed {
+        family.members.size == quota.worths[family.founded]
+      }
+    }
   }
 
   var found = List<Family>()
-  for month, is_pressed in warren.pressed {
+  for month, choice in warren.pressed {
     invariant every i, pair in warren.pairs {
       found.count(family => family.members.has(i)) == if pair.family < month { 1 } else { 0 }
     }
 
-    if is_pressed {
-      proof family_is_as_promised(warren, month)
-      found.push(Family { founded: month, members: members_of(warren, month) })
+    if choice is some(breed) {
+      proof family_is_as_promised(warren, month, breed)
+      found.push(Family { founded: month, breed, members: members_of(warren, month) })
     }
   }
 
@@ -49,7 +60,7 @@ spec fn is_led_by_founders(warren: Warren, founded: Int, members: [Int]) -> Bool
 }
 
 fn members_of(warren: Warren, founded: Int) -> List<Int> {
-  proved require 0 <= founded < warren.pressed.size and warren.pressed[founded]
+  proved require 0 <= founded < warren.pressed.size and warren.pressed[founded] is not none
   claim is_led_by_founders(warren, founded, result)
   claim result == descended(warren, founded)
   claim every i, pair in warren.pairs { result.has(i) == (pair.family == founded) }

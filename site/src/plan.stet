@@ -1,27 +1,55 @@
-// Plans, and the search for the best one. A plan says for each month whether to release a pair, so
-// it can't have two presses in a month.
+// Plans, and the search for the best one. A plan says for each month which breed to release, if
+// any, so it can't have two presses in a month.
+import ./breed { Breed }
 
-// The pairs that a plan brings to the fair, given what a press is worth in each month.
-pub spec fn brings(plan: [Bool], worths: [Int]) -> Int {
+// The pairs that are wanted of one breed, and what a press for it is worth in each month.
+pub data Quota { key breed: Breed, wanted: Int, worths: List<Int> }
+
+// The pairs of a breed that a plan brings to the fair, given that breed's worths.
+pub spec fn brings(plan: [Breed?], breed: Breed, worths: [Int]) -> Int {
   if plan.is_empty() or worths.is_empty() { return 0 }
-  (if plan[0] { worths[0] } else { 0 }) + brings(plan[1..], worths[1..])
+  (if plan[0] == breed { worths[0] } else { 0 }) + brings(plan[1..], breed, worths[1..])
+}
+
+pub fn Quota.total(self, plan: [Breed?]) -> Int {
+  require plan.size == @worths.size
+  claim result == brings(plan, @breed, @worths)
+
+  var total = 0
+  for month in reverse 0..plan.size {
+    invariant total == brings(plan[month..], @breed, @worths[month..])
+
+    if plan[month] == @breed { total += @worths[month] }
+  }
+
+  total
 }
 
 // The claims count presses with this, and the code with `presses`. Keep the two apart, so that a
 // slip in either is caught.
-pub spec fn times_pressed(plan: [Bool]) -> Int {
+pub spec fn times_pressed(plan: [Breed?]) -> Int {
   if plan.is_empty() { return 0 }
-  (if plan[0] { 1 } else { 0 }) + times_pressed(plan[1..])
+  (if plan[0] is none { 0 } else { 1 }) + times_pressed(plan[1..])
 }
 
-pub fn presses(plan: [Bool]) -> Int {
+pub fn presses(plan: [Breed?]) -> Int {
   claim result == times_pressed(plan)
 
-  plan.count(is_pressed => is_pressed)
+  plan.count(choice => choice is not none)
 }
 
-pub spec fn meets(plan: [Bool], worths: [Int], wanted: Int) -> Bool {
-  plan.size == worths.size and brings(plan, worths) == wanted
+// A month can go by, or go to a breed that's wanted.
+pub spec fn is_allowed(choice: Breed?, quotas: [Quota]) -> Bool {
+  choice is none or any quota in quotas { choice == quota.breed }
+}
+
+pub spec fn fills(plan: [Breed?], quota: Quota) -> Bool {
+  plan.size == quota.worths.size and brings(plan, quota.breed, quota.worths) == quota.wanted
+}
+
+pub spec fn meets(plan: [Breed?], quotas: [Quota]) -> Bool {
+  (every choice in plan { is_allowed(choice, quotas) })
+    and every quota in quotas { fills(plan, quota) }
 }
 
 // No month is worth more than one above all the later months together, so no total is skipped.
@@ -29,29 +57,41 @@ pub spec fn has_no_gaps(worths: [Int]) -> Bool {
   worths.is_empty() or (worths[0] <= 1 + worths[1..].sum() and has_no_gaps(worths[1..]))
 }
 
-// Returns a plan that brings exactly the pairs wanted in the fewest presses, if any plan does.
-// Always taking the largest month that fits isn't enough, since some breeds punish that.
-pub fn best_plan(worths: [Int], wanted: Int) -> List<Bool>? {
-  proved require every worth in worths { worth >= 0 }
-  claim if result is some(best) { meets(best, worths, wanted) }
-  claim every other: List<Bool> {
-    if meets(other, worths, wanted) {
+// Returns a plan that fills every quota exactly in the fewest presses, if any plan does. Always
+// taking the largest month that fits isn't enough, since some breeds punish that.
+pub fn best_plan(quotas: [Quota]) -> List<Breed?>? {
+  proved require quotas.size >= 1
+  proved require every quota in quotas {
+    quota.worths.size == quotas[0].worths.size and every worth in quota.worths { worth >= 0 }
+  }
+
+  claim if result is some(best) { meets(best, quotas) }
+  claim every other: List<Breed?> {
+    if meets(other, quotas) {
       result is some(best) and times_pressed(best) <= times_pressed(other)
     }
   }
 
-  claim if has_no_gaps(worths) and 0 <= wanted <= worths.sum() { result is not none }
-
-  if not (0 <= wanted <= worths.sum()) { return none }
-  if worths.is_empty() { return [] }
-
-  pressing = best_plan(worths[1..], wanted - worths[0])
-  waiting = best_plan(worths[1..], wanted)
-  match (pressing, waiting) {
-    (some(after_press), some(after_wait)) if presses(after_wait) <= presses(after_press) =>
-      [false] + after_wait
-    (some(after_press), _) => [true] + after_press
-    (none, some(after_wait)) => [false] + after_wait
-    (none, none) => none
+  claim if quotas is [only] and has_no_gaps(only.worths) and 0 <= only.wanted <= only.worths.sum() {
+    result is not none
   }
+
+  if not quotas.all(quota => 0 <= quota.wanted <= quota.worths.sum()) { return none }
+  if quotas[0].worths.is_empty() { return [] }
+
+  var best: List<Breed?>? = none
+  for choice in quotas.map(quota => some(quota.breed)) + [none] {
+    rest = best_plan(quotas.map(quota => quota.after(choice))) else continue
+    plan = [choice] + rest
+    if best is some(held) and presses(held) <= presses(plan) { continue }
+    best = plan
+  }
+
+  best
+}
+
+// What's left of a quota once its first month has gone to this choice.
+fn Quota.after(self, choice: Breed?) -> Quota {
+  wanted = if choice == @breed { @wanted - @worths[0] } else { @wanted }
+  Quota { breed: @breed, wanted, worths: @worths[1..] }
 }

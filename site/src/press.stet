@@ -1,4 +1,5 @@
 // The buttons that release a pair. A mouse or a finger presses one as it goes down.
+import ./breed { Breed }
 import ./game
 
 // A pointer's click comes within this many milliseconds of its coming up.
@@ -7,8 +8,9 @@ const click_delay = 500.0
 // What a pointer was doing when it went down, which doesn't change while it's held.
 type Intent = choosing | pressing | nothing
 
-// While `is_in_play`, a press releases a pair. Before the start, a click sends `on.choose`.
-pub view PressButton(is_in_play: Bool, on.choose, children: view(), ...button) {
+// While `is_in_play`, a press releases a pair of the breed. Before the start, a click sends
+// `on.choose`.
+pub view PressButton(breed: Breed, is_in_play: Bool, on.choose, children: view(), ...button) {
   var intent = Intent.nothing
   var click_due_by = 0.0
 
@@ -22,7 +24,7 @@ pub view PressButton(is_in_play: Bool, on.choose, children: view(), ...button) {
       :nothing
     }
 
-    if is_in_play { game.release(event.time_stamp) }
+    if is_in_play { game.release(breed, event.time_stamp) }
   }
 
   fn come_up(event: PointerEvent) {
@@ -35,7 +37,7 @@ pub view PressButton(is_in_play: Bool, on.choose, children: view(), ...button) {
     is_from_pointer = event.click_count > 0 and event.time_stamp < @click_due_by
     @click_due_by = 0.0
     if is_from_pointer and (is_in_play or @intent != :choosing) { return }
-    if is_in_play { game.release(event.time_stamp) } else { on.choose() }
+    if is_in_play { game.release(breed, event.time_stamp) } else { on.choose() }
   }
 
   // A touch that's prevented can't click what the parade has put under the finger. Space is the

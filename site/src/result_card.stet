@@ -6,8 +6,8 @@ import ./words
 pub view ResultCard(verdict: Verdict) {
   live title = match verdict {
     :won(ribbon) => "{ribbon.title}!"
-    :short(count) => "{words.pairs(count)} short"
-    :over(count) => "{words.pairs(count)} too many"
+    :missed(surpluses) if surpluses[0] < 0 => "{words.pairs(-surpluses[0])} short"
+    :missed(surpluses) => "{words.pairs(surpluses[0])} too many"
   }
 
   <section class="slip result" aria-label="The result">
@@ -15,7 +15,7 @@ pub view ResultCard(verdict: Verdict) {
     // The focus comes here and not to a button, so a late press can't dismiss the parade.
     <h2 tabindex="-1" autofocus>{@title}</h2>
     <p id="summary">
-      "You brought {words.pairs(game.warren.pairs.size)} for an order of {game.order.wanted.with_commas()}, "
+      "You brought {words.pairs(game.warren.pairs.size)} for an order of {game.order.quotas[0].wanted.with_commas()}, "
       "with {words.presses(game.press_count)}. Par is {game.order.par()}."
     </p>
     <div class="actions">
@@ -35,7 +35,9 @@ view Onward() {
   if game.fair?.next() is some(next) {
     <button class="primary" on.click={game.go_to(next)}>"Next fair"</button>
   } else {
-    <button class="primary" on.click={game.go_to_market(game.order.breed)}>"Surprise order"</button>
+    <button class="primary" on.click={game.go_to_market(game.order.quotas[0].breed)}>
+      "Surprise order"
+    </button>
   }
 }
 

@@ -26,7 +26,7 @@ task follow_window {
 pub view Scene() {
   live season = season_of(words.month_of_year(game.warren.month, game.order.months()))
   live description = match game.phase {
-    :planning => "A pair of rabbits at each age. {game.order.breed.rule()}"
+    :planning => "A pair of rabbits at each age. {game.order.quotas[0].breed.rule()}"
     :parade => "A parade of {words.pairs(game.warren.pairs.size)} of rabbits"
     else => "A meadow with {words.pairs(game.warren.pairs.size)} of rabbits"
   }
@@ -45,11 +45,11 @@ pub view Scene() {
         role="img"
         aria-label={@description}
       >
-        <defs><PairDrawing breed={game.order.breed}/></defs>
+        <defs><PairDrawing breed={game.order.quotas[0].breed}/></defs>
         <Scenery season={@season} width={@width}/>
         if game.phase == :parade { <Bunting/> }
         if game.phase == :planning {
-          <LifeStory breed={game.order.breed} width={@width}/>
+          <LifeStory breed={game.order.quotas[0].breed} width={@width}/>
         } else {
           <Crowd width={@width}/>
         }

@@ -40,7 +40,7 @@ test "every blot can be worked out from the tip and the calendar on the page" wi
     worths.insert(0, figure.to_int() else worth_by(advice, worths))
   }
 
-  expect worths == fair.order().worths
+  expect worths == fair.order().quotas[0].worths
 }
 
 fn range(count: Size) -> List<Int> { List.filled_by(count, i => i) }
@@ -48,7 +48,7 @@ fn range(count: Size) -> List<Int> { List.filled_by(count, i => i) }
 // Every set of months that fills the order, found by trying them all.
 fn ways_to_win(fair: Fair) -> List<List<Int>> {
   var ways: List<(Int, List<Int>)> = [(0, [])]
-  for month, worth in fair.order().worths {
+  for month, worth in fair.order().quotas[0].worths {
     longer = ways.map(((total, months)) => (total + worth, months + [month]))
     ways.append(longer.filter(((total, _)) => total <= fair.wanted))
   }

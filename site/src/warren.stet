@@ -1,22 +1,26 @@
 // The rabbits of one game, pair by pair, and the calendar that they live by.
 import ./breed { Breed, family_size, has_litter }
 import ./order { Order }
-import ./plan { brings }
+import ./plan { Quota, brings, is_allowed }
 
 // A pair's parent is a position in the warren's list, and a founding pair has none. A family is
 // known by the month in which its founders were released.
-pub data Pair { born: Size, parent: Size?, family: Size }
+pub data Pair { breed: Breed, born: Size, parent: Size?, family: Size }
 
 pub type Warren {
   pub readonly order: Order,
   pub readonly month: Size,
-  pub readonly pressed: List<Bool>,
+  // The breed that was released in each month, if any was.
+  pub readonly pressed: List<Breed?>,
   pub readonly pairs: List<Pair>,
 }
   claim @month < @order.months() and @pressed.size == @order.months()
-  claim every later in (@month + 1)..@pressed.size { not @pressed[later] }
-  // Every pair descends from the founders of its family, who came from a press.
-  claim every pair in @pairs { pair.family <= pair.born <= @month and @pressed[pair.family] }
+  claim every later in (@month + 1)..@pressed.size { @pressed[later] is none }
+  claim every choice in @pressed { is_allowed(choice, @order.quotas) }
+  // Every pair descends from the founders of its family, who came from a press for its breed.
+  claim every pair in @pairs {
+    pair.family <= pair.born <= @month and @pressed[pair.family] == pair.breed
+  }
   claim every i, pair in @pairs {
     match pair.parent {
       some(parent) => parent < i and @pairs[parent].family == pair.family
@@ -25,24 +29,31 @@ pub type Warren {
   }
   // Nobody was born to a pair that was too young, or had retired.
   claim every pair in @pairs {
-    if pair.parent is some(parent) { has_litter(@order.breed, pair.born - @pairs[parent].born) }
+    if pair.parent is some(parent) { has_litter(pair.breed, pair.born - @pairs[parent].born) }
   }
   // Each press brought exactly one founding pair.
-  claim every month, is_pressed in @pressed {
+  claim every month, choice in @pressed {
     @pairs.count(pair => pair.parent is none and pair.family == month)
-      == if is_pressed { 1 } else { 0 }
+      == if choice is none { 0 } else { 1 }
   }
-  // The pairs that are here will grow into just what the calendar promised for the presses.
-  claim @pairs.sum(pair => at_the_fair(@order, @month, pair)) == brings(@pressed, @order.worths)
+  // Each breed's pairs will grow into just what the calendar promised for its presses.
+  claim every quota in @order.quotas {
+    @pairs.sum(pair => breed_share(quota.breed, @order, @month, pair))
+      == brings(@pressed, quota.breed, quota.worths)
+  }
   // So will each family, for its own press.
-  claim every month, is_pressed in @pressed {
+  claim every month, choice in @pressed {
     @pairs.sum(pair => share_of(month, @order, @month, pair))
-      == if is_pressed { @order.worths[month] } else { 0 }
+      == if choice is some(breed) { family_size(breed, 0, @pressed.size - 1 - month) } else { 0 }
   }
 
 // What a pair that's here in this month will have become by the fair.
 spec fn at_the_fair(order: Order, month: Int, pair: Pair) -> Int {
-  family_size(order.breed, month - pair.born, order.worths.size - 1 - month)
+  family_size(pair.breed, month - pair.born, order.best.size - 1 - month)
+}
+
+spec fn breed_share(breed: Breed, order: Order, month: Int, pair: Pair) -> Int {
+  if pair.breed == breed { at_the_fair(order, month, pair) } else { 0 }
 }
 
 spec fn share_of(family: Int, order: Order, month: Int, pair: Pair) -> Int {
@@ -52,31 +63,37 @@ spec fn share_of(family: Int, order: Order, month: Int, pair: Pair) -> Int {
 pub fn Warren.new(order: Order) -> Warren {
   claim result.order == order and result.month == 0 and result.pairs.is_empty()
 
-  pressed = List.filled(order.months(), false)
+  pressed = List<Breed?>.filled(order.months(), none)
   Warren { order, month: 0, pressed, pairs: [] }
 }
 
 pub fn Warren.is_last_month(self) -> Bool { @month == @order.months() - 1 }
 
-// Adds one newborn pair. A second press in the same month does nothing, and returns false.
-pub fn Warren.release(edit self) -> Bool {
-  claim result == not (old @pressed)[@month]
+// Adds one newborn pair. A second press in the same month does nothing, whichever breed it's for,
+// and returns false.
+pub fn Warren.release(edit self, breed: Breed) -> Bool {
+  require @order.quotas.any(quota => quota.breed == breed)
+  claim result == ((old @pressed)[@month] is none)
   claim @order == old @order and @month == old @month
-  claim every month, is_pressed in @pressed {
-    is_pressed == (month == @month or (old @pressed)[month])
-  }
-
   claim if result {
-    @pairs == old @pairs + [Pair { born: @month, parent: none, family: @month }]
+    @pressed == (old @pressed).with_item_at(@month, some(breed))
+      and @pairs == old @pairs + [Pair { breed, born: @month, parent: none, family: @month }]
   }
 
   claim if not result { identical(self, old self) }
 
-  if @pressed[@month] { return false }
+  if @pressed[@month] is not none { return false }
   spec before = @pressed
-  @pressed[@month] = true
-  @pairs.push(Pair { born: @month, parent: none, family: @month })
-  proof a_press_adds_its_worth(before, @pressed, @order.worths, @month)
+  @pressed[@month] = breed
+  @pairs.push(Pair { breed, born: @month, parent: none, family: @month })
+  prove every quota in @order.quotas {
+    brings(@pressed, quota.breed, quota.worths)
+      == brings(before, quota.breed, quota.worths)
+        + if quota.breed == breed { quota.worths[@month] } else { 0 }
+  } by {
+    a_press_adds_its_worth(before, @pressed, quota.breed, quota.worths, @month)
+  }
+
   true
 }
 
@@ -98,16 +115,19 @@ fn litters(order: Order, pairs: [Pair], month: Size) -> List<Pair> {
       and child.parent is some(parent)
       and parent < pairs.size
       and child.family == pairs[parent].family
-      and has_litter(order.breed, month - pairs[parent].born)
+      and child.breed == pairs[parent].breed
+      and has_litter(child.breed, month - pairs[parent].born)
   }
 
   claim every i, pair in pairs {
     result.count(child => child.parent == i)
-      == if has_litter(order.breed, month - pair.born) { 1 } else { 0 }
+      == if has_litter(pair.breed, month - pair.born) { 1 } else { 0 }
   }
 
-  claim pairs.sum(pair => at_the_fair(order, month - 1, pair))
-    == (pairs + result).sum(pair => at_the_fair(order, month, pair))
+  claim every breed: Breed {
+    pairs.sum(pair => breed_share(breed, order, month - 1, pair))
+      == (pairs + result).sum(pair => breed_share(breed, order, month, pair))
+  }
 
   claim every family in 0..order.months() {
     pairs.sum(pair => share_of(family, order, month - 1, pair))
@@ -116,45 +136,59 @@ fn litters(order: Order, pairs: [Pair], month: Size) -> List<Pair> {
 
   var born = List<Pair>()
   for i, pair in pairs {
-    invariant pairs[..i].sum(done => at_the_fair(order, month - 1, done))
-      == pairs[..i].sum(done => at_the_fair(order, month, done))
-        + born.sum(child => at_the_fair(order, month, child))
+    invariant every breed: Breed {
+      pairs[..i].sum(done => breed_share(breed, order, month - 1, done))
+        == pairs[..i].sum(done => breed_share(breed, order, month, done))
+          + born.sum(child => breed_share(breed, order, month, child))
+    }
+
     invariant every family in 0..order.months() {
       pairs[..i].sum(done => share_of(family, order, month - 1, done))
         == pairs[..i].sum(done => share_of(family, order, month, done))
           + born.sum(child => share_of(family, order, month, child))
     }
 
-    if order.breed.stage_at(month - pair.born) == :breeding {
-      born.push(Pair { born: month, parent: i, family: pair.family })
+    if pair.breed.stage_at(month - pair.born) == :breeding {
+      born.push(Pair { breed: pair.breed, born: month, parent: i, family: pair.family })
     }
   }
 
   born
 }
 
-// How many pairs there will be at the fair if no more are released.
-pub fn Warren.promised(self) -> Int {
-  claim result == brings(@pressed, @order.worths)
-  claim if @is_last_month() { result == @pairs.size }
+// How many pairs of a breed there will be at the fair if no more are released.
+pub fn Warren.promised(self, quota: Quota) -> Int {
+  require @order.quotas.has(quota)
+  claim result == brings(@pressed, quota.breed, quota.worths)
+  claim if @is_last_month() { result == @pairs.count(pair => pair.breed == quota.breed) }
 
-  @order.total(@pressed)
+  quota.total(@pressed)
 }
 
-pub proof fn family_is_as_promised(warren: Warren, founded: Int) {
-  require 0 <= founded < warren.pressed.size and warren.pressed[founded]
+pub fn Warren.head_count(self, breed: Breed) -> Int { @pairs.count(pair => pair.breed == breed) }
+
+pub proof fn family_is_as_promised(warren: Warren, founded: Int, breed: Breed) {
+  require 0 <= founded < warren.pressed.size and warren.pressed[founded] == breed
   claim if warren.is_last_month() {
-    warren.pairs.count(pair => pair.family == founded) == warren.order.worths[founded]
+    warren.pairs.count(pair => pair.family == founded)
+      == family_size(breed, 0, warren.pressed.size - 1 - founded)
   }
 }
 
-proof fn a_press_adds_its_worth(before: [Bool], after: [Bool], worths: [Int], month: Int) {
+proof fn a_press_adds_its_worth(
+  before: [Breed?],
+  after: [Breed?],
+  breed: Breed,
+  worths: [Int],
+  month: Int,
+) {
   require before.size == after.size == worths.size and 0 <= month < worths.size
-  require not before[month] and after[month]
+  require before[month] is none
   require every other in 0..worths.size { other == month or before[other] == after[other] }
-  claim brings(after, worths) == brings(before, worths) + worths[month]
+  claim brings(after, breed, worths)
+    == brings(before, breed, worths) + if after[month] == breed { worths[month] } else { 0 }
 
   if month > 0 {
-    a_press_adds_its_worth(before[1..], after[1..], worths[1..], month - 1)
+    a_press_adds_its_worth(before[1..], after[1..], breed, worths[1..], month - 1)
   }
 }

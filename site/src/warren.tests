@@ -2,7 +2,7 @@
 pub fn played(breed: Breed, months: Size, wanted: Int, presses: [Int]) -> Warren {
   var warren = Warren(Order.of(breed, months, wanted) else panic("the order was refused"))
   loop {
-    if presses.has(warren.month) { _ = warren.release() }
+    if presses.has(warren.month) { _ = warren.release(breed) }
     if warren.is_last_month() { return warren }
     warren.flip()
   }
@@ -22,16 +22,17 @@ test "a retired pair has no more young, but still counts" {
 
 test "a second press in a month does nothing" {
   var warren = played(:pisan, 1, 1, [])
-  expect warren.release() and not warren.release()
+  expect warren.release(:pisan) and not warren.release(:pisan)
   expect warren.pairs.size == 1
 }
 
 test "each family grows to the worth of its month" (breed: Breed, plan: [Bool; 9]) {
   months = List.filled_by(9, month => month).filter(month => plan[month])
   warren = played(breed, 9, 1, months)
-  for month, worth in warren.order.worths {
+  quota = warren.order.quotas[0]
+  for month, worth in quota.worths {
     expect warren.pairs.count(pair => pair.family == month) == if plan[month] { worth } else { 0 }
   }
 
-  expect warren.promised() == warren.pairs.size
+  expect warren.promised(quota) == warren.pairs.size
 }
