@@ -4,13 +4,28 @@ import ./plan { Quota, best_plan, has_no_gaps, meets, presses, times_pressed }
 
 // There's a quota for each breed that's ordered. The fair is at the end of the last month.
 pub type Order { pub readonly quotas: List<Quota>, pub readonly best: List<Breed?> }
-  claim @quotas.size == 1 and @best.size >= 1
+  claim 1 <= @quotas.size <= 2 and @best.size >= 1
   claim every quota in @quotas { quota.wanted >= 1 and has_true_worths(quota, @best.size) }
   // The order can be met, and no plan meets it in fewer presses than the best one.
   claim meets(@best, @quotas)
   claim every other: List<Breed?> {
     if meets(other, @quotas) { times_pressed(@best) <= times_pressed(other) }
   }
+  // A double order's two breeds compete for the months.
+  claim if @quotas is [first, second] {
+    first.breed != second.breed and take_fewer_alone(first, second, times_pressed(@best))
+  }
+
+// Whether the two, each with a calendar to itself, could be filled in fewer presses than this.
+pub spec fn take_fewer_alone(first: Quota, second: Quota, count: Int) -> Bool {
+  any one: List<Breed?> {
+    any other: List<Breed?> {
+      meets(one, [first])
+        and meets(other, [second])
+        and times_pressed(one) + times_pressed(other) < count
+    }
+  }
+}
 
 pub spec fn has_true_worths(quota: Quota, months: Int) -> Bool {
   quota.worths.size == months and every month, worth in quota.worths {
@@ -36,6 +51,33 @@ pub fn Order.of(breed: Breed, months: Size, wanted: Int) -> Order? {
   best = try best_plan(quotas)
   Order { quotas, best }
 }
+
+// So many pairs of a breed.
+pub data Count { breed: Breed, wanted: Int }
+
+// Returns none unless both counts can be filled in one calendar, and sharing it costs a press.
+pub fn Order.double(first: Count, second: Count, months: Size) -> Order? {
+  claim if result is some(order) { order.asks_for([first, second]) and order.months() == months }
+
+  if first.breed == second.breed or first.wanted < 1 or second.wanted < 1 { return none }
+  quotas: List<Quota> = [first.quota(months), second.quota(months)]
+  best = try best_plan(quotas)
+  (one, other) = (try best_plan([quotas[0]]), try best_plan([quotas[1]]))
+  if presses(best) <= presses(one) + presses(other) { return none }
+  Order { quotas, best }
+}
+
+fn Count.quota(self, months: Size) -> Quota {
+  Quota { breed: @breed, wanted: @wanted, worths: @breed.worths(months) }
+}
+
+pub spec fn Order.asks_for(self, counts: [Count]) -> Bool {
+  @quotas.size == counts.size and every i, count in counts {
+    @quotas[i].breed == count.breed and @quotas[i].wanted == count.wanted
+  }
+}
+
+pub fn Order.is_double(self) -> Bool { @quotas.size == 2 }
 
 pub fn Order.months(self) -> Size { @best.size }
 

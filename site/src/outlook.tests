@@ -1,4 +1,5 @@
 import ./order { Order }
+import ./warren { played_double }
 
 test "an order is called out of reach just when no later presses could fill it" (
   breed: Breed,
@@ -29,4 +30,15 @@ test "an order is in reach while it needs every month that's left, and not once 
   expect outlook(game) == :needs_more and still_needed(game, quota) == 4
   game.flip()
   expect outlook(game) == :out_of_reach
+}
+
+test "a double order is out of reach once the months that are left can't fill both counts" {
+  expect outlook(played_double([], [], until: 0)) == :needs_more
+  expect outlook(played_double([], [], until: 1)) == :out_of_reach
+  expect outlook(played_double([0], [], until: 2)) == :needs_more
+  expect outlook(played_double([0], [1, 3], until: 3)) == :exact
+}
+
+test "a breed that's over its count is too many, even when it's too late for the other" {
+  expect outlook(played_double([0, 7], [])) == :too_many
 }

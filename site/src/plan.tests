@@ -42,3 +42,33 @@ test "the search agrees with trying every plan" (drawn: [u8; 7], wanted: u8) {
     best_plan([Quota { breed: :pisan, wanted: wanted % 80, worths }]).map(plan => presses(plan))
   expect found == fewest_by_trying_all(worths, wanted % 80)
 }
+
+// Tries every plan, as the digits of a number in base 3. A 2 lets the month go by.
+fn fewest_for_two(quotas: [Quota]) -> Int? {
+  months = quotas[0].worths.size
+  var counts = List<Int>()
+  for number in 0..3.pow(months) {
+    var totals = [0, 0], count = 0
+    for month in 0..months {
+      digit = number / 3.pow(month) % 3
+      if digit == 2 { continue }
+      totals[digit] += quotas[digit].worths[month]
+      count += 1
+    }
+
+    if totals == [quotas[0].wanted, quotas[1].wanted] { counts.push(count) }
+  }
+
+  counts.min()
+}
+
+test "for two breeds too, the search agrees with trying every plan" (
+  drawn: [(u8, u8); 6],
+  wanted: (u8, u8),
+) {
+  quotas = [
+    Quota { breed: :pisan, wanted: wanted.0 % 16, worths: drawn.map(it => Int(it.0 % 8)) },
+    Quota { breed: :lop, wanted: wanted.1 % 16, worths: drawn.map(it => Int(it.1 % 8)) },
+  ]
+  expect best_plan(quotas).map(plan => presses(plan)) == fewest_for_two(quotas)
+}

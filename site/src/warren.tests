@@ -1,3 +1,5 @@
+import ./order { pisans_and_lops }
+
 // Plays a whole calendar, with a press in each of the months given.
 pub fn played(breed: Breed, months: Size, wanted: Int, presses: [Int]) -> Warren {
   var warren = Warren(Order.of(breed, months, wanted) else panic("the order was refused"))
@@ -35,4 +37,22 @@ test "each family grows to the worth of its month" (breed: Breed, plan: [Bool; 9
   }
 
   expect warren.promised(quota) == warren.pairs.size
+}
+
+// Plays 21 Pisans and 9 Lops as far as a month, with each breed released in the months given.
+pub fn played_double(pisans: [Int], lops: [Int], until: Int = 7) -> Warren {
+  var warren = Warren(pisans_and_lops(21, 9) else panic("the order was refused"))
+  loop {
+    if pisans.has(warren.month) { _ = warren.release(:pisan) }
+    if lops.has(warren.month) { _ = warren.release(:lop) }
+    if warren.month == until { return warren }
+    warren.flip()
+  }
+}
+
+test "two breeds share a meadow, each by its own rule, and a month's first press stands" {
+  warren = played_double([0], [0, 1], until: 4)
+  expect warren.pressed[..2] == [some(Breed.pisan), some(Breed.lop)]
+  expect warren.pairs.filter(pair => pair.breed == :pisan).map(pair => pair.born) == [0, 2, 3, 4, 4]
+  expect warren.pairs.filter(pair => pair.breed == :lop).map(pair => pair.born) == [1, 4]
 }
