@@ -162,7 +162,7 @@ const winning_months: List<List<Int>> = [
   [1, 2], [0, 1, 3, 4], [0, 2, 4, 6], [0, 2, 4, 6, 8],
 ]
 
-test "the whole season can be won, and every parade draws just the pairs that were ordered" {
+test "the first season can be won, and every parade draws just the pairs that were ordered" {
   set_time_limit(120s)
   tab = open_game()
   for i, months in winning_months {
@@ -173,13 +173,13 @@ test "the whole season can be won, and every parade draws just the pairs that we
     expect tab.texts(css(".flag")) == tab.texts(css(".month.pressed .worth"))
 
     // The ribbon goes to this fair, and to no other.
-    expect medals(tab) == List<Text>.filled(i + 1, "Blue ribbon") + List<Text>.filled(11 - i, "")
+    expect medals(tab) == List<Text>.filled(i + 1, "Blue ribbon") + List<Text>.filled(17 - i, "")
   }
 
-  tab.click("Surprise order")
+  tab.click("Next fair")
   tab.click(css("#place"))
-  expect text_of(tab, "#place") == "Open market"
-    and text_of(tab, "#blues") == "12 of 12 blue ribbons"
+  expect text_of(tab, "#place") == "13. Twin Oaks"
+    and text_of(tab, "#blues") == "12 of 18 blue ribbons"
 }
 
 test "clicking at random never breaks the page" {

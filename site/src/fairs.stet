@@ -1,20 +1,27 @@
-// The season's twelve fairs, and the open market.
+// The fairs, and the open market.
 import ./breed { Breed, family_size }
-import ./order { Order, worths_have_no_gaps }
+import ./order { Count, Order, worths_have_no_gaps }
 
-pub table Fair | title: Str        | breed: Breed | months: Size | wanted: Int {
-  green        | "Village Green"   | :pisan       | 8            | 18
-  market       | "Market Cross"    | :pisan       | 12           | 100
-  leonardo     | "Leonardo's Fair" | :pisan       | 14           | 480
-  mill         | "Millrace Meet"   | :quicksilver | 9            | 329
-  tinkers      | "Tinkers' Day"    | :quicksilver | 9            | 214
-  haystack     | "Haystack Show"   | :lop         | 12           | 51
-  lantern      | "Lantern Night"   | :lop         | 15           | 167
-  tulip        | "Tulip Wharf"     | :dandy       | 11           | 204
-  wool         | "The Wool Fair"   | :angora      | 15           | 100
-  michaelmas   | "Michaelmas"      | :angora      | 16           | 263
-  mummers      | "Mummers' Revel"  | :harlequin   | 14           | 291
-  royal        | "The Royal Show"  | :harlequin   | 16           | 644
+// A fair with a rival has a double order, for that many of the second breed too.
+pub table Fair | title: Str          | breed: Breed | months: Size | wanted: Int | rival: (Breed, Int)? {
+  green        | "Village Green"     | :pisan       | 8            | 18          | none
+  market       | "Market Cross"      | :pisan       | 12           | 100         | none
+  leonardo     | "Leonardo's Fair"   | :pisan       | 14           | 480         | none
+  mill         | "Millrace Meet"     | :quicksilver | 9            | 329         | none
+  tinkers      | "Tinkers' Day"      | :quicksilver | 9            | 214         | none
+  haystack     | "Haystack Show"     | :lop         | 12           | 51          | none
+  lantern      | "Lantern Night"     | :lop         | 15           | 167         | none
+  tulip        | "Tulip Wharf"       | :dandy       | 11           | 204         | none
+  wool         | "The Wool Fair"     | :angora      | 15           | 100         | none
+  michaelmas   | "Michaelmas"        | :angora      | 16           | 263         | none
+  mummers      | "Mummers' Revel"    | :harlequin   | 14           | 291         | none
+  royal        | "The Royal Show"    | :harlequin   | 16           | 644         | none
+  oaks         | "Twin Oaks"         | :pisan       | 8            | 21          | (:lop, 9)
+  apple        | "Apple Day"         | :pisan       | 10           | 76          | (:harlequin, 35)
+  hare         | "Hare and Tortoise" | :quicksilver | 9            | 324         | (:lop, 16)
+  goose        | "Goose Fair"        | :dandy       | 11           | 265         | (:angora, 30)
+  harvest      | "Harvest Home"      | :harlequin   | 12           | 135         | (:lop, 43)
+  jubilee      | "The Jubilee"       | :dandy       | 12           | 395         | (:pisan, 212)
 }
 
 pub table tip(fair: Fair) -> Str {
@@ -30,6 +37,12 @@ pub table tip(fair: Fair) -> Str {
   :michaelmas => "The first two months are right, but don't be greedy after that."
   :mummers    => "To read a blot, skip the next month, add the three after that, and add one."
   :royal      => "The grand finale! For a blot, skip a month, add the next three, and add one."
+  :oaks       => "Both breeds want March, but only one can have it. Either can make par."
+  :apple      => "The Harlequins' 35 is a trap. To make par, the breeds take turns."
+  :hare       => "The Quicksilvers can't do without February. Fit the Lops around them."
+  :goose      => "Two presses for the Dandies and three for the Angoras will do it."
+  :harvest    => "Par uses the first six months, and gives each breed three."
+  :jubilee    => "Don't be greedy! To make par, give November to the Pisans."
 }
 
 // The months whose worth is under an ink blot, for the player to work out.
@@ -42,12 +55,20 @@ pub table blots(fair: Fair) -> List<Int> {
   else      => []
 }
 
-pub fn Fair.order(self) -> Order {
-  claim result.quotas is [only] and only.breed == @breed and only.wanted == @wanted
-  claim result.months() == @months
+pub fn Fair.counts(self) -> List<Count> {
+  first = Count { breed: @breed, wanted: @wanted }
+  if @rival is some((breed, wanted)) { [first, Count { breed, wanted }] } else { [first] }
+}
 
-  Order.of(@breed, @months, @wanted)
-    else panic("{@title} asks for more than its calendar can bring")
+pub fn Fair.order(self) -> Order {
+  claim result.asks_for(@counts()) and result.months() == @months
+
+  order = match @counts() {
+    [first, second] => Order.double(first, second, @months)
+    else => Order.of(@breed, @months, @wanted)
+  }
+
+  order else panic("{@title} asks for an order that can't be made")
 }
 
 pub fn Fair.number(self) -> Int { Int(self) + 1 }

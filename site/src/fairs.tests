@@ -1,6 +1,7 @@
 // These came from a separate program, which tried every total.
 test "every fair has its par" {
-  expect Fair.all.map(fair => fair.order().par()) == [2, 3, 4, 4, 5, 3, 3, 3, 2, 4, 4, 5]
+  expect Fair.all.map(fair => fair.order().par())
+    == [2, 3, 4, 4, 5, 3, 3, 3, 2, 4, 4, 5, 3, 4, 6, 5, 6, 7]
 }
 
 pub fn greedy_presses(order: Order) -> Int {
@@ -14,13 +15,22 @@ pub fn greedy_presses(order: Order) -> Int {
   count
 }
 
+pub const single_fairs: List<Fair> = Fair.all.filter(fair => fair.rival is none)
+pub const double_fairs: List<Fair> = Fair.all.filter(fair => fair.rival is not none)
+
+test "six double orders follow the twelve of one breed" {
+  expect single_fairs.size == 12 and single_fairs + double_fairs == Fair.all.list()
+  expect double_fairs.map(fair => fair.order().months()) == [8, 10, 9, 11, 12, 12]
+}
+
 test "five fairs punish always taking the largest month that fits" {
-  expect Fair.all.filter(fair => greedy_presses(fair.order()) > fair.order().par())
+  expect single_fairs.filter(fair => greedy_presses(fair.order()) > fair.order().par())
     == [:lantern, :wool, :michaelmas, :mummers, :royal]
 }
 
 test "the last fair has no next one" {
-  expect Fair.green.next() == Fair.market and Fair.royal.next() is none
+  expect Fair.green.next() == Fair.market and Fair.royal.next() == Fair.oaks
+  expect Fair.jubilee.next() is none
 }
 
 test "the market has an order for any luck" (breed: Breed, luck: Size) {

@@ -3,7 +3,7 @@ import random
 import test_tabs { BrowserTab, css }
 
 import ./breed { Breed }
-import ./fairs { Fair }
+import ./fairs { single_fairs }
 import ./playing { go_to_fair, open_game, start, text_of }
 import ./reading { numbers_in }
 
@@ -122,7 +122,7 @@ fn expect_opening(tab: BrowserTab) {
 }
 
 test "each fair's calendar, par and picture follow the rule that it displays" {
-  fair = Fair.all[each(0..Fair.all.size)]
+  fair = single_fairs[each(0..single_fairs.size)]
   tab = open_game()
   go_to_fair(tab, fair.number())
   expect figure(tab, ".wanted strong") == fair.wanted
@@ -210,7 +210,7 @@ fn random_steps(seed: Int) -> List<Step> {
 
 test "random games at every fair go as the displayed rule says" {
   set_time_limit(120s)
-  (fair, game) = (Fair.all[each(0..Fair.all.size)], each(0..4))
+  (fair, game) = (single_fairs[each(0..single_fairs.size)], each(0..4))
   tab = open_game()
   go_to_fair(tab, fair.number())
   play_beside_model(tab, random_steps(10 * fair.number() + game))

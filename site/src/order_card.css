@@ -45,3 +45,15 @@ dd { margin: 0; font: 700 1.6rem var(--font-heading) }
   .urgent { font-size: 1.3rem }
   .rule { align-content: center; min-height: var(--rule-height, auto); font-size: 0.8rem; line-height: 1.3 }
 }
+
+/* A double order has a row for each breed, with the presses and par beside them. */
+.slip.double { display: flex; align-items: stretch; gap: var(--slip-gap, 0.6rem) }
+.counts { display: grid; grid-template-columns: 1fr auto auto; align-items: center; column-gap: 0.4rem; white-space: nowrap }
+.counts .lead { font: italic 400 1.05rem/1.2 var(--font-heading); letter-spacing: 0 }
+.heading, .counts dt { color: var(--muted-foreground); font-size: 0.75rem; font-weight: 500; line-height: 1.2 }
+.counts .wanted { display: flex; grid-column: 1; align-items: center; gap: 0.3rem; font-size: 1rem }
+.counts strong { font-size: var(--count-size, 2.4rem) }
+.coming { position: relative; text-align: center }
+.coming, .counts dd { font: 700 var(--figure-size, 1.5rem)/1 var(--font-heading) }
+.counts .gauge { grid-column: 1 / 3; height: var(--gauge-height, 0.7rem); margin-bottom: 0.1rem }
+.counts .figures { grid-area: 1 / 3 / 6; grid-template-columns: auto; align-content: space-around; align-self: stretch; padding-left: 0.4rem; border-left: 1px solid var(--edge) }

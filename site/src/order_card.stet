@@ -1,30 +1,58 @@
 // The order, and how near the player has come to it.
 import ./fairs { tip }
 import ./game
+import ./initial { Initial }
 import ./outlook { outlook, still_needed }
 import ./plan { Quota }
 
 pub view OrderCard() {
-  live quota = game.order.quotas[0]
-
-  <section class="slip" aria-label="The order">
-    <h2 class="wanted">
-      <span class="lead">"The fair wants exactly "</span> <strong>
-        {@quota.wanted.with_commas()}
-      </strong>
-      " pairs"
-    </h2>
-    <Gauge quota={@quota}/>
-    <dl class="figures">
-      <div>
-        <dt>"On the way"</dt><dd id="promised">{game.warren.promised(@quota).with_commas()}</dd>
-      </div>
-      <div><dt>"Presses"</dt><dd id="presses">{game.press_count}</dd></div>
-      <div><dt>"Par"</dt><dd id="par">{game.order.par()}</dd></div>
-    </dl>
+  <section class="slip" class.double={game.order.is_double()} aria-label="The order">
+    if game.order.is_double() { <TwoCounts/> } else { <OneCount quota={game.order.quotas[0]}/> }
     <Advice/>
-    <p class="rule"><b>"{@quota.breed.title}. "</b>{@quota.breed.rule()}</p>
+    for quota in game.order.quotas {
+      <p class="rule"><b>"{quota.breed.title}. "</b>{quota.breed.rule()}</p>
+    }
   </section>
+}
+
+view OneCount(quota: Quota) {
+  <h2 class="wanted">
+    <span class="lead">"The fair wants exactly "</span> <strong>{quota.wanted.with_commas()}</strong>
+    " pairs"
+  </h2>
+  <Gauge quota={quota}/>
+  <dl class="figures">
+    <div>
+      <dt>"On the way"</dt><dd id="promised">{game.warren.promised(quota).with_commas()}</dd>
+    </div>
+    <PressesAndPar/>
+  </dl>
+}
+
+view TwoCounts() {
+  <div class="counts">
+    <h2 class="lead">"The fair wants exactly"</h2>
+    <span class="heading" aria-hidden="true">"On the way"</span>
+    for quota in game.order.quotas {
+      <p class="wanted">
+        <Initial breed={quota.breed}/>
+        <strong>{quota.wanted.with_commas()}</strong>
+        <span class="sr-only">" pairs of "</span>
+        {quota.breed.title}
+      </p>
+      <p class="coming">
+        <span class="promised">{game.warren.promised(quota).with_commas()}</span>
+        <span class="sr-only">" on the way"</span>
+      </p>
+      <Gauge quota={quota}/>
+    }
+    <dl class="figures"><PressesAndPar/></dl>
+  </div>
+}
+
+view PressesAndPar() {
+  <div><dt>"Presses"</dt><dd id="presses">{game.press_count}</dd></div>
+  <div><dt>"Par"</dt><dd id="par">{game.order.par()}</dd></div>
 }
 
 // A bar that each family fills with what it will become. Its units are pairs.

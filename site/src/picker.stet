@@ -65,7 +65,10 @@ view FairButton(fair: Fair, on.choose) {
       <span class="medal">{fair.number()}</span>
     }
     <span>
-      <b>{fair.title}</b><small>"{fair.wanted.with_commas()} pairs · {fair.breed.title}"</small>
+      <b>{fair.title}</b>
+      for count in fair.counts() key count.breed {
+        <small>"{count.wanted.with_commas()} pairs · {count.breed.title}"</small>
+      }
     </span>
   </button>
 }

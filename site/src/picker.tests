@@ -33,7 +33,7 @@ test "a fair keeps its best ribbon, and a reload goes on to the next fair" {
   tab.reload()
   expect first_ribbon(tab) == "Blue ribbon" and text_of(tab, "#place") == "2. Market Cross"
   tab.click(css("#place"))
-  expect text_of(tab, "#blues") == "1 of 12 blue ribbons"
+  expect text_of(tab, "#blues") == "1 of 18 blue ribbons"
 }
 
 test "two tabs that play at once keep each other's ribbons" {
@@ -42,7 +42,7 @@ test "two tabs that play at once keep each other's ribbons" {
   play(first, [1, 3])
   play(second, [1, 6, 8])
   first.click(css("#place"))
-  expect text_of(first, "#blues") == "2 of 12 blue ribbons"
+  expect text_of(first, "#blues") == "2 of 18 blue ribbons"
 }
 
 // Browsers already hold these names, so a fair that's renamed in the source would lose its ribbon.
@@ -57,10 +57,29 @@ test "the ribbons that were saved on an earlier visit are shown, each at its own
     `
   tab.store(:local, "progress", saved)
   tab.reload()
-  expect medals(tab).map(title => title.replace(" ribbon", "")).join(" ")
+  expect medals(tab)[12..] == List<Text>.filled(6, "")
+  expect medals(tab)[..12].map(title => title.replace(" ribbon", "")).join(" ")
     == "Blue Red Yellow Red Blue Yellow Blue Blue Red Red Yellow Yellow"
   tab.click(css("#place"))
-  expect text_of(tab, "#blues") == "4 of 12 blue ribbons"
+  expect text_of(tab, "#blues") == "4 of 18 blue ribbons"
+}
+
+test "twelve blue ribbons from before the double orders open at Twin Oaks" {
+  tab = open_game()
+  saved = `
+    {"ribbons": {
+      "green": "blue", "market": "blue", "leonardo": "blue", "mill": "blue",
+      "tinkers": "blue", "haystack": "blue", "lantern": "blue", "tulip": "blue",
+      "wool": "blue", "michaelmas": "blue", "mummers": "blue", "royal": "blue"
+    }}
+    `
+  tab.store(:local, "progress", saved)
+  tab.reload()
+  expect text_of(tab, "#place") == "13. Twin Oaks"
+  tab.click(css("#place"))
+  expect text_of(tab, "#blues") == "12 of 18 blue ribbons"
+  expect text_of(tab, ".fair:nth-child(13) small")
+    == "21 pairs · Pisan Classic | 9 pairs · Sleepy Lop"
 }
 
 test "a ribbon won after Show me par is kept, but a game that's under way isn't" {
@@ -87,7 +106,7 @@ test "so does one ribbon that can't be read, among others that can" {
   tab = open_game()
   tab.store(:local, "progress", `{"ribbons": {"green": "blue", "market": "mauve"}}`)
   tab.reload()
-  expect text_of(tab, "#place") == "1. Village Green" and medals(tab) == List<Text>.filled(12, "")
+  expect text_of(tab, "#place") == "1. Village Green" and medals(tab) == List<Text>.filled(18, "")
 }
 
 test "a reload loses a market order and its plan" {
@@ -167,7 +186,7 @@ test "Space starts the calendar after every other way to a new game" {
     (1, 1, "Try again"),
     (1, 1, "Show me par"),
     (1, 2, "Next fair"),
-    (12, 5, "Surprise order"),
+    (12, 5, "Next fair"),
     (1, 0, "Start over"),
   )
   tab = open_game()

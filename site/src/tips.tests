@@ -1,9 +1,12 @@
 // These read each tip's own words, and do as they say. A tip that's reworded has to be taught here.
 import test_tabs { css }
 
-import ./fairs { Fair, blots, greedy_presses, tip }
+import ./breed { Breed }
+import ./fairs { Fair, blots, double_fairs, greedy_presses, single_fairs, tip }
+import ./plan { Quota }
 import ./playing { go_to_fair, open_game, start, text_of }
 import ./reading { numbers_in }
+import ./words { month_name }
 
 // What a tip says that a month is worth, given the months after it.
 fn worth_by(advice: Str, next: [Int]) -> Int {
@@ -29,7 +32,7 @@ fn worth_by(advice: Str, next: [Int]) -> Int {
 }
 
 test "every blot can be worked out from the tip and the calendar on the page" with test_tabs {
-  fair = Fair.all[each(0..Fair.all.size)]
+  fair = single_fairs[each(0..single_fairs.size)]
   tab = open_game()
   go_to_fair(tab, fair.number())
   (advice, shown) = (text_of(tab, ".advice"), tab.texts(css(".month .worth")))
@@ -45,19 +48,19 @@ test "every blot can be worked out from the tip and the calendar on the page" wi
 
 fn range(count: Size) -> List<Int> { List.filled_by(count, i => i) }
 
-// Every set of months that fills the order, found by trying them all.
-fn ways_to_win(fair: Fair) -> List<List<Int>> {
+// Every set of months that fills a quota, found by trying them all.
+fn ways_to_fill(quota: Quota) -> List<List<Int>> {
   var ways: List<(Int, List<Int>)> = [(0, [])]
-  for month, worth in fair.order().quotas[0].worths {
+  for month, worth in quota.worths {
     longer = ways.map(((total, months)) => (total + worth, months + [month]))
-    ways.append(longer.filter(((total, _)) => total <= fair.wanted))
+    ways.append(longer.filter(((total, _)) => total <= quota.wanted))
   }
 
-  ways.filter(((total, _)) => total == fair.wanted).map(((_, months)) => months)
+  ways.filter(((total, _)) => total == quota.wanted).map(((_, months)) => months)
 }
 
 fn ways_to_make_par(fair: Fair) -> List<List<Int>> {
-  ways = ways_to_win(fair)
+  ways = ways_to_fill(fair.order().quotas[0])
   fewest = ways.map(months => months.size).min() else panic("{fair.title} can't be won")
   ways.filter(months => months.size == fewest)
 }
@@ -100,4 +103,87 @@ test "the warren doubles at every flip where the tip says so" with test_tabs {
     tab.click("Next month")
     expect tab.count(css(".pair")) == 1 << flips
   }
+}
+
+test "a double order shows its tip, and has no blots" with test_tabs {
+  fair = double_fairs[each(0..double_fairs.size)]
+  tab = open_game()
+  go_to_fair(tab, fair.number())
+  expect text_of(tab, ".advice") == tip(fair) and not tab.texts(css(".worth")).has("?")
+}
+
+// A way to fill a double order, as the months that go to each breed.
+type Split { months: [List<Int>; 2] }
+
+fn splits_that_win(fair: Fair) -> List<Split> {
+  quotas = fair.order().quotas
+  var splits = List<Split>()
+  for first in ways_to_fill(quotas[0]) {
+    for second in ways_to_fill(quotas[1]) {
+      if not first.any(month => second.has(month)) {
+        splits.push(Split { months: [first, second] })
+      }
+    }
+  }
+
+  splits
+}
+
+fn splits_that_make_par(fair: Fair) -> List<Split> {
+  splits = splits_that_win(fair)
+  fewest = splits.map(split => split.used().size).min() else panic("{fair.title} can't be won")
+  splits.filter(split => split.used().size == fewest)
+}
+
+fn Split.used(self) -> List<Int> { (@months[0] + @months[1]).sorted() }
+
+// The months that a split gives to a breed, by name.
+fn given_to(breed: Breed, split: Split, fair: Fair) -> List<Text> {
+  side = fair.counts().find_where(count => count.breed == breed) else panic("it isn't ordered")
+  split.months[side].map(month => month_name(month, fair.months))
+}
+
+test "the double orders' tips say rightly who gets which month" {
+  expect says(:oaks, "Both breeds want March, but only one can have it")
+    and Fair.oaks.order().quotas.all(quota => quota.worths[0] == quota.wanted)
+  expect says(:oaks, "Either can make par")
+  for breed in [Breed.pisan, Breed.lop] {
+    expect splits_that_make_par(:oaks).any(split => given_to(breed, split, :oaks).has("March"))
+  }
+
+  [trap] = numbers_in(tip(:apple), "The Harlequins' # is a trap") else panic("the tip has changed")
+  month = Fair.apple.order().quotas[1].worths.find(trap) else panic("no month is worth that")
+  expect Fair.apple.counts()[1].breed == :harlequin
+  expect not splits_that_make_par(:apple).any(split => split.months[1].has(month))
+  expect says(:apple, "To make par, the breeds take turns")
+    and splits_that_make_par(:apple) == [Split { months: [[0, 2], [1, 3]] }]
+
+  expect says(:hare, "The Quicksilvers can't do without February")
+    and splits_that_win(:hare).all(split => given_to(:quicksilver, split, :hare).has("February"))
+
+  expect says(:jubilee, "To make par, give November to the Pisans")
+    and splits_that_make_par(:jubilee)
+      .all(split => given_to(:pisan, split, :jubilee).has("November"))
+}
+
+test "the double orders' tips count the presses of par" {
+  for split in splits_that_make_par(:goose) {
+    expect numbers_in(tip(:goose), "# presses for the Dandies and # for the Angoras will do it")
+      == [given_to(:dandy, split, :goose).size, given_to(:angora, split, :goose).size]
+  }
+
+  [first, share] = numbers_in(tip(:harvest), "Par uses the first # months, and gives each breed #")
+    else panic("the tip has changed")
+  for split in splits_that_make_par(:harvest) {
+    expect split.used() == range(Size(first)) and split.months.all(months => months.size == share)
+  }
+}
+
+test "at each double order, par is the fewest presses, and more than the counts' own pars together" {
+  fair = double_fairs[each(0..double_fairs.size)]
+  order = fair.order()
+  expect splits_that_make_par(fair)[0].used().size == order.par()
+  expect order.par() > order.quotas.sum(quota => {
+    ways_to_fill(quota).map(months => months.size).min() else panic("it can't be filled")
+  })
 }

@@ -2,7 +2,7 @@
 import test_tabs { BrowserTab, css }
 
 import ./breed { Breed }
-import ./fairs { Fair }
+import ./fairs { single_fairs }
 import ./playing { go_to_fair, open_game, play, start, text_of }
 
 with test_tabs
@@ -46,7 +46,7 @@ fn expect_months_told_apart(tab: BrowserTab) {
 test "no two months of any fair share a name, and only a long calendar gives years" {
   set_time_limit(120s)
   tab = open_game()
-  go_to_fair(tab, 1 + each(0..Fair.all.size))
+  go_to_fair(tab, 1 + each(0..single_fairs.size))
   expect_months_told_apart(tab)
 }
 
