@@ -4,7 +4,7 @@
 ol { --between: 0.4rem; display: flex; justify-content: center; gap: var(--between); margin: 0; padding: 0; list-style: none }
 
 li { position: relative; flex: 0 1 6rem; min-width: 0; margin: 0 }
-#pencil-sum { color: var(--foreground) }
+.caption b { color: var(--foreground) }
 
 /* A year's heading stands on a rule that runs down beside its first month, in the top row. */
 ol:has(.year) { --year-height: 1.15rem; margin-top: -0.45rem; padding-top: var(--year-height) }
@@ -79,6 +79,17 @@ ol:has(.year) { --year-height: 1.15rem; margin-top: -0.45rem; padding-top: var(-
 [aria-current] .name { background: var(--primary); color: var(--primary-foreground) }
 .sand { position: absolute; inset: auto 0 0 auto; height: 6px; background: var(--primary) }
 
+/* A double order's leaf has a button for each breed, the first above the second. */
+.half { display: flex; align-items: center; gap: 0; width: 100%; min-height: 0; padding: 0 0 0 var(--initial-inset, 0.4rem); border-radius: 0; opacity: 1; color: inherit; outline-offset: -3px }
+.half + .half { border-top: 1px solid var(--edge) }
+.half:enabled:hover { background: #8882 }
+.half .worth { flex: 1; font-size: var(--half-size, 1.35rem); line-height: var(--half-height, 2rem); text-align: center }
+.half .worth::after { inset: 2% 3%; border-width: 2px }
+.passed-over > :global(*) { opacity: 0.4 }
+.passed-over .worth { text-decoration: line-through }
+.double .sand { inset: 0 0 auto auto; height: 4px; background: var(--ink); pointer-events: none }
+.breed-sum { display: inline-block; margin-inline: 0.5rem }
+
 @keyframes flip {
   from { transform: perspective(20rem) rotateX(-80deg) }
 }
@@ -92,6 +103,8 @@ ol:has(.year) { --year-height: 1.15rem; margin-top: -0.45rem; padding-top: var(-
   .worth { font-size: 1.15rem; line-height: 2.1rem }
   .blot::before { inset: 20% calc(50% - 0.75rem) }
   [aria-current] { translate: 0 -2px }
+  .double { --half-size: 1rem; --half-height: 1.6rem; --initial-size: 0.6rem; --initial-inset: 0.1rem }
+  .double .sand { height: 3px }
 }
 
 @media (width < 560px), (max-width: 640px) and (height > 640px) {

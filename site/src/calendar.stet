@@ -1,6 +1,7 @@
 // The calendar, with what a press is worth in each month. Before the start, it takes pencil marks.
 import ./fairs { blots }
 import ./game
+import ./initial { Initial }
 import ./plan { Quota, presses }
 import ./press { PressButton }
 import ./words
@@ -10,20 +11,15 @@ live blotted = if game.fair is some(fair) { blots(fair) } else { [] }
 pub view Calendar() {
   live months = game.order.months()
 
-  // On a phone, a long calendar folds into two rows.
-  live across = if @months <= 9 { @months } else { @months.ceil_div(2) }
+  // On a phone, a long calendar folds into two rows. So does any whose leaves have two worths.
+  live across = if @months <= 9 and not game.order.is_double() {
+    @months
+  } else {
+    @months.ceil_div(2)
+  }
 
-  <section class="calendar" aria-label="Calendar">
-    <p class="caption">
-      if game.phase == :planning and presses(game.penciled) > 0 {
-        "Penciled in: "
-        <b id="pencil-sum">{pencil_sum(game.order.quotas[0])}</b>
-        ". Start, and press in those months."
-      } else {
-        "Each month shows how many pairs one press will become by the fair."
-        if game.phase == :planning { " Pick months to pencil in a plan." }
-      }
-    </p>
+  <section class="calendar" class.double={game.order.is_double()} aria-label="Calendar">
+    <p class="caption"><Caption/></p>
     <ol style.--across={@across}>
       for month in 0..@months {
         <li>
@@ -31,11 +27,36 @@ pub view Calendar() {
               and (month == 0 or words.year(month - 1, @months) != year) {
             <span class="year" aria-hidden="true">"Year {year}"</span>
           }
-          <Month month={month} quota={game.order.quotas[0]}/>
+          if game.order.is_double() {
+            <DoubleMonth month={month}/>
+          } else {
+            <Month month={month} quota={game.order.quotas[0]}/>
+          }
         </li>
       }
     </ol>
   </section>
+}
+
+view Caption() {
+  if game.phase != :planning or presses(game.penciled) == 0 {
+    "Each month shows how many pairs one press will become by the fair."
+    if game.phase == :planning {
+      if game.order.is_double() {
+        " Pick one to pencil it in."
+      } else {
+        " Pick months to pencil in a plan."
+      }
+    }
+  } else if game.order.is_double() {
+    for quota in game.order.quotas {
+      <span class="breed-sum">"{quota.breed.plural}: " <b>{pencil_sum(quota)}</b></span>
+    }
+  } else {
+    "Penciled in: "
+    <b id="pencil-sum">{pencil_sum(game.order.quotas[0])}</b>
+    ". Start, and press in those months."
+  }
 }
 
 // A blot comes off once its month has been pressed, or has gone.
@@ -64,26 +85,66 @@ fn pencil_sum(quota: Quota) -> Text {
   "{sum}, {words.distance(total - quota.wanted)}"
 }
 
-view Month(month: Int, quota: Quota) {
-  live name = words.month_name(month, game.order.months())
-  live is_now = game.phase == :running and month == game.warren.month
-  live is_pressed = game.warren.pressed[month] == quota.breed
+fn is_now(month: Int) -> Bool { game.phase == :running and month == game.warren.month }
 
-  <PressButton
+fn name_of(month: Int) -> Text { words.month_name(month, game.order.months()) }
+
+// With one breed, the whole leaf is its button.
+view Month(month: Int, quota: Quota) {
+  <WorthButton
+    month={month}
+    quota={quota}
     class="plain month family-{game.family_number(month)}"
     class.past={is_past(month)}
-    class.pressed={@is_pressed}
-    aria-label="Month {month + 1}, {@name}, worth {shown_worth(month, quota)}{if @is_pressed { ", released" } else { "" }}"
-    aria-current={if @is_now { "date" } else { none }}
+    class.pressed={game.warren.pressed[month] is not none}
+    aria-current={if is_now(month) { "date" } else { none }}
+  >
+    <span class="name">{name_of(month).first_bytes(3)}</span>
+    <span class="worth" class.blot={is_hidden(month)}>{shown_worth(month, quota)}</span>
+    if is_now(month) { <Sand/> }
+  </WorthButton>
+}
+
+view DoubleMonth(month: Int) {
+  live released = game.warren.pressed[month]
+
+  <div
+    class="month family-{game.family_number(month)}"
+    class.past={is_past(month)}
+    class.pressed={@released is not none}
+    aria-current={if is_now(month) { "date" } else { none }}
+  >
+    <span class="name" aria-hidden="true">{name_of(month).first_bytes(3)}</span>
+    for quota in game.order.quotas {
+      <WorthButton
+        month={month}
+        quota={quota}
+        class="plain half"
+        class.passed-over={@released is some(breed) and breed != quota.breed}
+      >
+        <Initial breed={quota.breed}/>
+        <span class="worth">{shown_worth(month, quota)}</span>
+      </WorthButton>
+    }
+    if is_now(month) { <Sand/> }
+  </div>
+}
+
+// It pencils a breed in before the start, and releases it when its month has come.
+view WorthButton(month: Int, quota: Quota, children: view(), ...button) {
+  live whose = if game.order.is_double() { ", {quota.breed.title}" } else { "" }
+  live state = if game.warren.pressed[month] == quota.breed { ", released" } else { "" }
+
+  <PressButton
+    ...
+    aria-label="Month {month + 1}, {name_of(month)}{@whose}, worth {shown_worth(month, quota)}{@state}"
     aria-pressed={game.penciled[month] == quota.breed}
-    disabled={not (game.phase == :planning or @is_now)}
+    disabled={not (game.phase == :planning or is_now(month))}
     breed={quota.breed}
-    is_in_play={@is_now}
+    is_in_play={is_now(month)}
     on.choose={game.toggle_pencil(month, quota.breed)}
   >
-    <span class="name">{@name.first_bytes(3)}</span>
-    <span class="worth" class.blot={is_hidden(month)}>{shown_worth(month, quota)}</span>
-    if @is_now { <Sand/> }
+    children()
   </PressButton>
 }
 

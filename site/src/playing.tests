@@ -49,3 +49,8 @@ pub fn medals(tab: BrowserTab) -> List<Text> {
   tab.click("Close")
   shown
 }
+
+// In a double order, side 1 is the first breed and side 2 the second, as their keys are.
+pub fn worth_button(month: Int, side: Int) -> Text {
+  css(".calendar li:nth-child({month + 1}) .half:nth-of-type({side})")
+}
