@@ -31,7 +31,9 @@ fn obey(event: KeyEvent) {
   // A key that's held down mustn't release a pair in the next month too.
   if event.repeat and command != :next_month { return }
   match command {
-    :release => game.release(game.order.quotas[0].breed, event.time_stamp)
+    :release => if game.breed_for_space is some(breed) { game.release(breed, event.time_stamp) }
+    :release_first => game.release(game.order.quotas[0].breed, event.time_stamp)
+    :release_second => game.release(game.order.quotas[1].breed, event.time_stamp)
     :next_month => game.end_month()
     :pause => game.set_paused(not game.is_paused)
     :start_over => game.start_over()

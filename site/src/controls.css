@@ -9,6 +9,8 @@
 
 .before { justify-content: end }
 
+.big-buttons { display: grid; grid-auto-columns: minmax(0, 1fr); grid-auto-flow: column; gap: 0.35rem }
+
 .big {
   height: 3.5rem;
   border-radius: 2rem;
@@ -16,6 +18,10 @@
   font: 700 1.4rem var(--font-heading);
   touch-action: manipulation;
 }
+
+.big.named { flex-direction: column; gap: 0; padding: 0; font-size: 1.05rem; line-height: 1.15 }
+.breed { display: flex; align-items: center; gap: 0.3rem; --initial-size: 0.7rem }
+.named small { color: inherit; font: 400 0.72rem/1.15 var(--font-sans) }
 
 .big:active, .big[aria-disabled="true"] { translate: 0 3px; box-shadow: none }
 
@@ -36,7 +42,8 @@
 @media (width < 560px), (max-width: 640px) and (height > 640px) {
   .controls { grid-template-columns: 1fr 1fr; gap: 0.35rem 0.25rem }
   .row button { flex: auto; gap: 0.2rem; min-width: 0; padding-inline: 0.2rem; font-size: 0.72rem; white-space: nowrap }
-  .big { grid-area: 2 / 1 / 3 / 3; height: 3rem }
+  .big-buttons { grid-area: 2 / 1 / 3 / 3 }
+  .big { height: 3rem }
 }
 
 @media (max-width: 340px) {
@@ -47,4 +54,5 @@
   .controls { grid-template-columns: auto minmax(0, 20rem) auto; justify-content: center; min-height: 0 }
   .row button { gap: 0.2rem; padding-inline: 0.4rem; font-size: 0.72rem; white-space: nowrap }
   .big { height: 2.5rem; font-size: 1.1rem }
+  .big.named { font-size: 0.85rem }
 }

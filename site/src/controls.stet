@@ -1,7 +1,9 @@
-// The big button, and those beside it.
+// The big button, or one for each of two breeds, and those beside it.
 import icons { Icon }
 
+import ./breed { Breed }
 import ./game
+import ./initial { Initial }
 import ./press { PressButton }
 import ./settings
 
@@ -17,7 +19,10 @@ pub view Controls() {
         <span class="label">"Start over"</span>
       </button>
     </div>
-    <BigButton/>
+    <div class="big-buttons">
+      <BigButton id="big-button" side={0}/>
+      if game.order.is_double() and game.is_under_way { <BigButton side={1}/> }
+    </div>
     <div class="row">
       <button disabled={not game.is_under_way} on.click={game.set_paused(not game.is_paused)}>
         <Icon name={if game.is_paused { icons.play } else { icons.pause }}/>
@@ -33,25 +38,38 @@ pub view Controls() {
   </div>
 }
 
-// It's one button throughout, and is never really disabled, so it keeps the keyboard's focus.
-view BigButton() {
+// The first is one button throughout, and is never really disabled, so it keeps the keyboard's focus.
+view BigButton(side: Int, ...button) {
+  live breed = game.order.quotas[side].breed
   live is_planning = game.phase == :planning
+  live is_named = game.order.is_double() and not @is_planning
   live label = match game.phase {
     :planning => "Start the calendar"
     :ready => "Get ready…"
-    :running if game.can_release => "Release a pair"
-    else => "Released!"
+    :running if game.can_release => if @is_named { keys_for(@breed, side) } else { "Release a pair" }
+    _ if game.warren.pressed[game.warren.month] == @breed => "Released!"
+    else => "Month taken"
   }
 
   <PressButton
-    id="big-button"
+    ...
     class="primary big"
+    class.named={@is_named}
     autofocus={@is_planning}
+    aria-label={if @is_named { some(@breed.title) } else { none }}
     aria-disabled={not (@is_planning or game.can_release)}
-    breed={game.order.quotas[0].breed}
+    breed={@breed}
     is_in_play={game.is_under_way}
     on.choose={game.start()}
   >
-    {@label}
+    if @is_named {
+      <span class="breed"><Initial breed={@breed}/>{@breed.title}</span><small>{@label}</small>
+    } else {
+      {@label}
+    }
   </PressButton>
+}
+
+fn keys_for(breed: Breed, side: Int) -> Text {
+  if game.breed_for_space == breed { "Penciled: {side + 1} or Space" } else { "Key {side + 1}" }
 }

@@ -1,7 +1,7 @@
 // Double orders, as they're played on the page.
-import test_tabs { BrowserTab, css }
+import test_tabs { BrowserTab, css, wait }
 
-import ./playing { go_to_fair, open_game, text_of, worth_button }
+import ./playing { go_to_fair, open_game, start, text_of, worth_button }
 
 with test_tabs
 
@@ -58,4 +58,78 @@ test "picking a worth pencils its breed in for the other, and picking it again r
   expect text_of(tab, ".breed-sum b") == "34 + 21 = 55, 21 short | 35 + 1 = 36, 1 too many"
   tab.click(worth_button(9, 2))
   expect marked(tab, 1) == "Feb Mar" and marked(tab, 2) == "Jan"
+}
+
+// The months that have been pressed, each with the breed that it went to.
+fn released(tab: BrowserTab) -> Text {
+  text_of(tab, ".month.pressed :is(.name, .half:not(.passed-over) .initial)").replace(" | ", " ")
+}
+
+test "each breed is released by its big button, its key and its worth, and the first press stands" {
+  (way, side) = (each("button", "enter", "key", "worth"), each(1, 2))
+  tab = open_fair(13)
+  start(tab)
+  for pressed in [side, 3 - side] {
+    button = ["Pisan Classic", "Sleepy Lop"][pressed - 1]
+    match way {
+      "button" => tab.click(button)
+      "enter" => tab.press_in(button, "enter")
+      "key" => tab.press("{pressed}")
+      else => tab.click(worth_button(0, pressed))
+    }
+  }
+
+  expect text_of(tab, "#presses") == "1" and tab.count(css(".pair")) == 1
+  expect (released(tab), text_of(tab, ".promised"), text_of(tab, ".big small"))
+    == if side == 1 {
+      ("Mar P", "21 | 0", "Released! | Month taken")
+    } else {
+      ("Mar L", "0 | 9", "Month taken | Released!")
+    }
+
+  expect tab.is_disabled(worth_button(1, side)) and marked(tab, side) == ""
+}
+
+test "Space releases the breed that's penciled in, or nothing, whichever button has the focus" {
+  tab = open_fair(13)
+  tab.click(worth_button(0, 2))
+  tab.click(worth_button(2, 1))
+  start(tab)
+  expect text_of(tab, ".big small") == "Key 1 | Penciled: 2 or Space"
+  focused = each("Pisan Classic", "Sleepy Lop", "Next month")
+  for _ in 0..3 {
+    tab.press_in(focused, "space")
+    tab.press("right")
+  }
+
+  expect released(tab) == "Mar L May P"
+}
+
+test "1 and 2 release nothing before the first month, when held down, or with one breed" {
+  tab = open_fair(13)
+  tab.press("1")
+  tab.click("Start the calendar")
+  expect text_of(tab, ".big small") == "Get ready… | Get ready…"
+  tab.press("2")
+  wait(1600ms)
+  expect released(tab) == ""
+  tab.key_down("2")
+  wait(3s)
+  tab.key_repeat("2")
+  tab.key_up("2")
+  expect released(tab) == "Mar L"
+
+  go_to_fair(tab, 1)
+  start(tab)
+  for key in ["1", "2"] { tab.press(key) }
+  expect text_of(tab, "#presses") == "0" and tab.count(css(".big")) == 1
+}
+
+test "Space starts a double order's calendar again, after its second button had the focus" {
+  tab = open_fair(13)
+  tab.press("space")
+  wait(1600ms)
+  tab.press_in("Sleepy Lop", "enter")
+  tab.press("r")
+  expect tab.is_focused("Start the calendar")
 }

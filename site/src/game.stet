@@ -29,7 +29,7 @@ pub var fair: Fair? = @progress.next_fair()
 pub var warren = Warren(@progress.next_fair().order())
 pub var phase = Phase.planning
 
-// The player's plan. It's only a reminder, and it lasts from one try to the next.
+// The player's plan. It releases nobody by itself, and it lasts from one try to the next.
 pub var penciled = List<Breed?>.filled(@warren.order.months(), none)
 
 // Pausing stops the calendar, but the player can still press, and turn it by hand.
@@ -54,6 +54,9 @@ pub live is_parade_beginning = @phase == :parade and wait_for_late_presses.runni
 pub live can_release = @phase == :running and @warren.pressed[@warren.month] is none
 pub live verdict: Verdict? = if @phase == :parade { judge(@warren) } else { none }
 pub live families: List<Family> = if @phase == :parade { parade.families(@warren) } else { [] }
+
+// With two breeds to choose from, Space follows the pencil.
+pub live breed_for_space: Breed? = if @order.is_double() { @penciled[@warren.month] } else { some(@order.quotas[0].breed) }
 
 // Families are colored and named in the order that they were founded, from 0.
 pub fn family_number(founded: Int) -> Int { presses(@warren.pressed[..founded]) }

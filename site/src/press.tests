@@ -2,7 +2,7 @@
 import random
 import test_tabs { BrowserTab, css, wait }
 
-import ./playing { open_game, start, text_of, this_month }
+import ./playing { go_to_fair, open_game, start, text_of, this_month }
 
 with test_tabs
 
@@ -231,4 +231,37 @@ test "letting go of Space releases nothing, even while the mouse holds the butto
   wait(4s)
   tab.key_up("space")
   expect this_month(tab) == "Apr" and released(tab) == "Mar"
+}
+
+test "with two breeds, a press counts as it goes down, for the breed that it went down on" {
+  set_time_limit(120s)
+  pointer = each(Pointer.mouse, Pointer.finger)
+  (lops, pisans) = each(
+    (".big:last-child", ".big:first-child"),
+    ("{todays_leaf} .half:nth-of-type(2)", "{todays_leaf} .half:nth-of-type(1)"),
+  )
+  tab = open_still_game()
+  go_to_fair(tab, 13)
+  start(tab)
+  put_down(tab, pointer, lops)
+  expect text_of(tab, ".promised") == "0 | 9"
+  wait(3500ms)
+  lift(tab, pointer)
+  expect this_month(tab) == "Apr" and released(tab) == "Mar"
+  put_down(tab, pointer, pisans)
+  tab.press("2")
+  lift(tab, pointer)
+  expect text_of(tab, ".promised") == "13 | 9"
+}
+
+test "with a finger on each big button, the one that went down first has the month" {
+  tab = open_still_game()
+  go_to_fair(tab, 13)
+  start(tab)
+  tab.finger_down("Sleepy Lop", 40.0, 20.0)
+  tab.finger_down("Pisan Classic", 40.0, 20.0, finger: 2)
+  tab.press("right")
+  tab.finger_up(finger: 2)
+  tab.finger_up()
+  expect released(tab) == "Mar" and text_of(tab, ".promised") == "0 | 9"
 }
