@@ -133,3 +133,51 @@ test "Space starts a double order's calendar again, after its second button had 
   tab.press("r")
   expect tab.is_focused("Start the calendar")
 }
+
+// Takes one key after another. A "." ends the month.
+fn type_keys(tab: BrowserTab, keys: Str) {
+  for key in keys.chars {
+    tab.press(if key == '.' { "right" } else { "{key}" })
+  }
+}
+
+const too_late = "It's too late to fill this order. Start over to try again."
+
+test "the advice says what each breed needs, and names any that's over" {
+  tab = open_fair(13)
+  start(tab)
+  expect text_of(tab, ".advice") == "The Pisans need 21 more. The Lops need 9 more."
+  type_keys(tab, "12")
+  expect text_of(tab, "#presses") == "1" and text_of(tab, ".promised") == "21 | 0"
+  expect text_of(tab, ".advice") == "The Pisans are exactly right. The Lops need 9 more."
+  type_keys(tab, "..1")
+  expect text_of(tab, ".advice") == "The Pisans are 8 too many. Start over, or stay for the parade."
+  tab.press("r")
+  start(tab)
+  type_keys(tab, "1.2..2")
+  expect text_of(tab, ".advice") == "That's exactly right. Hands off until the fair!"
+  type_keys(tab, ".2")
+  expect text_of(tab, ".advice") == "The Lops are 2 too many. Start over, or stay for the parade."
+  type_keys(tab, "..1")
+  expect text_of(tab, ".advice")
+    == "The Pisans are 1 too many, and the Lops 2 too many. Start over, or stay for the parade."
+}
+
+test "it's too late as soon as both counts can't be filled, though either could alone" {
+  tab = open_fair(13)
+  start(tab)
+  type_keys(tab, ".")
+  expect text_of(tab, ".advice") == too_late
+
+  go_to_fair(tab, 17)
+  start(tab)
+  type_keys(tab, "1.")
+  expect text_of(tab, ".advice") == "The Harlequins need 59 more. The Lops need 43 more."
+  type_keys(tab, ".")
+  expect text_of(tab, ".advice") == too_late
+
+  go_to_fair(tab, 15)
+  start(tab)
+  type_keys(tab, "2")
+  expect text_of(tab, ".month.pressed .name") == "Feb" and text_of(tab, ".advice") == too_late
+}

@@ -57,3 +57,4 @@ dd { margin: 0; font: 700 1.6rem var(--font-heading) }
 .coming, .counts dd { font: 700 var(--figure-size, 1.5rem)/1 var(--font-heading) }
 .counts .gauge { grid-column: 1 / 3; height: var(--gauge-height, 0.7rem); margin-bottom: 0.1rem }
 .counts .figures { grid-area: 1 / 3 / 6; grid-template-columns: auto; align-content: space-around; align-self: stretch; padding-left: 0.4rem; border-left: 1px solid var(--edge) }
+.double .urgent { font-size: var(--urgent-size, 1.15rem); line-height: 1.2; white-space: pre-line }

@@ -4,6 +4,7 @@ import ./game
 import ./initial { Initial }
 import ./outlook { outlook, still_needed }
 import ./plan { Quota }
+import ./words
 
 pub view OrderCard() {
   <section class="slip" class.double={game.order.is_double()} aria-label="The order">
@@ -80,12 +81,11 @@ view Gauge(quota: Quota) {
 
 view Advice() {
   live standing = outlook(game.warren)
-  live needed = still_needed(game.warren, game.order.quotas[0])
   live message = match @standing {
     _ if game.phase == :planning => opening_words()
-    :needs_more => "You need {@needed.with_commas()} more."
+    :needs_more => what_is_needed()
     :exact => "That's exactly right. Hands off until the fair!"
-    :too_many => "That's {(-@needed).with_commas()} too many. Start over, or stay for the parade."
+    :too_many => "{what_is_over()}. Start over, or stay for the parade."
     :out_of_reach => "It's too late to fill this order. Start over to try again."
   }
 
@@ -98,6 +98,22 @@ view Advice() {
   >
     {@message}
   </p>
+}
+
+fn needed(quota: Quota) -> Int { still_needed(game.warren, quota) }
+
+fn what_is_needed() -> Text {
+  if game.order.quotas is [only] { return "You need {needed(only).with_commas()} more." }
+  game.order.quotas.map(quota => match needed(quota) {
+    0 => "The {quota.breed.plural} are exactly right."
+    more => "The {quota.breed.plural} need {more.with_commas()} more."
+  }).join("\n")
+}
+
+fn what_is_over() -> Text {
+  if game.order.quotas is [only] { return "That's {words.distance(-needed(only))}" }
+  over = game.order.quotas.filter(quota => needed(quota) < 0)
+  words.distances(over.map(quota => (quota.breed, -needed(quota))))
 }
 
 fn opening_words() -> Text {

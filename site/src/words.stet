@@ -1,4 +1,5 @@
 // Names and phrases that several views share.
+import ./breed { Breed }
 
 const month_names: List<Text> = [
   "January", "February", "March", "April", "May", "June", "July", "August", "September", "October",
@@ -35,6 +36,14 @@ pub fn presses(count: Int) -> Text { count.with_noun("press", "presses") }
 pub fn distance(surplus: Int) -> Text {
   if surplus == 0 { return "exactly right" }
   "{surplus.abs().with_commas()} {if surplus < 0 { "short" } else { "too many" }}"
+}
+
+// The same for one breed or two, as a sentence without its full stop.
+pub fn distances(surpluses: [(Breed, Int)]) -> Text {
+  (breed, surplus) = surpluses[0]
+  first = "The {breed.plural} are {distance(surplus)}"
+  (rival, rival_surplus) = surpluses.get(1) else return first
+  "{first}, and the {rival.plural} {distance(rival_surplus)}"
 }
 
 expect distance(-1) == "1 short" and distance(1000) == "1,000 too many"
