@@ -1,7 +1,9 @@
 // Double orders, as they're played on the page.
 import test_tabs { BrowserTab, css, wait }
 
-import ./playing { go_to_fair, open_game, start, text_of, worth_button }
+import ./playing {
+  go_to_fair, medals, open_game, play_double, start, text_of, type_keys, worth_button,
+}
 
 with test_tabs
 
@@ -134,13 +136,6 @@ test "Space starts a double order's calendar again, after its second button had 
   expect tab.is_focused("Start the calendar")
 }
 
-// Takes one key after another. A "." ends the month.
-fn type_keys(tab: BrowserTab, keys: Str) {
-  for key in keys.chars {
-    tab.press(if key == '.' { "right" } else { "{key}" })
-  }
-}
-
 const too_late = "It's too late to fill this order. Start over to try again."
 
 test "the advice says what each breed needs, and names any that's over" {
@@ -180,4 +175,77 @@ test "it's too late as soon as both counts can't be filled, though either could 
   start(tab)
   type_keys(tab, "2")
   expect text_of(tab, ".month.pressed .name") == "Feb" and text_of(tab, ".advice") == too_late
+}
+
+test "Twin Oaks has two ways to a blue ribbon, and the roll names each family's breed" {
+  tab = open_fair(13)
+  play_double(tab, "12-2")
+  expect text_of(tab, ".result h2") == "Blue ribbon!"
+  expect text_of(tab, "#summary")
+    == "You brought 21 pairs of Pisans and 9 pairs of Lops for an order of 21 and 9, with 3 presses. Par is 3."
+  expect text_of(tab, ".family .breed") == "Pisan Classic | Sleepy Lop | Sleepy Lop"
+  expect text_of(tab, ".family small:last-child")
+    == "21 pairs, since March | 6 pairs, since April | 3 pairs, since June"
+  tab.click("Try again")
+  play_double(tab, "211")
+  expect text_of(tab, ".result h2") == "Blue ribbon!"
+  expect text_of(tab, ".family .breed") == "Sleepy Lop | Pisan Classic | Pisan Classic"
+}
+
+test "the right total with the wrong split wins nothing, and the miss gives each breed's distance" {
+  tab = open_fair(13)
+  start(tab)
+  type_keys(tab, "12..1...2...")
+  expect tab.count(css(".pair")) == 30 and text_of(tab, ".rosette") == "30"
+  expect text_of(tab, ".result h2") == "The Pisans are 8 too many, and the Lops 8 short"
+  expect text_of(tab, "#summary")
+    == "You brought 29 pairs of Pisans and 1 pair of Lops for an order of 21 and 9, with 3 presses. Par is 3."
+  expect not tab.is_visible("Next fair") and medals(tab)[12] == ""
+  tab.press("r")
+  play_double(tab, "1")
+  expect text_of(tab, ".result h2") == "The Pisans are exactly right, and the Lops 9 short"
+}
+
+test "Space in every month plays a penciled plan, and one press over par is a red ribbon" {
+  tab = open_fair(14)
+  tab.click(worth_button(0, 2))
+  for month in 1..=4 { tab.click(worth_button(month, 1)) }
+  start(tab)
+  for _ in 0..10 {
+    tab.press("space")
+    tab.press("right")
+  }
+
+  expect released(tab) == "Jan H Feb P Mar P Apr P May P"
+  expect text_of(tab, ".result h2") == "Red ribbon!" and medals(tab)[13] == "Red ribbon"
+}
+
+test "after a miss at The Jubilee, Show me par pencils in both breeds, and wins" {
+  set_time_limit(120s)
+  tab = open_fair(18)
+  play_double(tab, "")
+  tab.click("Show me par")
+  expect marked(tab, 2) == "Nov Feb Mar Apr" and marked(tab, 1) == "Dec Jan May"
+  start(tab)
+  for month in 0..12 {
+    tab.press("space")
+    if month == 3 { expect text_of(tab, "#head-count") == "10 pairs here" }
+    tab.press("right")
+  }
+
+  expect tab.count(css(".pair")) == 607 and tab.count(css(".crown")) == 7
+  expect text_of(tab, ".result h2") == "Blue ribbon!"
+}
+
+test "the second season can be won, and its ribbons last through a reload" {
+  set_time_limit(120s)
+  tab = open_fair(13)
+  for i, plan in ["12-2", "1212", "12122-1", "122-1-2", "121122", "2112221"] {
+    if i > 0 { tab.click("Next fair") }
+    play_double(tab, plan)
+    expect tab.is_visible("Blue ribbon!")
+  }
+
+  tab.reload()
+  expect medals(tab) == List<Text>.filled(12, "") + List<Text>.filled(6, "Blue ribbon")
 }

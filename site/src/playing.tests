@@ -54,3 +54,19 @@ pub fn medals(tab: BrowserTab) -> List<Text> {
 pub fn worth_button(month: Int, side: Int) -> Text {
   css(".calendar li:nth-child({month + 1}) .half:nth-of-type({side})")
 }
+
+// Takes one key after another. A "." ends the month.
+pub fn type_keys(tab: BrowserTab, keys: Str) {
+  for key in keys.chars { tab.press(if key == '.' { "right" } else { "{key}" }) }
+}
+
+// Plays a double order to its parade. The plan has a key for each month, or "-" to let it go by.
+pub fn play_double(tab: BrowserTab, plan: Str) {
+  start(tab)
+  for month in 0..tab.count(css(".month")) {
+    if month < plan.size and plan[month] != '-' { tab.press(plan[month..month + 1]) }
+    tab.press("right")
+  }
+
+  wait(1100ms)
+}

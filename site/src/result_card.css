@@ -1,5 +1,6 @@
 .result { align-items: center; justify-content: center; text-align: center }
 h2 { font: 700 1.8rem var(--font-heading); outline: none }
+.sentence { font-size: 1.3rem; line-height: 1.15; text-wrap: balance }
 
 .rosette { width: 6.5rem; flex: none; animation: pin 0.7s cubic-bezier(0.3, 1.6, 0.5, 1) }
 .rosette g { fill: var(--ribbon) }
@@ -18,5 +19,6 @@ text { fill: var(--ink); font: 700 24px var(--font-heading); text-anchor: middle
   .result { display: grid; grid-template-columns: auto 1fr; column-gap: 0.75rem }
   .rosette { grid-row: span 2; width: 4rem }
   h2 { font-size: 1.5rem }
+  .sentence { font-size: 1.1rem }
   .actions { grid-column: 1 / -1 }
 }

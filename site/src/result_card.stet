@@ -4,18 +4,22 @@ import ./judging { Verdict }
 import ./words
 
 pub view ResultCard(verdict: Verdict) {
+  live quotas = game.order.quotas
   live title = match verdict {
     :won(ribbon) => "{ribbon.title}!"
+    :missed([first, second]) => words.distances([(@quotas[0].breed, first), (@quotas[1].breed, second)])
     :missed(surpluses) if surpluses[0] < 0 => "{words.pairs(-surpluses[0])} short"
     :missed(surpluses) => "{words.pairs(surpluses[0])} too many"
   }
 
+  live wanted = @quotas.map(quota => quota.wanted.with_commas()).join(" and ")
+
   <section class="slip result" aria-label="The result">
     <Rosette verdict={verdict}/>
     // The focus comes here and not to a button, so a late press can't dismiss the parade.
-    <h2 tabindex="-1" autofocus>{@title}</h2>
+    <h2 class.sentence={verdict is :missed([_, _])} tabindex="-1" autofocus>{@title}</h2>
     <p id="summary">
-      "You brought {words.pairs(game.warren.pairs.size)} for an order of {game.order.quotas[0].wanted.with_commas()}, "
+      "You brought {brought()} for an order of {@wanted}, "
       "with {words.presses(game.press_count)}. Par is {game.order.par()}."
     </p>
     <div class="actions">
@@ -28,6 +32,13 @@ pub view ResultCard(verdict: Verdict) {
       if verdict is :won(_) { <Onward/> }
     </div>
   </section>
+}
+
+fn brought() -> Text {
+  if not game.order.is_double() { return words.pairs(game.warren.pairs.size) }
+  game.order.quotas
+    .map(quota => "{words.pairs(game.warren.head_count(quota.breed))} of {quota.breed.plural}")
+    .join(" and ")
 }
 
 // After the last fair, the open market always has another order.

@@ -21,6 +21,7 @@
 }
 
 small { color: inherit }
+.breed { font-style: italic }
 .family[aria-pressed="true"] { box-shadow: 0 0 0 3px var(--primary) }
 
 /* On a phone the cards wrap into rows, which line up if the cards have one width. */

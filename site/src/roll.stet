@@ -12,6 +12,7 @@ pub view Roll() {
         on.click={game.toggle_spotlight(family.founded)}
       >
         <b>"The {words.family_name(i)}"</b>
+        if game.order.is_double() { <small class="breed">{family.breed.title}</small> }
         <small>
           "{words.pairs(family.members.size)}, since {words.month_name(family.founded, game.order.months())}"
         </small>
