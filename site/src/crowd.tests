@@ -1,7 +1,7 @@
 // These measure the picture as a browser draws it, styles and all.
 import test_tabs { BoundingBox, BrowserTab, css }
 
-import ./playing { go_to_fair, open_game, start }
+import ./playing { go_to_fair, open_game, start, type_keys }
 
 with test_tabs
 
@@ -98,4 +98,23 @@ test "every pair is drawn apart from the rest, and parades under its own family'
   expect_all_seen(tab, count, ".flag, .scene button")
   expect_under_flags(tab, presses.size)
   expect_crowned(tab, presses.size)
+}
+
+test "two breeds are drawn apart too, and parade under their own families' flags" {
+  set_time_limit(120s)
+  (fair, keys, count, families, window) = each(
+    (15, "1.2.1.2.2..1..", 340, 6, desktop),
+    (18, "2.1.1.2.2.2.1.....", 607, 7, smallest_phone),
+  )
+  tab = open_game()
+  tab.set_reduced_motion(true)
+  tab.resize(window.0, window.1)
+  go_to_fair(tab, fair)
+  start(tab)
+  type_keys(tab, "p{keys}")
+  expect_all_seen(tab, count, ".today")
+  tab.press("right")
+  expect_all_seen(tab, count, ".flag, .scene button")
+  expect_under_flags(tab, families)
+  expect_crowned(tab, families)
 }

@@ -229,7 +229,13 @@ test "after a miss at The Jubilee, Show me par pencils in both breeds, and wins"
   start(tab)
   for month in 0..12 {
     tab.press("space")
-    if month == 3 { expect text_of(tab, "#head-count") == "10 pairs here" }
+    if month == 3 {
+      expect text_of(tab, "#head-count") == "10 pairs here"
+      expect tab.count(css(".pair [href='#pair-dandy']")) == 6
+      expect tab.count(css(".pair [href='#pair-pisan']")) == 4
+      expect tab.count(css("#pair-dandy, #pair-pisan")) == 2
+    }
+
     tab.press("right")
   }
 
@@ -248,4 +254,13 @@ test "the second season can be won, and its ribbons last through a reload" {
 
   tab.reload()
   expect medals(tab) == List<Text>.filled(12, "") + List<Text>.filled(6, "Blue ribbon")
+}
+
+test "before the start, the meadow shows both breeds' rules" {
+  tab = open_fair(18)
+  expect text_of(tab, ".life .breed") == "Dandy Dutch | Pisan Classic"
+  expect text_of(tab, ".life.family-0 .stage") == "young | +1 pair | +1 pair | retired"
+  expect text_of(tab, ".life.family-1 .stage") == "young | young | +1 pair | +1 pair | and so on"
+  expect tab.count(css(".life.family-0 [href='#pair-dandy']")) == 6
+  expect tab.count(css(".life.family-1 [href='#pair-pisan']")) == 8
 }

@@ -2,27 +2,40 @@
 import ./breed { Breed }
 import ./rabbit { Rabbits, growth }
 
-pub view LifeStory(breed: Breed, width: F64) {
+// How far down each part goes. Two breeds each get half of the field, and a heading.
+table Form | age: F64 | ears: F64 | arrow: F64 | shaft: F64 | young: F64 | idle: F64 | litter: F64 | most_scale: F64 {
+  whole | 222.0 | 248.0 | 336.0 | 22.0 | 414.0 | 350.0 | 444.0 | 1.9
+  half | 216.0 | 224.0 | 266.0 | 10.0 | 304.0 | 282.0 | 322.0 | 1.05
+}
+
+const heading_y = 196.0
+const row_height = 150.0
+
+pub view LifeStory(breed: Breed, row: Int, rows: Int, width: F64) {
+  live form = if rows == 1 { Form.whole } else { Form.half }
   live ages = (breed.last_litter else breed.first_litter + 1) + 2
   live step = min(170.0, (width - 20.0) / F64(@ages))
-  live scale = min(1.9, @step / 72.0)
+  live scale = min(@form.most_scale, @step / 72.0)
 
-  <g class="life family-0">
+  <g class="life family-{row} {@form.name}" transform="translate(0 {F64(row) * row_height})">
+    if rows > 1 { <text class="breed" y={heading_y}>{breed.title}</text> }
     for age in 0..@ages {
       stage = breed.stage_at(age)
       <g transform="translate({(F64(age) - F64(@ages - 1) / 2.0) * @step} 0)">
-        <text class="age" y="222">{age_label(age, is_short: @step < 100.0)}</text>
-        <g transform="translate(0 {248.0 + 36.0 * @scale}) scale({@scale * growth(breed, age)})">
+        <text class="age" y={@form.age}>{age_label(age, is_short: @step < 100.0)}</text>
+        <g transform="translate(0 {@form.ears + 36.0 * @scale}) scale({@scale * growth(breed, age)})">
           <Rabbits breed={breed} age={age}/>
         </g>
         if stage == :breeding {
-          <path class="arrow" d="M0 336v22m-7-7l7 7l7-7"/>
-          <use href="#pair" transform="translate(0 414) scale({@scale * growth(breed, 0)})"/>
-          <text class="stage" y="444">
+          <path class="arrow" d="M0 {@form.arrow}v{@form.shaft}m-7-7l7 7l7-7"/>
+          <g transform="translate(0 {@form.young}) scale({@scale * growth(breed, 0)})">
+            <Rabbits breed={breed} age={0}/>
+          </g>
+          <text class="stage" y={@form.litter}>
             if age == @ages - 1 { "and so on" } else { "+1 pair" }
           </text>
         } else {
-          <text class="stage" y="350">{stage.name}</text>
+          <text class="stage" y={@form.idle}>{stage.name}</text>
         }
       </g>
     }

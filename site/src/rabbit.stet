@@ -3,9 +3,9 @@ import math { pi }
 
 import ./breed { Breed }
 
-// This uses the PairDrawing, which has to be somewhere in the picture.
+// This uses the Drawings, which have to be somewhere in the picture.
 pub view Rabbits(breed: Breed, age: Int) {
-  <use href="#pair"/>
+  <use href="#pair-{breed.name}"/>
   if breed.stage_at(age) == :retired { <use class="retired" href="#hats"/> }
 }
 
@@ -14,9 +14,17 @@ pub fn growth(breed: Breed, age: Int) -> F64 {
   if age >= breed.first_litter { 1.0 } else { 0.62 + 0.38 * F64(age) / F64(breed.first_litter) }
 }
 
+pub view Drawings(breeds: [Breed]) {
+  <defs>
+    for breed in breeds { <PairDrawing breed={breed}/> }
+    // Retired rabbits wear straw hats.
+    <path id="hats" class="hats" d={both(hat)}/>
+  </defs>
+}
+
 // A meadow can hold over a thousand pairs, so each color is a single path for both rabbits.
-pub view PairDrawing(breed: Breed) {
-  <g id="pair">
+view PairDrawing(breed: Breed) {
+  <g id="pair-{breed.name}">
     <ellipse class="shadow" cy="-0.5" rx="30" ry="3.5"/>
     <path class="fur" d={both(body + ears(breed) + fluff(breed))}/>
     <path class="markings" class.dark={breed == :harlequin} d={both(markings(breed))}/>
@@ -26,9 +34,6 @@ pub view PairDrawing(breed: Breed) {
     <path class="pink" d={both(nose + inner_ear(breed))}/>
     <path class="eye" d={both(eye)}/>
   </g>
-
-  // Retired rabbits wear straw hats.
-  <path id="hats" class="hats" d={both(hat)}/>
 }
 
 // An ellipse that's part of the left rabbit. Its tilt is in degrees.

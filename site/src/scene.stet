@@ -5,7 +5,7 @@ import ./crowd { Crowd, Flags }
 import ./game
 import ./layout { picture_height }
 import ./life_story { LifeStory }
-import ./rabbit { PairDrawing }
+import ./rabbit { Drawings }
 import ./scenery { Bunting, Scenery, season_of }
 import ./words
 
@@ -25,8 +25,14 @@ task follow_window {
 
 pub view Scene() {
   live season = season_of(words.month_of_year(game.warren.month, game.order.months()))
+  live breeds = game.order.quotas.map(quota => quota.breed)
+  live rules = match @breeds {
+    [only] => only.rule()
+    else => @breeds.map(breed => "{breed.title}. {breed.rule()}").join(" ")
+  }
+
   live description = match game.phase {
-    :planning => "A pair of rabbits at each age. {game.order.quotas[0].breed.rule()}"
+    :planning => "A pair of rabbits at each age. {@rules}"
     :parade => "A parade of {words.pairs(game.warren.pairs.size)} of rabbits"
     else => "A meadow with {words.pairs(game.warren.pairs.size)} of rabbits"
   }
@@ -45,11 +51,13 @@ pub view Scene() {
         role="img"
         aria-label={@description}
       >
-        <defs><PairDrawing breed={game.order.quotas[0].breed}/></defs>
+        <Drawings breeds={@breeds}/>
         <Scenery season={@season} width={@width}/>
         if game.phase == :parade { <Bunting/> }
         if game.phase == :planning {
-          <LifeStory breed={game.order.quotas[0].breed} width={@width}/>
+          for row, breed in @breeds key row {
+            <LifeStory breed={breed} row={row} rows={@breeds.size} width={@width}/>
+          }
         } else {
           <Crowd width={@width}/>
         }
