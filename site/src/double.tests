@@ -264,3 +264,27 @@ test "before the start, the meadow shows both breeds' rules" {
   expect tab.count(css(".life.family-0 [href='#pair-dandy']")) == 6
   expect tab.count(css(".life.family-1 [href='#pair-pisan']")) == 8
 }
+
+fn order_shown(tab: BrowserTab) -> Text { text_of(tab, ".wanted strong, .rule b") }
+
+test "Surprise order gives another double order, after The Jubilee and after the market's own" {
+  set_time_limit(120s)
+  tab = open_fair(18)
+  if each(false, true) {
+    tab.click(css("#place"))
+    tab.click("Two breeds")
+  }
+
+  (before, is_at_market) = (order_shown(tab), text_of(tab, "#place") == "Open market")
+  play_double(tab, "")
+  tab.click("Show me par")
+  start(tab)
+  type_keys(tab, " .".repeat(tab.count(css(".month"))))
+  wait(1100ms)
+  expect tab.is_visible("Blue ribbon!") and (tab.stored(:local, "progress") is none) == is_at_market
+  tab.click("Surprise order")
+  expect text_of(tab, "#place") == "Open market" and order_shown(tab) != before
+  expect tab.count(css(".wanted")) == 2 and tab.count(css(".half[aria-pressed=true]")) == 0
+  tab.press("space")
+  expect text_of(tab, ".big small") == "Get ready… | Get ready…"
+}

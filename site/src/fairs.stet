@@ -1,4 +1,6 @@
 // The fairs, and the open market.
+import random
+
 import ./breed { Breed, family_size }
 import ./order { Count, Order, worths_have_no_gaps }
 
@@ -104,4 +106,32 @@ fn market_size(breed: Breed, months: Size, luck: Size) -> Int {
   proof worths_have_no_gaps(breed, worths)
   most = worths.sum()
   most / 4 + luck % (most / 2)
+}
+
+const least_of_each = 10
+const most_par = 8
+
+// Draws two breeds, and then counts for them until those make an order that the market can take.
+pub fn double_market_order(luck: Size) -> Order {
+  claim result.quotas is [first, second]
+    and first.breed != second.breed
+    and first.wanted >= 10
+    and second.wanted >= 10
+    and result.months()
+      == if first.breed == :quicksilver or second.breed == :quicksilver { 9 } else { 11 }
+  claim result.par() <= 8
+
+  var rng = random.new(u64(luck)), breeds = Breed.all.list()
+  rng.shuffle(edit breeds)
+  (first, second) = (breeds[0], breeds[1])
+  months: Size = if breeds[..2].has(:quicksilver) { 9 } else { 11 }
+  loop {
+    (one, other) = (random_count(edit rng, first, months), random_count(edit rng, second, months))
+    if Order.double(one, other, months) is some(order) and order.par() <= most_par { return order }
+  }
+}
+
+fn random_count(edit rng: random.Rng, breed: Breed, months: Size) -> Count {
+  most = breed.worths(months).sum()
+  Count { breed, wanted: least_of_each + rng.below(most - least_of_each + 1) }
 }

@@ -3,7 +3,7 @@ import browser
 import storage
 
 import ./breed { Breed }
-import ./fairs { Fair, market_order }
+import ./fairs { Fair, double_market_order, market_order }
 import ./judging { Verdict, judge }
 import ./order { Order }
 import ./parade { Family }
@@ -72,8 +72,20 @@ pub fn go_to(chosen: Fair) {
 
 pub fn go_to_market(breed: Breed) {
   @fair = none
-  take_order(market_order(breed, Size(Random.below(1_000_000))))
+  take_order(market_order(breed, luck()))
 }
+
+pub fn go_to_double_market() {
+  @fair = none
+  take_order(double_market_order(luck()))
+}
+
+// The market's next order is for the same breed as this one, or else for any two.
+pub fn take_surprise_order() {
+  if @order.is_double() { go_to_double_market() } else { go_to_market(@order.quotas[0].breed) }
+}
+
+fn luck() -> Size { Size(Random.below(1_000_000)) }
 
 fn take_order(next: Order) {
   if next != @order { @penciled = List.filled(next.months(), none) }

@@ -46,6 +46,14 @@ pub view Picker(on.close) {
           {breed.title}
         </button>
       }
+      <button
+        on.click={
+          game.go_to_double_market()
+          leave_for_the_game()
+        }
+      >
+        "Two breeds"
+      </button>
     </div>
   </dialog.Dialog>
 }

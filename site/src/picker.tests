@@ -170,7 +170,7 @@ test "whatever was showing, and however an order is picked, Space then starts th
   }
 
   tab.click(css("#place"))
-  choice = each(css(".fair:nth-child(1)"), css(".fair:nth-child(2)"), "Quicksilver")
+  choice = each(css(".fair:nth-child(1)"), css(".fair:nth-child(2)"), "Quicksilver", "Two breeds")
   match each("click", "enter", "space") {
     "click" => tab.click(choice)
     key => tab.press_in(choice, key)

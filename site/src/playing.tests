@@ -57,7 +57,13 @@ pub fn worth_button(month: Int, side: Int) -> Text {
 
 // Takes one key after another. A "." ends the month.
 pub fn type_keys(tab: BrowserTab, keys: Str) {
-  for key in keys.chars { tab.press(if key == '.' { "right" } else { "{key}" }) }
+  for key in keys.chars {
+    tab.press(match key {
+      '.' => "right"
+      ' ' => "space"
+      else => "{key}"
+    })
+  }
 }
 
 // Plays a double order to its parade. The plan has a key for each month, or "-" to let it go by.

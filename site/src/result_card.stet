@@ -46,7 +46,7 @@ view Onward() {
   if game.fair?.next() is some(next) {
     <button class="primary" on.click={game.go_to(next)}>"Next fair"</button>
   } else {
-    <button class="primary" on.click={game.go_to_market(game.order.quotas[0].breed)}>
+    <button class="primary" on.click={game.take_surprise_order()}>
       "Surprise order"
     </button>
   }
