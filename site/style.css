@@ -41,6 +41,11 @@ main {
   gap: 0.75rem 1rem;
 }
 
+/* Two breeds' rules need a wider card. */
+@media (width > 900px) and (height > 640px) {
+  main:has(.calendar.double) { grid-template-columns: minmax(0, 1fr) 26rem }
+}
+
 /* The parade's buttons take the big button's place, so a late press could land on any of them. */
 .parade-beginning { pointer-events: none }
 
@@ -110,6 +115,7 @@ main {
 @media (width < 560px), (max-width: 640px) and (height > 640px) {
   .page { --rule-height: 3.1rem; grid-template: auto minmax(0, 1fr) / minmax(0, 1fr); gap: 0.35rem }
   .page:has(.controls) { max-height: max(100dvh + var(--rule-height) + 0.6rem, 37rem) }
+  .page:has(.slip.double) { max-height: max(100dvh + 2 * var(--rule-height) + 0.85rem, 40.35rem) }
   main:has(.controls) { grid-template-rows: minmax(5rem, 1fr) auto auto auto; gap: 0.3rem }
   .slip:not(.result) { gap: 0.25rem; padding: 0.35rem 0.5rem }
 }
@@ -134,4 +140,6 @@ main {
   }
 
   .slip:not(.result) { contain: size; min-height: 7rem; overflow-y: auto; padding-block: 0.3rem }
+  main:has(.slip.double) { grid-template-columns: minmax(0, 1fr) clamp(21rem, 60%, 30rem) }
+  .slip.double { min-height: 6rem }
 }

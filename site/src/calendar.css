@@ -84,10 +84,10 @@ ol:has(.year) { --year-height: 1.15rem; margin-top: -0.45rem; padding-top: var(-
 .half + .half { border-top: 1px solid var(--edge) }
 .half:enabled:hover { background: #8882 }
 .half .worth { flex: 1; font-size: var(--half-size, 1.35rem); line-height: var(--half-height, 2rem); text-align: center }
-.half .worth::after { inset: 2% 3%; border-width: 2px }
+.half .worth::after { inset: 5% 1px; max-width: 3.4rem; margin-inline: auto; border-width: 2px; border-radius: 36% 30% 38% 32%; rotate: -2deg }
 .passed-over > :global(*) { opacity: 0.4 }
 .passed-over .worth { text-decoration: line-through }
-.double .sand { inset: 0 0 auto auto; height: 4px; background: var(--ink); pointer-events: none }
+.double .sand { height: 4px; pointer-events: none }
 .breed-sum { display: inline-block; margin-inline: 0.5rem }
 
 @keyframes flip {
@@ -105,6 +105,7 @@ ol:has(.year) { --year-height: 1.15rem; margin-top: -0.45rem; padding-top: var(-
   [aria-current] { translate: 0 -2px }
   .double { --half-size: 1rem; --half-height: 1.6rem; --initial-size: 0.6rem; --initial-inset: 0.1rem }
   .double .sand { height: 3px }
+  .double .name { line-height: 1.25 }
 }
 
 @media (width < 560px), (max-width: 640px) and (height > 640px) {
@@ -114,6 +115,7 @@ ol:has(.year) { --year-height: 1.15rem; margin-top: -0.45rem; padding-top: var(-
 
 @media (width < 560px) and (max-height: 640px) {
   .worth { line-height: 1.7rem }
+  .double { --half-height: 1.4rem }
 }
 
 @media (min-width: 560px) and (max-height: 640px) {
@@ -121,4 +123,9 @@ ol:has(.year) { --year-height: 1.15rem; margin-top: -0.45rem; padding-top: var(-
   .worth { font-size: 1rem; line-height: 1.8rem }
   ol:has(.year) .worth { line-height: 1.4rem }
   ol:has(.year) .blot::before { inset-block: 12% }
+}
+
+@media (min-width: 560px) and (max-height: 440px) {
+  .double { --half-size: 0.9rem; --half-height: 1.25rem }
+  .double .caption { line-height: 1.1 }
 }

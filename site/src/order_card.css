@@ -47,14 +47,38 @@ dd { margin: 0; font: 700 1.6rem var(--font-heading) }
 }
 
 /* A double order has a row for each breed, with the presses and par beside them. */
-.slip.double { display: flex; align-items: stretch; gap: var(--slip-gap, 0.6rem) }
-.counts { display: grid; grid-template-columns: 1fr auto auto; align-items: center; column-gap: 0.4rem; white-space: nowrap }
-.counts .lead { font: italic 400 1.05rem/1.2 var(--font-heading); letter-spacing: 0 }
-.heading, .counts dt { color: var(--muted-foreground); font-size: 0.75rem; font-weight: 500; line-height: 1.2 }
-.counts .wanted { display: flex; grid-column: 1; align-items: center; gap: 0.3rem; font-size: 1rem }
-.counts strong { font-size: var(--count-size, 2.4rem) }
+.slip.double { display: flex; align-items: stretch; gap: 0.5rem }
+.counts { display: grid; grid-template-columns: 1fr auto auto; align-items: center; column-gap: 0.4rem }
+.counts * { white-space: nowrap }
+.counts .lead { font: italic 400 1.15rem/1.2 var(--font-heading); letter-spacing: 0 }
+.heading, .counts dt { color: var(--muted-foreground); font-size: 0.8rem; font-weight: 400; line-height: 1.2 }
+.counts .wanted { position: relative; display: flex; grid-column: 1; align-items: center; gap: 0.3rem; font-size: 1.15rem; line-height: 1 }
+.counts strong { font-size: 2.4rem }
 .coming { position: relative; text-align: center }
-.coming, .counts dd { font: 700 var(--figure-size, 1.5rem)/1 var(--font-heading) }
-.counts .gauge { grid-column: 1 / 3; height: var(--gauge-height, 0.7rem); margin-bottom: 0.1rem }
+.coming, .counts dd { font: 700 1.5rem/1 var(--font-heading) }
+.counts .gauge { grid-column: 1 / 3; height: 0.7rem; margin-bottom: 0.1rem }
 .counts .figures { grid-area: 1 / 3 / 6; grid-template-columns: auto; align-content: space-around; align-self: stretch; padding-left: 0.4rem; border-left: 1px solid var(--edge) }
-.double .urgent { font-size: var(--urgent-size, 1.15rem); line-height: 1.2; white-space: pre-line }
+.double .urgent { font-size: 1.3rem; line-height: 1.15; white-space: pre-line }
+
+@media (max-height: 720px) {
+  .counts strong { font-size: 1.9rem }
+  .double .rule { font-size: 0.8rem; line-height: 1.3 }
+}
+
+@media (max-width: 900px), (max-height: 540px) {
+  .slip.double { --initial-size: 0.7rem; gap: 0.25rem }
+  .counts .lead, .counts .wanted { font-size: 0.85rem; line-height: 1 }
+  .heading, .counts dt { font-size: 0.7rem; line-height: 1 }
+  .counts strong { font-size: 1.3rem }
+  .coming, .counts dd { font-size: 1.1rem }
+  .counts .gauge { height: 0.35rem; margin: 0 }
+  .double .advice { flex: 1 0 auto; min-height: 2.4rem; padding-block: 0.15rem; font-size: 0.85rem; line-height: 1.2 }
+  .double .urgent { font-size: 0.95rem; line-height: 1.1 }
+}
+
+@media (min-width: 560px) and (max-height: 440px) {
+  .slip.double { justify-content: start; gap: 0.15rem; padding-block: 0.2rem }
+  .double .advice { min-height: 2.2rem }
+  .double .bad { font-size: 0.75rem }
+  .double .rule { font-size: 0.72rem; line-height: 1.2 }
+}

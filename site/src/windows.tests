@@ -1,8 +1,8 @@
 // The calendar doesn't wait for anyone to scroll, so a game has to fit its window.
-import test_tabs { BrowserTab, css, open_blank_tab }
+import test_tabs { BrowserTab, css, open_blank_tab, wait }
 
-import ./fairs { Fair }
-import ./playing { click_month, go_to_fair, open_game, start, text_of }
+import ./fairs { Fair, double_fairs }
+import ./playing { click_month, go_to_fair, open_game, start, text_of, type_keys, worth_button }
 
 with test_tabs
 
@@ -12,7 +12,8 @@ const desktops: List<(Int, Int)> = [(960, 540), (1280, 561), (1366, 625), (1280,
 
 fn expect_playable(tab: BrowserTab, height: Int) {
   expect not tab.overflows_horizontally(css("html, .worth, .big"))
-  expect not tab.bounding_box(css(".rule")).overlaps(tab.bounding_box(css(".advice")))
+  advice = tab.bounding_box(css(".advice"))
+  expect not tab.bounding_boxes(css(".rule")).any(rule => rule.overlaps(advice))
   controls = tab.bounding_box(css(".controls"))
   for box in tab.bounding_boxes(css(".wanted strong, #par, .month")) {
     expect box.y >= 0.0 and box.y + box.height <= controls.y
@@ -93,18 +94,22 @@ fn expect_advised(tab: BrowserTab, width: Int, height: Int) {
   expect tab.bounding_box(css(".scene")).height >= 80.0
 }
 
-test "every upright window shows each tip and each kind of advice whole, with no scrolling" {
-  set_time_limit(120s)
-  (width, height) = upright[each(0..upright.size)]
+// A touch screen has larger buttons.
+fn open_window(width: Int, height: Int, has_touch: Bool) -> BrowserTab {
   tab = open_blank_tab()
-
-  // A touch screen has larger buttons.
-  if each(false, true) { tab.add_touch_screen() }
+  if has_touch { tab.add_touch_screen() }
   tab.store(:local, "settings", `{"has_sound": false}`)
   tab.set_reduced_motion(true)
   tab.set_frame_rate(10)
   tab.resize(width, height)
   tab.visit("/")
+  tab
+}
+
+test "every upright window shows each tip and each kind of advice whole, with no scrolling" {
+  set_time_limit(120s)
+  (width, height) = upright[each(0..upright.size)]
+  tab = open_window(width, height, has_touch: each(false, true))
   tab.click(css("#place"))
   tab.click("Grand Angora")
   expect_advised(tab, width, height)
@@ -113,9 +118,13 @@ test "every upright window shows each tip and each kind of advice whole, with no
     expect_advised(tab, width, height)
   }
 
-  // The longest sum takes more lines than the caption that it replaces.
-  for month in 0..16 { click_month(tab, month) }
-  expect_advised(tab, width, height)
+  // The longest sums take more lines than the caption that they replace. Michaelmas has no blots,
+  // so its sum gives a distance too.
+  for fair in [10, 12] {
+    go_to_fair(tab, fair)
+    for month in 0..16 { click_month(tab, month) }
+    expect_advised(tab, width, height)
+  }
 
   games: List<(List<Int>, Text)> = [
     ([0], "You need"),
@@ -135,4 +144,81 @@ test "every upright window shows each tip and each kind of advice whole, with no
     expect_advised(tab, width, height)
     tab.press("r")
   }
+}
+
+// These are whole in the order's card, which may scroll, and are clear of the buttons.
+fn expect_on_card(tab: BrowserTab, selector: Str) {
+  (card, controls) = (tab.bounding_box(css(".slip")), tab.bounding_box(css(".controls")))
+  for box in tab.bounding_boxes(css(selector)) {
+    expect box.y >= card.y and box.y + box.height <= min(card.y + card.height, controls.y)
+  }
+}
+
+fn expect_both_in_sight(tab: BrowserTab, width: Int, height: Int) {
+  if upright.has((width, height)) {
+    expect_advised(tab, width, height)
+  } else {
+    expect_playable(tab, height)
+  }
+
+  expect tab.count(css(".wanted strong, .promised")) == 4
+  expect not tab.overflows_horizontally(css(".slip, .counts, .half, .caption"))
+  expect_on_card(tab, ".wanted, .promised, #presses, #par, .advice")
+}
+
+test "in any window, a double order's counts, par, months, advice and buttons are in sight together" {
+  set_time_limit(120s)
+  windows = upright + sideways + desktops
+  (width, height) = windows[each(0..windows.size)]
+  tab = open_window(width, height, has_touch: true)
+  for fair in double_fairs {
+    go_to_fair(tab, fair.number())
+    expect_both_in_sight(tab, width, height)
+
+    // A large window has room for a breed's rule, and so for both.
+    if width * height > 320_000 { expect_on_card(tab, ".rule") }
+  }
+
+  // The Jubilee has the longest calendar, and these are its longest sums.
+  for month in 0..12 { tab.click(worth_button(month, 1)) }
+  expect_both_in_sight(tab, width, height)
+  for month in 0..6 { tab.click(worth_button(month, 2)) }
+  expect_both_in_sight(tab, width, height)
+
+  // Hare and Tortoise has the longest name, and Goose Fair the widest big button.
+  games: List<(Int, Text, Text)> = [
+    (18, "2.1.1.2", "The Dandies need 20 more. The Pisans need 34 more."),
+    (18, "2.1.1.2.2.2.1", "exactly right"),
+    (18, "2.2.2.1.1.1.1.1.1.1.1.1", "The Pisans are 76 too many."),
+    (18, "..", "too late"),
+    (15, "1.1.2.2.2.2.2.2", "The Quicksilvers are 60 too many, and the Lops 1 too many."),
+    (15, "1.2.1.2.2", "The Quicksilvers need 4 more. The Lops are exactly right."),
+    (16, "1", "The Angoras need 30 more."),
+  ]
+  for (fair, keys, advice) in games {
+    go_to_fair(tab, fair)
+    start(tab)
+    type_keys(tab, "p{keys}")
+    expect text_of(tab, ".advice").contains(advice) and tab.count(css(".controls button")) == 6
+    expect_both_in_sight(tab, width, height)
+  }
+}
+
+test "at 320 by 568, all that The Jubilee needs is in sight throughout the game" {
+  set_time_limit(120s)
+  tab = open_window(320, 568, has_touch: each(false, true))
+  go_to_fair(tab, 18)
+  for month, side in [2, 1, 1, 2, 2, 2, 1] { tab.click(worth_button(month, side)) }
+  tab.click("Start the calendar")
+  expect_both_in_sight(tab, 320, 568)
+  wait(1600ms)
+  for _ in 0..12 {
+    expect_both_in_sight(tab, 320, 568)
+    tab.press("space")
+    expect_both_in_sight(tab, 320, 568)
+    expect tab.count(css(".month")) == 12 and tab.count(css(".controls button")) == 6
+    tab.press("right")
+  }
+
+  expect tab.is_visible("Blue ribbon!")
 }
