@@ -288,3 +288,11 @@ test "Surprise order gives another double order, after The Jubilee and after the
   tab.press("space")
   expect text_of(tab, ".big small") == "Get ready… | Get ready…"
 }
+
+test "the help explains double orders, and lists their keys" {
+  tab = open_game()
+  tab.click("How to play")
+  expect tab.is_visible("Double orders")
+    and tab.has_text(css(".help"), "both counts have to be exact")
+  expect tab.is_visible("Release the first of two breeds") and tab.is_visible("Release the second")
+}

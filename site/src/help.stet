@@ -21,6 +21,21 @@ pub view Help(on.close) {
       </li>
       <li>"In the parade, a crown marks each family's founders: the pair that you released."</li>
     </ol>
+    <h3>"Double orders"</h3>
+    <ul>
+      <li>
+        "A double order names two breeds, and both counts have to be exact. Each month allows one "
+        "pair, of either breed but never both. Par counts all the presses together."
+      </li>
+      <li>
+        "Each month shows both worths, each beside its breed's initial. Pick one to pencil that "
+        "breed in, and pick it again to rub it out."
+      </li>
+      <li>
+        "Release a breed with its big button, its worth on this month's leaf, or 1 or 2. The "
+        "month's first press stands. Space releases the breed that's penciled in, if one is."
+      </li>
+    </ul>
     <shortcuts.Sheet commands={keys.all}/>
     <footer><button class="primary" on.click={on.close()}>"Got it"</button></footer>
   </dialog.Dialog>
