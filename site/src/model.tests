@@ -10,10 +10,10 @@ import ./reading { numbers_in }
 with test_tabs
 
 // The ages at which a pair has young.
-type Rule { first: Int, last: Int }
+pub type Rule { first: Int, last: Int }
 
-fn displayed_rule(tab: BrowserTab) -> Rule {
-  said = text_of(tab, ".rule").replace("months old", "month old")
+pub fn read_rule(sentence: Str) -> Rule {
+  said = sentence.replace("months old", "month old")
   opening = "A pair has its first new pair at # month old"
   if numbers_in(said, "{opening}, and then another every month") is some([first]) {
     return Rule { first, last: Int.max_value() }
@@ -25,7 +25,7 @@ fn displayed_rule(tab: BrowserTab) -> Rule {
 }
 
 // The pairs there are in a month, found by following each of them from the start.
-fn Rule.head_count(self, presses: [Int], month: Int) -> Int {
+pub fn Rule.head_count(self, presses: [Int], month: Int) -> Int {
   var ages = List<Int>()
   for now in 0..=month {
     ages = ages.map(age => age + 1)
@@ -47,7 +47,7 @@ type Model { rule: Rule, wanted: Int, months: Int, month: Int = 0, presses: List
 
 fn model_of(tab: BrowserTab) -> Model {
   Model {
-    rule: displayed_rule(tab),
+    rule: read_rule(text_of(tab, ".rule")),
     wanted: figure(tab, ".wanted strong"),
     months: tab.count(css(".month")),
   }
@@ -106,11 +106,15 @@ fn expect_opening(tab: BrowserTab) {
     expect shown == "?" or shown == "{model.at_the_fair([month])}"
   }
 
-  // The picture of the rule runs past the last change in a pair's life.
-  (rule, stages) = (model.rule, tab.texts(css(".life .stage")))
+  expect_pictured(tab, model.rule, ".life")
+}
+
+// The picture of a rule runs past the last change in a pair's life.
+pub fn expect_pictured(tab: BrowserTab, rule: Rule, picture: Str) {
+  stages = tab.texts(css("{picture} .stage"))
   retires = rule.last < Int.max_value()
   expect stages.size > if retires { rule.last + 1 } else { rule.first }
-  for age, label in tab.texts(css(".life .age")) {
+  for age, label in tab.texts(css("{picture} .age")) {
     expect label.starts_with("{age} mo") or (age == 0 and label == "Newborn")
     expect stages[age] == match age {
       _ if age < rule.first => "young"
