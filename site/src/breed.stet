@@ -2,13 +2,13 @@
 
 // A pair has one new pair in each month that its age is from first_litter to last_litter. After
 // that it retires. Nobody dies, so a retired pair still counts at the fair.
-pub table Breed | title: Str | plural: Str | first_litter: Int | last_litter: Int? {
-  pisan         | "Pisan Classic" | "Pisans" | 2                 | none
-  quicksilver   | "Quicksilver" | "Quicksilvers" | 1                 | none
-  lop           | "Sleepy Lop" | "Lops" | 3                 | none
-  dandy         | "Dandy Dutch" | "Dandies" | 1                 | 2
-  harlequin     | "Harlequin" | "Harlequins" | 2                 | 4
-  angora        | "Grand Angora" | "Angoras" | 3                 | 6
+pub table Breed | title: Str      | plural: Str    | first_litter: Int | last_litter: Int? {
+  pisan         | "Pisan Classic" | "Pisans"       | 2                 | none
+  quicksilver   | "Quicksilver"   | "Quicksilvers" | 1                 | none
+  lop           | "Sleepy Lop"    | "Lops"         | 3                 | none
+  dandy         | "Dandy Dutch"   | "Dandies"      | 1                 | 2
+  harlequin     | "Harlequin"     | "Harlequins"   | 2                 | 4
+  angora        | "Grand Angora"  | "Angoras"      | 3                 | 6
 }
 
 pub type Stage = young | breeding | retired

@@ -38,7 +38,8 @@ pub view Controls() {
   </div>
 }
 
-// The first is one button throughout, and is never really disabled, so it keeps the keyboard's focus.
+// The first is one button throughout, and is never really disabled, so it keeps the keyboard's
+// focus.
 view BigButton(side: Int, ...button) {
   live breed = game.order.quotas[side].breed
   live is_planning = game.phase == :planning
@@ -46,7 +47,11 @@ view BigButton(side: Int, ...button) {
   live label = match game.phase {
     :planning => "Start the calendar"
     :ready => "Get ready…"
-    :running if game.can_release => if @is_named { keys_for(@breed, side) } else { "Release a pair" }
+    :running if game.can_release => if @is_named {
+      keys_for(@breed, side)
+    } else {
+      "Release a pair"
+    }
     _ if game.warren.pressed[game.warren.month] == @breed => "Released!"
     else => "Month taken"
   }

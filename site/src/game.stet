@@ -56,7 +56,11 @@ pub live verdict: Verdict? = if @phase == :parade { judge(@warren) } else { none
 pub live families: List<Family> = if @phase == :parade { parade.families(@warren) } else { [] }
 
 // With two breeds to choose from, Space follows the pencil.
-pub live breed_for_space: Breed? = if @order.is_double() { @penciled[@warren.month] } else { some(@order.quotas[0].breed) }
+pub live breed_for_space: Breed? = if @order.is_double() {
+  @penciled[@warren.month]
+} else {
+  some(@order.quotas[0].breed)
+}
 
 // Families are colored and named in the order that they were founded, from 0.
 pub fn family_number(founded: Int) -> Int { presses(@warren.pressed[..founded]) }

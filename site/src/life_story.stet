@@ -3,9 +3,10 @@ import ./breed { Breed }
 import ./rabbit { Rabbits, growth }
 
 // How far down each part goes. Two breeds each get half of the field, and a heading.
-table Form | age: F64 | ears: F64 | arrow: F64 | shaft: F64 | young: F64 | idle: F64 | litter: F64 | most_scale: F64 {
+table Form | age: F64 | ears: F64 | arrow: F64 | shaft: F64 | young: F64 | idle: F64 | litter: F64
+    | most_scale: F64 {
   whole | 222.0 | 248.0 | 336.0 | 22.0 | 414.0 | 350.0 | 444.0 | 1.9
-  half | 216.0 | 224.0 | 266.0 | 10.0 | 304.0 | 282.0 | 322.0 | 1.05
+  half  | 216.0 | 224.0 | 266.0 | 10.0 | 304.0 | 282.0 | 322.0 | 1.05
 }
 
 const heading_y = 196.0

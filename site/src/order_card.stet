@@ -18,7 +18,9 @@ pub view OrderCard() {
 
 view OneCount(quota: Quota) {
   <h2 class="wanted">
-    <span class="lead">"The fair wants exactly "</span> <strong>{quota.wanted.with_commas()}</strong>
+    <span class="lead">"The fair wants exactly "</span> <strong>
+      {quota.wanted.with_commas()}
+    </strong>
     " pairs"
   </h2>
   <Gauge quota={quota}/>
@@ -104,10 +106,12 @@ fn needed(quota: Quota) -> Int { still_needed(game.warren, quota) }
 
 fn what_is_needed() -> Text {
   if game.order.quotas is [only] { return "You need {needed(only).with_commas()} more." }
-  game.order.quotas.map(quota => match needed(quota) {
-    0 => "The {quota.breed.plural} are exactly right."
-    more => "The {quota.breed.plural} need {more.with_commas()} more."
-  }).join("\n")
+  game.order.quotas
+    .map(quota => match needed(quota) {
+      0 => "The {quota.breed.plural} are exactly right."
+      more => "The {quota.breed.plural} need {more.with_commas()} more."
+    })
+    .join("\n")
 }
 
 fn what_is_over() -> Text {

@@ -7,7 +7,8 @@ pub view ResultCard(verdict: Verdict) {
   live quotas = game.order.quotas
   live title = match verdict {
     :won(ribbon) => "{ribbon.title}!"
-    :missed([first, second]) => words.distances([(@quotas[0].breed, first), (@quotas[1].breed, second)])
+    :missed([first, second]) =>
+      words.distances([(@quotas[0].breed, first), (@quotas[1].breed, second)])
     :missed(surpluses) if surpluses[0] < 0 => "{words.pairs(-surpluses[0])} short"
     :missed(surpluses) => "{words.pairs(surpluses[0])} too many"
   }
@@ -46,9 +47,7 @@ view Onward() {
   if game.fair?.next() is some(next) {
     <button class="primary" on.click={game.go_to(next)}>"Next fair"</button>
   } else {
-    <button class="primary" on.click={game.take_surprise_order()}>
-      "Surprise order"
-    </button>
+    <button class="primary" on.click={game.take_surprise_order()}>"Surprise order"</button>
   }
 }
 
