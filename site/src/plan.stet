@@ -79,10 +79,31 @@ pub fn best_plan(quotas: [Quota]) -> List<Breed?>? {
   if not quotas.all(quota => 0 <= quota.wanted <= quota.worths.sum()) { return none }
   if quotas[0].worths.is_empty() { return [] }
 
+  choices = quotas.map(quota => some(quota.breed)) + [none]
   var best: List<Breed?>? = none
-  for choice in quotas.map(quota => some(quota.breed)) + [none] {
-    rest = best_plan(quotas.map(quota => quota.after(choice))) else continue
+  for tried, choice in choices {
+    invariant if best is some(held) { meets(held, quotas) }
+    invariant every other: List<Breed?> {
+      if meets(other, quotas) and choices[..tried].has(other[0]) {
+        best is some(held) and times_pressed(held) <= times_pressed(other)
+      }
+    }
+
+    // With one breed and no gaps, pressing works if this month fits, and otherwise waiting does.
+    invariant if quotas is [only] and has_no_gaps(only.worths) {
+      best is not none or tried <= if only.worths[0] <= only.wanted { 0 } else { 1 }
+    }
+
+    left = quotas.map(quota => quota.after(choice))
+    prove every other: List<Breed?> {
+      if meets(other, quotas) and other[0] == choice { meets(other[1..], left) }
+    } by {
+      if other.size >= 1 and other[0] == choice { first_month_leaves(other, quotas, left) }
+    }
+
+    rest = best_plan(left) else continue
     plan = [choice] + rest
+    proof first_month_leaves(plan, quotas, left)
     if best is some(held) and presses(held) <= presses(plan) { continue }
     best = plan
   }
@@ -94,4 +115,20 @@ pub fn best_plan(quotas: [Quota]) -> List<Breed?>? {
 fn Quota.after(self, choice: Breed?) -> Quota {
   wanted = if choice == @breed { @wanted - @worths[0] } else { @wanted }
   Quota { breed: @breed, wanted, worths: @worths[1..] }
+}
+
+// A plan meets some quotas just when its later months meet what its first leaves of them.
+proof fn first_month_leaves(plan: [Breed?], quotas: [Quota], left: [Quota]) {
+  require plan.size >= 1 and left.size == quotas.size
+  require every i, quota in quotas {
+    quota.worths.size >= 1
+      and left[i].breed == quota.breed
+      and left[i].worths == quota.worths[1..]
+      and left[i].wanted == quota.wanted - if plan[0] == quota.breed { quota.worths[0] } else { 0 }
+  }
+
+  claim meets(plan, quotas) == (is_allowed(plan[0], quotas) and meets(plan[1..], left))
+
+  prove every choice: Breed? { is_allowed(choice, quotas) == is_allowed(choice, left) }
+  prove every i, quota in quotas { fills(plan, quota) == fills(plan[1..], left[i]) }
 }
