@@ -92,9 +92,9 @@ proof fn finishing_wins(warren: Warren, first_open: Int, left: [Quota], rest: [B
   claim any plan: List<Breed?> { could_win_by(warren, plan) }
 
   spec whole = warren.pressed[..first_open] + rest
-  prove fills(rest, left[0])
-  prove whole[first_open..] == rest
   ending_decides(warren, first_open, left, whole)
+
+  // The presses so far and then the rest are the plan that wins.
   prove could_win_by(warren, whole)
 }
 
@@ -105,7 +105,6 @@ proof fn ending_decides(warren: Warren, first_open: Int, left: [Quota], plan: [B
 
   claim meets(plan, quotas) == meets(plan[first_open..], left)
 
-  prove every choice: Breed? { is_allowed(choice, quotas) == is_allowed(choice, left) }
   prove every i, quota in quotas { fills(plan, quota) == fills(plan[first_open..], left[i]) } by {
     later_presses_add(warren.pressed, plan, quota.breed, quota.worths, first_open)
   }

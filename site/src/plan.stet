@@ -82,6 +82,7 @@ pub fn best_plan(quotas: [Quota]) -> List<Breed?>? {
   choices = quotas.map(quota => some(quota.breed)) + [none]
   var best: List<Breed?>? = none
   for tried, choice in choices {
+    // The plan that's held works, and none that begins with a choice that's been tried is better.
     invariant if best is some(held) { meets(held, quotas) }
     invariant every other: List<Breed?> {
       if meets(other, quotas) and choices[..tried].has(other[0]) {
@@ -97,8 +98,6 @@ pub fn best_plan(quotas: [Quota]) -> List<Breed?>? {
     left = quotas.map(quota => quota.after(choice))
     prove every other: List<Breed?> {
       if meets(other, quotas) and other[0] == choice { meets(other[1..], left) }
-    } by {
-      if other.size >= 1 and other[0] == choice { first_month_leaves(other, quotas, left) }
     }
 
     rest = best_plan(left) else continue
@@ -128,7 +127,4 @@ proof fn first_month_leaves(plan: [Breed?], quotas: [Quota], left: [Quota]) {
   }
 
   claim meets(plan, quotas) == (is_allowed(plan[0], quotas) and meets(plan[1..], left))
-
-  prove every choice: Breed? { is_allowed(choice, quotas) == is_allowed(choice, left) }
-  prove every i, quota in quotas { fills(plan, quota) == fills(plan[1..], left[i]) }
 }

@@ -136,6 +136,11 @@ fn litters(order: Order, pairs: [Pair], month: Size) -> List<Pair> {
 
   var born = List<Pair>()
   for i, pair in pairs {
+    invariant every parent, other in pairs {
+      born.count(child => child.parent == parent)
+        == if parent < i and has_litter(other.breed, month - other.born) { 1 } else { 0 }
+    }
+
     invariant every breed: Breed {
       pairs[..i].sum(done => breed_share(breed, order, month - 1, done))
         == pairs[..i].sum(done => breed_share(breed, order, month, done))
