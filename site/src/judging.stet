@@ -32,6 +32,9 @@ pub fn judge(warren: Warren) -> Verdict {
     }
   }
 
+  // A winner brings no pair that wasn't ordered.
+  claim if result is :won(_) { warren.pairs.size == order.quotas.sum(quota => quota.wanted) }
+
   // Nobody beats par, and everyone who matches it gets the blue ribbon. One press more gets the
   // red, and any more the yellow.
   claim if result is :won(ribbon) {
