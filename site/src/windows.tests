@@ -222,3 +222,10 @@ test "at 320 by 568, all that The Jubilee needs is in sight throughout the game"
 
   expect tab.is_visible("Blue ribbon!")
 }
+
+test "on a phone, the help opens at its top, with its button in sight" {
+  tab = open_window(320, 568, has_touch: false)
+  tab.click("How to play")
+  (title, button) = (tab.bounding_box(css(".help h2")), tab.bounding_box("Got it"))
+  expect title.y >= 0.0 and button.y + button.height <= 568.0 and tab.is_focused("Got it")
+}
