@@ -28,5 +28,5 @@ small { color: inherit }
 @media (max-width: 900px), (max-height: 540px) {
   .roll { align-items: stretch; padding-bottom: 0.6rem }
   .roll > p { align-self: center }
-  .family { align-content: center; width: min(13.5rem, 50% - 0.25rem); padding-inline: 0.4rem }
+  .family { align-content: center; width: min(13rem, 50% - 0.25rem); padding-inline: 0.4rem }
 }
