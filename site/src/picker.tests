@@ -150,6 +150,8 @@ test "the open market has an order for the chosen breed, and gives no fair a rib
   // The next order is a new one, for the same breed.
   tab.click("Surprise order")
   expect text_of(tab, ".rule b") == "Quicksilver." and text_of(tab, ".wanted strong") != "{wanted}"
+  tab.press("space")
+  expect text_of(tab, ".big") == "Get ready…"
 }
 
 test "after a fair is chosen, Space starts the calendar" {
