@@ -48,22 +48,28 @@ with a blot in it gives no distance.
 **Proved**
 
 - **Populations follow the breeding rule.** A press adds one newborn pair, and a second in the same
-  month adds none. At each flip, every pair of breeding age has exactly one new pair, no other pair
-  has any, and nobody leaves. At the fair, each family is as large as its month's worth, and the head
-  count is their sum.
+  month adds none, whichever breed it's for. Every pair is of its founders' breed. At each flip, every
+  pair of that breed's breeding age has exactly one new pair, no other pair has any, and nobody leaves.
+  At the fair, each family is as large as its month's worth for its breed, and each breed's head count
+  is the sum of those.
 - **Every order can be met** with at most one press a month. An order that can't be met can't be
-  made, and any number from 1 up to what pressing every month would bring can be ordered. The market
-  picks only such numbers.
+  made. For one breed, any number from 1 up to what pressing every month would bring can be ordered,
+  and the market picks only such numbers.
 - **Par is the true minimum.** Some plan fills the order in that many presses, and none in fewer.
   The claims count presses and pairs with functions of their own, which the code never calls.
+- **A double order's breeds compete.** They're different, and par is more than the two counts' own pars
+  together. One from the market also has at least 10 pairs of each, a par of at most 8, and 9 months
+  with Quicksilver or else 11. The competing and the par of 8 are checked as each order is made, and
+  the market draws again until they hold. That it stops drawing is only tested.
 - **Each pair in the parade is in exactly one family.** That's its parents' family, and each family
   has one founding pair, from one press. That pair is the first of its members, and was born in the
   month of the press.
-- **The advice is right.** "You need N more" and "N too many" give the true difference. After "You
-  need N more", some choice of the months that are left wins. After "too many" or "too late", none does.
-- **A ribbon** is won just when the head count equals the order. It's blue for par, red for one press
-  more, and otherwise yellow. Recording it leaves that fair with the better of its two ribbons, and
-  every other fair as it was.
+- **The advice is right.** What a breed needs, or has too many of, is the true difference, and it's
+  "too many" just when a breed is over. After "N more" or "exactly right", some choice of the months
+  that are left fills every count. After "too many" or "too late", none does.
+- **A ribbon** is won just when each breed's head count equals its order, and a miss has each one's
+  true distance. It's blue for par, red for one press more, and otherwise yellow. Recording it leaves
+  that fair with the better of its two ribbons, and every other fair as it was.
 - The fair that's chosen to open a visit has no ribbon, if any has none, and otherwise no blue one,
   unless all are blue.
 
@@ -79,27 +85,32 @@ Each of these panics if it's broken, so that no wrong number is shown.
 
 - A count never overflows.
 - The calendar isn't flipped past its last month, and a game isn't judged before it.
-- Each of the twelve fairs asks for an order that can be made. One test also wins them all.
+- Only a breed that was ordered is released.
+- Each of the eighteen fairs asks for an order that can be made. Two tests also win them all.
 
 **Only tested**
 
 - That the page shows the right numbers and advice, and that the sentence and the picture of each
   breed's rule are true. A model reads the ages from that sentence, follows each pair, and is compared
-  with the page in 54 random games, at every fair and with each breed at the market.
-- That the market's orders vary.
+  with the page in 102 random games, at every fair, and with each breed and with two at the market.
+  In a double order, it also checks which breed each pair is drawn as.
+- That the market's orders vary, and the pencil sums and their distances.
 - That the tips are right. The tests read their words, work out every blot as they say, and check
   what they say about par against every plan.
 - That each pair is drawn once, apart from the rest and under its own family's flag. That's measured
-  in Chromium with the rabbits at rest, in the last meadow and the parade of seven games that cover
+  in Chromium with the rabbits at rest, in the last meadow and the parade of nine games that cover
   every breed, on a desktop or a phone. Rabbits can cross while they move.
-- That the crown goes to the pair that was released, and to no other, in each of those random games.
+- That the crown goes to the pair that was released, and to no other, in each one-breed random game.
   The measured games check that it leads its family, and is at least 10 pixels wide in the largest.
 - That the order, par, the months and the buttons are in sight together, in 14 sizes of window. In
   the five upright ones, so is the whole of each tip and each kind of advice, and the meadow shrinks to
   make room. You may have to scroll to the breed's rule, and on a sideways phone to the advice.
+  A double order has both counts, what's on the way and the whole advice in sight in all 14, and both
+  rules in the eight largest.
 - That the page records a win at the fair where it was won, and that ribbons last through a reload.
 - That a press releases at most one pair, in the month when it went down. Twelve random runs in
   Chromium hold and mix the mouse, a finger, Space, Enter and a simulated screen reader's click.
+  With two breeds, there are set cases for each way to press, and for two fingers at once.
 - The clock, the keys and the rest of "Where the brief was silent".
 
 The tests play a game with the sound on, but nobody has listened to it. A test can't deliver a press
@@ -124,6 +135,10 @@ late, so dropping one has only been tried by hand.
   more, and the finger doesn't scroll the page. If a busy page hears of a press only after its month
   has ended, it's dropped. Enter and a screen reader's click release a pair too.
 - During a game, Space releases a pair whichever button has the focus. Enter works that button.
+  With one breed, 1 and 2 do nothing.
+- In a double order, the breed that's named first has the upper worth, the left button and key 1. Once
+  anything is penciled in, a breed with no marks has a sum of 0.
+- "Surprise order" follows a win at the last fair or at the market. Other wins offer "Next fair".
 - Starting the calendar and penciling take an ordinary click. The parade ignores clicks and taps for
   its first second, since they were meant for the last month.
 - Space starts the calendar when the page opens, and after a fair or a market order is chosen.
@@ -142,8 +157,8 @@ late, so dropping one has only been tried by hand.
 | fairs, words, layout | The levels, the names, and where each pair stands |
 | game, settings, keys, press, sound | The state, the clock and the input |
 | scene, scenery, crowd, rabbit, life_story | The picture |
-| app, calendar, controls, order_card, result_card, roll, picker, help | The rest of the page |
-| model, tips, clock, windows, years and notice (.tests) | Tests that span the page, which share playing.tests and reading.tests |
+| app, calendar, controls, order_card, initial, result_card, roll, picker, help | The rest of the page |
+| model, double, double_model, tips, clock, windows, years and notice (.tests) | Tests that span the page, which share playing.tests and reading.tests |
 
 It uses Stet's look, icons, dialog, shortcuts and extra/zoomable. It leaves extra/data_table, since
 the calendar, the fairs and the families are rows of buttons with nothing to sort or filter, and
