@@ -161,6 +161,15 @@ test "after a fair is chosen, Space starts the calendar" {
   expect text_of(tab, ".big") == "Get ready…" and not tab.is_visible("Choose a fair")
 }
 
+// A double order has two big buttons, which say it under their breeds' names.
+fn expect_getting_ready(tab: BrowserTab, is_double: Bool) {
+  if is_double {
+    expect text_of(tab, ".big small") == "Get ready… | Get ready…"
+  } else {
+    expect text_of(tab, ".big") == "Get ready…"
+  }
+}
+
 test "whatever was showing, and however an order is picked, Space then starts the calendar" {
   set_time_limit(120s)
   tab = open_game()
@@ -180,7 +189,8 @@ test "whatever was showing, and however an order is picked, Space then starts th
 
   expect text_of(tab, ".big") == "Start the calendar"
   tab.press("space")
-  expect text_of(tab, ".big") == "Get ready…" and not tab.is_visible("Choose a fair")
+  expect_getting_ready(tab, is_double: choice == "Two breeds")
+  expect not tab.is_visible("Choose a fair")
 }
 
 test "Space starts the calendar after every other way to a new game" {
@@ -197,7 +207,7 @@ test "Space starts the calendar after every other way to a new game" {
   if presses == 0 { start(tab) } else { play(tab, winning[..presses]) }
   tab.click(way)
   tab.press("space")
-  expect text_of(tab, ".big") == "Get ready…"
+  expect_getting_ready(tab, is_double: fair == 12)
 }
 
 test "closing the picker with no choice leaves the focus on its button" {
