@@ -43,6 +43,28 @@ with a blot in it gives no distance.
   of at most 8. It lasts 9 months with Quicksilver, and otherwise 11. After a double order, "Surprise
   order" gives another.
 
+### Links
+
+- At the market, the address ends in the order: `?order=200-pisan`, or `?order=89-pisan-28-lop` for two
+  breeds, first breed first. It follows each new order and has none at a fair, and neither change adds a
+  step to the browser's history.
+- Opening or reloading such an address gives that order at the open market, with nothing penciled, on
+  the market's calendar for those breeds. The order, the calendar and par are the same whatever the
+  browser has saved, and neither opening nor winning it changes a ribbon.
+- You can write one by hand. The breeds are pisan, quicksilver, lop, dandy, harlequin and angora, in
+  lowercase. A count is plain digits, from 1 up, and par may be over 8.
+- A link is held to the rules of every order: it can be met, and two breeds have to compete. So
+  `?order=610-pisan` is refused, since 13 months bring at most 609. So is `?order=89-pisan-19-lop`,
+  where each breed takes the month that it would take alone.
+- If the order can't be used, the page opens as on an ordinary visit, drops the order from the address,
+  and says "That link isn't an order that the market can take."
+- Anything else in the address is ignored, and is left there. Of several orders only the first is read,
+  and the rest are dropped. So are a count's leading zeros.
+
+**A question for the owner:** should a link be able to order two breeds that don't compete? Links lift
+the market's limits on counts and par, but a double order's par must always be more than its two
+counts' own pars together, so for now such a link is refused.
+
 ## The rules that it keeps
 
 **Proved**
@@ -136,6 +158,7 @@ late, so dropping one has only been tried by hand.
   has ended, it's dropped. Enter and a screen reader's click release a pair too.
 - During a game, Space releases a pair whichever button has the focus. Enter works that button.
   With one breed, 1 and 2 do nothing.
+- A double order's two rule pictures have the same color, since in the meadow a color means a family.
 - In a double order, the breed that's named first has the upper worth, the left button and key 1. Once
   anything is penciled in, a breed with no marks has a sum of 0.
 - "Surprise order" follows a win at the last fair or at the market. Other wins offer "Next fair".
@@ -145,8 +168,8 @@ late, so dropping one has only been tried by hand.
 - During a game the meadow doesn't zoom, and → always ends the month. The parade zooms.
 - Pencil marks last until the order changes, "Show me par" replaces them, or the page is reloaded.
 - Every fair is open from the start. The browser keeps each one's best ribbon, even one won after
-  "Show me par" or while paused, along with the pace and the sound. A reload loses the plan, the game
-  and a market order. If the browser can't save, a notice says so. If any saved ribbon can't be read,
+  "Show me par" or while paused, along with the pace and the sound. A reload loses the plan and the
+  game. If the browser can't save, a notice says so. If any saved ribbon can't be read,
   the season starts afresh.
 
 ## The code, in site/src
