@@ -38,7 +38,7 @@ pub table tip(fair: Fair) -> Str {
   :wool       => "They start late and retire young. Two presses will do it."
   :michaelmas => "The first two months are right, but don't be greedy after that."
   :mummers    => "To read a blot, skip the next month, add the three after that, and add one."
-  :royal      => "The grand finale! For a blot, skip a month, add the next three, and add one."
+  :royal      => "For a blot, skip a month, add the next three, and add one."
   :oaks       => "Both breeds want March, but only one can have it. Either can make par."
   :apple      => "The Harlequins' 35 is a trap. To make par, the breeds take turns."
   :hare       => "The Quicksilvers can't do without February. Fit the Lops around them."

@@ -92,6 +92,10 @@ test "the tips say rightly when to take the largest month that fits" {
   expect not greed_makes_par(:michaelmas)
 }
 
+test "The Royal Show's tip doesn't call it the finale, since six fairs follow it" {
+  expect tip(:royal) == "For a blot, skip a month, add the next three, and add one."
+}
+
 test "the warren doubles at every flip where the tip says so" with test_tabs {
   expect says(:mill, "These breed a month sooner, so the warren doubles at every flip")
   expect Fair.mill.breed.first_litter == Fair.leonardo.breed.first_litter - 1
