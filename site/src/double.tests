@@ -2,7 +2,7 @@
 import test_tabs { BrowserTab, css, wait }
 
 import ./playing {
-  go_to_fair, medals, open_game, play_double, start, text_of, type_keys, worth_button,
+  go_to_fair, medals, open_game, picture, play_double, start, text_of, type_keys, worth_button,
 }
 
 with test_tabs
@@ -259,10 +259,18 @@ test "the second season can be won, and its ribbons last through a reload" {
 test "before the start, the meadow shows both breeds' rules" {
   tab = open_fair(18)
   expect text_of(tab, ".life .breed") == "Dandy Dutch | Pisan Classic"
-  expect text_of(tab, ".life.family-0 .stage") == "young | +1 pair | +1 pair | retired"
-  expect text_of(tab, ".life.family-1 .stage") == "young | young | +1 pair | +1 pair | and so on"
-  expect tab.count(css(".life.family-0 [href='#pair-dandy']")) == 6
-  expect tab.count(css(".life.family-1 [href='#pair-pisan']")) == 8
+  expect text_of(tab, "{picture(0)} .stage") == "young | +1 pair | +1 pair | retired"
+  expect text_of(tab, "{picture(1)} .stage") == "young | young | +1 pair | +1 pair | and so on"
+  expect tab.count(css("{picture(0)} [href='#pair-dandy']")) == 6
+  expect tab.count(css("{picture(1)} [href='#pair-pisan']")) == 8
+}
+
+test "both rule pictures have the same color, which is that of a single breed's" {
+  tab = open_fair(18)
+  expect tab.attribute(css(picture(0)), "class") == tab.attribute(css(picture(1)), "class")
+  expect tab.count(css(".life.family-0")) == 2
+  go_to_fair(tab, 1)
+  expect tab.count(css(".life.family-0")) == 1
 }
 
 fn order_shown(tab: BrowserTab) -> Text { text_of(tab, ".wanted strong, .rule b") }

@@ -6,7 +6,7 @@ import test_tabs { BrowserTab, css }
 import ./breed { Breed }
 import ./fairs { double_fairs }
 import ./model { Rule, expect_pictured, read_rule }
-import ./playing { go_to_fair, open_game, start, text_of, worth_button }
+import ./playing { go_to_fair, open_game, picture, start, text_of, worth_button }
 
 with test_tabs
 
@@ -107,7 +107,7 @@ fn expect_opening(tab: BrowserTab, model: Model) -> Int {
   alone = [model.presses_for(first.wanted, 0), model.presses_for(0, second.wanted)]
   expect text_of(tab, "#par") == "{par}" and par > alone.sum(it => it else panic("it can't be met"))
   for i, side in model.sides {
-    expect_pictured(tab, side.rule, ".life.family-{i}")
+    expect_pictured(tab, side.rule, picture(i))
     expect tab.texts(css(".half:nth-of-type({i + 1}) .worth"))
       == List.filled_by(Size(model.months), month => "{model.worth(side, month)}")
   }

@@ -18,7 +18,8 @@ pub view LifeStory(breed: Breed, row: Int, rows: Int, width: F64) {
   live step = min(170.0, (width - 20.0) / F64(@ages))
   live scale = min(@form.most_scale, @step / 72.0)
 
-  <g class="life family-{row} {@form.name}" transform="translate(0 {F64(row) * row_height})">
+  // Every picture has the same coat, since in the meadow a color means a family and not a breed.
+  <g class="life family-0 {@form.name}" transform="translate(0 {F64(row) * row_height})">
     if rows > 1 { <text class="breed" y={heading_y}>{breed.title}</text> }
     for age in 0..@ages {
       stage = breed.stage_at(age)

@@ -55,6 +55,11 @@ pub fn worth_button(month: Int, side: Int) -> Text {
   css(".calendar li:nth-child({month + 1}) .half:nth-of-type({side})")
 }
 
+// The selector of a double order's first rule picture, which is 0, or its second.
+pub fn picture(row: Int) -> Text {
+  if row == 0 { ".life:has(+ .life)" } else { ".life + .life" }
+}
+
 // Takes one key after another. A "." ends the month.
 pub fn type_keys(tab: BrowserTab, keys: Str) {
   for key in keys.chars {
