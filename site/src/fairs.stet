@@ -87,6 +87,19 @@ table market_months(breed: Breed) -> Size {
   :angora      => 16
 }
 
+fn double_market_months(first: Breed, second: Breed) -> Size {
+  if first == :quicksilver or second == :quicksilver { 9 } else { 11 }
+}
+
+// The market takes any counts that make an order in its calendar, even those that it never draws.
+pub fn market_order_for(counts: [Count]) -> Order? {
+  match counts {
+    [only] => Order.of(only.breed, market_months(only.breed), only.wanted)
+    [first, second] => Order.double(first, second, double_market_months(first.breed, second.breed))
+    else => none
+  }
+}
+
 pub fn market_order(breed: Breed, luck: Size) -> Order {
   claim result.quotas is [only] and only.breed == breed
 
@@ -124,7 +137,7 @@ pub fn double_market_order(luck: Size) -> Order {
   var rng = random.new(u64(luck)), breeds = Breed.all.list()
   rng.shuffle(edit breeds)
   (first, second) = (breeds[0], breeds[1])
-  months: Size = if breeds[..2].has(:quicksilver) { 9 } else { 11 }
+  months = double_market_months(first, second)
   loop {
     (one, other) = (random_count(edit rng, first, months), random_count(edit rng, second, months))
     if Order.double(one, other, months) is some(order) and order.par() <= most_par { return order }

@@ -1,0 +1,23 @@
+// A market order as it's written in an address, such as "200-pisan" or "89-pisan-28-lop".
+import ./breed { Breed }
+import ./fairs { market_order_for }
+import ./order { Count, Order }
+
+// Links that people have sent hold the breeds' names in the source, so those mustn't change.
+pub fn link_to(order: Order) -> Text {
+  order.quotas.map(quota => "{quota.wanted}-{quota.breed.name}").join("-")
+}
+
+// Returns none unless the link is an order that the market can take.
+pub fn linked_order(link: Str) -> Order? {
+  match link.split('-').list() {
+    [digits, name] => market_order_for([try read_count(digits, name)])
+    [digits, name, rival_digits, rival_name] =>
+      market_order_for([try read_count(digits, name), try read_count(rival_digits, rival_name)])
+    else => none
+  }
+}
+
+fn read_count(digits: Str, name: Str) -> Count? {
+  Count { breed: try Breed.from_name(name), wanted: try digits.parse_digits(10) }
+}

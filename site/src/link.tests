@@ -1,0 +1,95 @@
+import ./fairs { double_market_order, market_order }
+
+fn months_and_par(link: Str) -> (Int, Int)? {
+  order = try linked_order(link)
+  (Int(order.months()), order.par())
+}
+
+test "a link has the market's calendar, and may have a count under 10 or a par over 8" {
+  (link, months, par) = each(
+    ("200-pisan", 13, 3),
+    ("89-pisan-28-lop", 11, 3),
+    ("28-lop-89-pisan", 11, 3),
+    ("13-pisan-6-lop", 11, 3),
+    ("200-dandy-45-angora", 11, 9),
+    ("324-quicksilver-16-lop", 9, 6),
+    ("16-lop-324-quicksilver", 9, 6),
+    ("1-quicksilver", 9, 1),
+    ("291-harlequin", 14, 4),
+    ("100-lop", 15, 3),
+    ("1-dandy", 11, 1),
+    ("1-angora", 16, 1),
+  )
+  expect months_and_par(link) == (months, par)
+  expect linked_order(link).map(order => link_to(order)) == link
+}
+
+const nonsense: List<Text> = [
+  "200-ferret", "0-pisan", "1.5-lop", "pisan", "20-lop-30-lop", "20-lop-30-pisan-40-dandy", "",
+  "200", "-pisan", "-5-pisan", "+5-pisan", " 5-pisan", "1e2-pisan", "0x10-pisan", "５-pisan",
+  "200-Pisan", "200-pisans", "200-pisan-", "200--pisan", "pisan-200", "89-pisan-28",
+  "89-pisan-0-lop", "0-pisan-28-lop", "89-pisan-28-ferret", "89-pisan-28-lop-1-dandy",
+]
+
+test "a link that's misspelled, names a breed twice or names three is refused" {
+  expect nonsense.filter(link => linked_order(link) is not none) == []
+}
+
+test "a link that can't be met is refused, however large its count" {
+  expect months_and_par("609-pisan") == (13, 13) and linked_order("610-pisan") is none
+  count = each("1000", "9223372036854775807", "9223372036854775808", "9".repeat(400))
+  expect linked_order("{count}-pisan") is none and linked_order("89-pisan-{count}-lop") is none
+
+  // Each of these could be met alone, with a press in every month.
+  expect linked_order("232-pisan-87-lop") is none
+}
+
+test "a link for two breeds that don't compete is refused" {
+  // The Pisans take December and the Lops January, as they would alone.
+  expect linked_order("89-pisan-19-lop") is none and linked_order("1-pisan-1-lop") is none
+}
+
+test "a count's leading zeros make no difference" {
+  expect linked_order("007-pisan").map(order => link_to(order)) == "7-pisan"
+}
+
+test "the link to an order that the market drew gives that order" (breed: Breed, luck: Size) {
+  set_time_limit(120s)
+  for order in [market_order(breed, luck), double_market_order(luck)] {
+    expect linked_order(link_to(order)) == order
+  }
+}
+
+// The fewest presses for each pair of totals that one calendar can bring, found by trying them all.
+fn pars_by_totals(first: Breed, second: Breed, months: Size) -> Map<(Int, Int), Int> {
+  (ones, others) = (first.worths(months), second.worths(months))
+  var fewest = Map<(Int, Int), Int>()
+  fewest[(0, 0)] = 0
+  for month in 0..months {
+    for (a, b), count in copy fewest {
+      for totals in [(a + ones[month], b), (a, b + others[month])] {
+        fewest[totals] = min(count + 1, fewest.get(totals) else count + 1)
+      }
+    }
+  }
+
+  fewest
+}
+
+test "two counts are taken just when they can be met and compete, and have their true par" {
+  set_time_limit(120s)
+  (first, second) = (Breed.all[each(0..6)], Breed.all[each(0..6)])
+  months: Size = if [first, second].has(:quicksilver) { 9 } else { 11 }
+  pars = pars_by_totals(first, second, months)
+  counts = [0, 1, 2, 3, 4, 9, 13, 28, 45, 89, 200, 324, 700]
+  for a in counts {
+    for b in counts {
+      var expected: (Int, Int)? = none
+      if first != second and pars.get((a, b)) is some(par) and par > pars[(a, 0)] + pars[(0, b)] {
+        expected = (Int(months), par)
+      }
+
+      expect months_and_par("{a}-{first.name}-{b}-{second.name}") == expected
+    }
+  }
+}
