@@ -19,6 +19,9 @@ html, body { background: var(--paper) }
 button:not(.primary, .plain, .ghost, :where(#notices *)) { background: var(--button) }
 button:not(.primary, .plain, .ghost, :where(#notices *)):enabled:hover { background: var(--edge) }
 
+/* A toast hangs over the meadow. In its usual corner, it would cover the buttons. */
+.toasts { --toasts-inset: 4rem auto auto max(1.75rem, 50% - 42.25rem); max-width: calc(100% - 3.5rem) }
+
 .page {
   display: grid;
   grid-template-rows: auto 1fr;
@@ -130,6 +133,7 @@ main {
 @media (min-width: 560px) and (max-height: 640px) {
   .page { gap: 0.3rem; padding-top: 0.3rem }
   h1 { font-size: 1.25rem }
+  .toasts { --toasts-inset: 0.3rem auto auto 0.6rem; max-width: 36% }
 
   main {
     grid-template:

@@ -1,6 +1,7 @@
 // Rabbits by the Fair: release pairs in just the right months to fill an order exactly.
 import icons { Icon }
 import widgets/shortcuts
+import widgets/toasts
 
 import ./calendar { Calendar }
 import ./controls { Controls }
@@ -18,6 +19,14 @@ type Popup = picker | help
 
 var popup: Popup? = none
 var listener = shortcuts.Listener()
+
+task tell_of_refused_link {
+  if not game.has_refused_link { return }
+
+  // In a tab that was opened behind another, the notice would be gone before it was seen.
+  while not Window.is_visible() { await Window.wait_for(["visibilitychange"]) }
+  toasts.show("That link isn't an order that the market can take.", kind: :warning, duration: 10s)
+}
 
 // A game shouldn't run on behind a dialog.
 fn open(chosen: Popup) {
@@ -71,5 +80,6 @@ view Page() {
     </main>
     if @popup == :picker { <Picker on.close={@popup = none}/> }
     if @popup == :help { <Help on.close={@popup = none}/> }
+    <toasts.ToastList/>
   </div>
 }

@@ -1,10 +1,12 @@
 // The game that's being played, and the clock that turns its calendar.
 import browser
+import router
 import storage
 
 import ./breed { Breed }
 import ./fairs { Fair, double_market_order, market_order }
 import ./judging { Verdict, judge }
+import ./link { opening }
 import ./order { Order }
 import ./parade { Family }
 import ./plan { presses }
@@ -24,9 +26,12 @@ pub type Phase = planning | ready | running | parade
 live saved = storage.slot("progress", Progress {})
 pub live progress = @saved.value
 
+var first_game = opening(router.query("order"), @progress)
+pub var has_refused_link = router.query("order") is not none and @first_game.fair is not none
+
 // This is none at the open market.
-pub var fair: Fair? = @progress.next_fair()
-pub var warren = Warren(@progress.next_fair().order())
+pub var fair: Fair? = @first_game.fair
+pub var warren = Warren(@first_game.order)
 pub var phase = Phase.planning
 
 // The player's plan. It releases nobody by itself, and it lasts from one try to the next.

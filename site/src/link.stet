@@ -1,7 +1,8 @@
 // A market order as it's written in an address, such as "200-pisan" or "89-pisan-28-lop".
 import ./breed { Breed }
-import ./fairs { market_order_for }
+import ./fairs { Fair, market_order_for }
 import ./order { Count, Order }
+import ./progress { Progress }
 
 // Links that people have sent hold the breeds' names in the source, so those mustn't change.
 pub fn link_to(order: Order) -> Text {
@@ -20,4 +21,16 @@ pub fn linked_order(link: Str) -> Order? {
 
 fn read_count(digits: Str, name: Str) -> Count? {
   Count { breed: try Breed.from_name(name), wanted: try digits.parse_digits(10) }
+}
+
+// Where a visit begins. There's no fair at the open market.
+pub data Opening { fair: Fair?, order: Order }
+
+pub fn opening(link: Text?, progress: Progress) -> Opening {
+  if link is some(text) and linked_order(text) is some(order) {
+    return Opening { fair: none, order }
+  }
+
+  fair = progress.next_fair()
+  Opening { fair, order: fair.order() }
 }

@@ -2,8 +2,8 @@
 import test_tabs { BrowserTab, css, open_tab, wait }
 
 // The simulated browser has no sound, so turning that off keeps a test out of the slower real one.
-pub fn open_game() -> BrowserTab {
-  tab = open_tab("/")
+pub fn open_game(address: Str = "/") -> BrowserTab {
+  tab = open_tab(address)
   tab.store(:local, "settings", `{"has_sound": false}`)
   tab
 }

@@ -229,3 +229,16 @@ test "on a phone, the help opens at its top, with its button in sight" {
   (title, button) = (tab.bounding_box(css(".help h2")), tab.bounding_box("Got it"))
   expect title.y >= 0.0 and button.y + button.height <= 568.0 and tab.is_focused("Got it")
 }
+
+test "in any window, the notice of a refused link covers no button, and none of the order" {
+  set_time_limit(120s)
+  tab = open_window(1280, 800, has_touch: true)
+  for (width, height) in upright + sideways + desktops {
+    tab.resize(width, height)
+    tab.visit("/?order=200-ferret")
+    notice = tab.bounding_box(css(".toast"))
+    expect notice.x >= 0.0 and notice.x + notice.width <= F64(width) and notice.y >= 0.0
+    needed = tab.bounding_boxes(css("header button, .slip, .month, .controls button"))
+    expect not needed.any(box => box.overlaps(notice))
+  }
+}

@@ -1,0 +1,119 @@
+// Links to market orders, as they're opened and played on the page.
+import test_tabs { BrowserTab, css, open_blank_tab, wait }
+
+import ./playing { medals, open_game, play, play_double, start, text_of, type_keys }
+
+with test_tabs
+
+const refusal = "That link isn't an order that the market can take."
+
+// The place, the counts, the breeds, the months and par.
+fn order_shown(tab: BrowserTab) -> Text {
+  "{text_of(tab, "#place, .wanted strong, .rule b")} | {tab.count(css(".month"))} | {text_of(tab, "#par")}"
+}
+
+test "a link opens its order at the market, where it plays like any other" {
+  tab = open_game("/?order=200-pisan")
+  expect order_shown(tab) == "Open market | 200 | Pisan Classic. | 13 | 3"
+  expect tab.count(css("[aria-pressed=true].month")) == 0 and not tab.is_visible(refusal)
+  tab.press("space")
+  wait(1600ms)
+  type_keys(tab, ". .. ........ ..")
+  wait(1100ms)
+  expect tab.is_visible("Blue ribbon!")
+  expect tab.texts(css(".family small")) == [
+    "144 pairs, since November, year 1",
+    "55 pairs, since January, year 2",
+    "1 pair, since September, year 2",
+  ]
+  tab.click("Surprise order")
+  expect text_of(tab, "#place, .rule b") == "Open market | Pisan Classic."
+}
+
+test "a link's first breed has the upper worth, and key 1" {
+  (link, shown, december, plan) = each(
+    ("89-pisan-28-lop", "89 | 28 | Pisan Classic. | Sleepy Lop.", "89 | 28", "12-2"),
+    ("28-lop-89-pisan", "28 | 89 | Sleepy Lop. | Pisan Classic.", "28 | 89", "21-1"),
+  )
+  tab = open_game("/?order={link}")
+  expect order_shown(tab) == "Open market | {shown} | 11 | 3"
+  expect text_of(tab, ".calendar li:first-child :is(.name, .worth)") == "Dec | {december}"
+  play_double(tab, plan)
+  expect tab.is_visible("Blue ribbon!")
+}
+
+test "a link gives the same order, calendar and par, whatever the browser has saved" {
+  tab = open_game()
+  saved = each(`{}`, `{"ribbons": {"green": "blue", "mummers": "red"}}`, `{"ribbons": 7}`)
+  tab.store(:local, "progress", saved)
+  tab.store(:local, "settings", `{"has_sound": false, "pace": "brisk"}`)
+  for (link, shown) in [
+    ("13-pisan-6-lop", "13 | 6 | Pisan Classic. | Sleepy Lop. | 11 | 3"),
+    ("200-dandy-45-angora", "200 | 45 | Dandy Dutch. | Grand Angora. | 11 | 9"),
+    ("324-quicksilver-16-lop", "324 | 16 | Quicksilver. | Sleepy Lop. | 9 | 6"),
+    ("1-quicksilver", "1 | Quicksilver. | 9 | 1"),
+  ] {
+    tab.visit("/?order={link}")
+    expect order_shown(tab) == "Open market | {shown}"
+  }
+
+  expect tab.stored(:local, "progress") == saved
+}
+
+test "a link to a fair's own order has no blots or tip, and winning it changes no ribbon" {
+  set_time_limit(120s)
+  tab = open_game()
+  if each(false, true) {
+    tab.store(:local, "progress", `{"ribbons": {"green": "red", "mummers": "yellow"}}`)
+  }
+
+  (saved, before) = (tab.stored(:local, "progress"), medals(tab))
+  tab.visit("/?order=291-harlequin")
+  expect order_shown(tab) == "Open market | 291 | Harlequin. | 14 | 4"
+  expect tab.count(css(".blot")) == 0
+  expect text_of(tab, ".advice") == "A stranger's order. It can be met, like all the rest."
+  play(tab, [0, 2, 4, 6])
+  expect tab.is_visible("Blue ribbon!")
+  expect medals(tab) == before and tab.stored(:local, "progress") == saved
+}
+
+const unusable: List<Text> = [
+  "200-ferret", "0-pisan", "1.5-lop", "pisan", "20-lop-30-lop", "20-lop-30-pisan-40-dandy",
+  "610-pisan", "89-pisan-19-lop", "", "%ff-%", "+5-pisan",
+]
+
+test "an order that can't be used gives an ordinary visit, with a notice" {
+  tab = open_game("/?order={unusable[each(0..unusable.size)]}")
+  expect order_shown(tab) == "1. Village Green | 18 | Pisan Classic. | 8 | 2"
+  expect tab.is_visible(refusal)
+  tab.press("space")
+  expect text_of(tab, ".big") == "Get ready…"
+}
+
+test "after a link that's refused, the season goes on from where it was" {
+  tab = open_game()
+  tab.store(:local, "progress", `{"ribbons": {"green": "blue"}}`)
+  tab.visit("/?order=200-ferret")
+  expect text_of(tab, "#place") == "2. Market Cross" and tab.is_visible(refusal)
+}
+
+test "the notice waits for its tab to be seen, and then goes after ten seconds" {
+  tab = open_blank_tab()
+  tab.hide()
+  tab.visit("/?order=200-ferret")
+  wait(1m)
+  tab.show()
+  wait(9s)
+  expect tab.is_visible(refusal)
+  wait(2s)
+  expect not tab.is_visible(refusal)
+}
+
+test "anything else in an address is ignored" {
+  tab = open_game("/?from=mail&order=100-lop")
+  expect order_shown(tab) == "Open market | 100 | Sleepy Lop. | 15 | 3"
+  for address in ["/?from=mail", "/?reorder=100-lop", "/#order=100-lop", "/#?order=100-lop"] {
+    other = open_game(address)
+    expect text_of(other, "#place") == "1. Village Green" and not other.is_visible(refusal)
+  }
+}
