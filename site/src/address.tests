@@ -1,7 +1,9 @@
 // Links to market orders, as they're opened and played on the page.
-import test_tabs { BrowserTab, css, open_blank_tab, wait }
+import test_tabs { BrowserTab, css, open_blank_tab, open_tab, wait }
 
-import ./playing { medals, open_game, play, play_double, start, text_of, type_keys }
+import ./playing {
+  go_to_fair, medals, open_game, play, play_double, start, text_of, type_keys, worth_button,
+}
 
 with test_tabs
 
@@ -28,6 +30,8 @@ test "a link opens its order at the market, where it plays like any other" {
   ]
   tab.click("Surprise order")
   expect text_of(tab, "#place, .rule b") == "Open market | Pisan Classic."
+  count = text_of(tab, ".wanted strong")
+  expect count != "200" and tab.address() == "/?order={count}-pisan"
 }
 
 test "a link's first breed has the upper worth, and key 1" {
@@ -85,7 +89,7 @@ const unusable: List<Text> = [
 test "an order that can't be used gives an ordinary visit, with a notice" {
   tab = open_game("/?order={unusable[each(0..unusable.size)]}")
   expect order_shown(tab) == "1. Village Green | 18 | Pisan Classic. | 8 | 2"
-  expect tab.is_visible(refusal)
+  expect tab.is_visible(refusal) and tab.address() == "/"
   tab.press("space")
   expect text_of(tab, ".big") == "Get ready…"
 }
@@ -112,8 +116,94 @@ test "the notice waits for its tab to be seen, and then goes after ten seconds" 
 test "anything else in an address is ignored" {
   tab = open_game("/?from=mail&order=100-lop")
   expect order_shown(tab) == "Open market | 100 | Sleepy Lop. | 15 | 3"
+  expect tab.address() == "/?from=mail&order=100-lop"
+  go_to_fair(tab, 2)
+  expect tab.address() == "/?from=mail"
   for address in ["/?from=mail", "/?reorder=100-lop", "/#order=100-lop", "/#?order=100-lop"] {
     other = open_game(address)
     expect text_of(other, "#place") == "1. Village Green" and not other.is_visible(refusal)
+    expect other.address() == address
   }
+}
+
+fn go_to_market(tab: BrowserTab, choice: Str) {
+  tab.click(css("#place"))
+  tab.click(choice)
+}
+
+test "each breed's market order is in the address, which gives a friend the same order" {
+  (title, name) = each(
+    ("Pisan Classic", "pisan"),
+    ("Quicksilver", "quicksilver"),
+    ("Sleepy Lop", "lop"),
+    ("Dandy Dutch", "dandy"),
+    ("Harlequin", "harlequin"),
+    ("Grand Angora", "angora"),
+  )
+  tab = open_game()
+  go_to_market(tab, title)
+  expect tab.address() == "/?order={text_of(tab, ".wanted strong")}-{name}"
+  expect order_shown(open_tab(tab.address(), browser: "friend's")) == order_shown(tab)
+}
+
+test "a reload keeps a double order, but not its plan or its game" {
+  tab = open_game()
+  go_to_market(tab, "Two breeds")
+  shown = order_shown(tab)
+  tab.click(worth_button(0, 1))
+  start(tab)
+  tab.press("space")
+  expect text_of(tab, "#presses") == "1" and tab.count(css(".half[aria-pressed=true]")) == 1
+  tab.reload()
+  wait(10s)
+  expect order_shown(tab) == shown and tab.is_visible("Start the calendar")
+  expect text_of(tab, "#presses") == "0" and tab.count(css(".half[aria-pressed=true]")) == 0
+}
+
+test "a fair has no order in its address, and no change of order adds to the history" {
+  tab = open_game("/?from=before")
+  tab.visit(each("/", "/?order=200-pisan", "/?order=200-ferret"))
+  go_to_market(tab, "Two breeds")
+  go_to_market(tab, "Harlequin")
+  go_to_fair(tab, 13)
+  expect tab.address() == "/"
+  tab.back()
+  expect tab.address() == "/?from=before"
+  tab.forward()
+  tab.reload()
+  expect text_of(tab, "#place") == "1. Village Green" and not tab.is_visible(refusal)
+}
+
+test "a fair that has the link's own order takes it out of the address too" {
+  tab = open_game("/?order=291-harlequin")
+  go_to_fair(tab, 11)
+  expect tab.address() == "/" and tab.count(css(".blot")) == 2
+}
+
+test "a surprise order after the last fair is in the address" {
+  tab = open_game()
+  go_to_fair(tab, 18)
+  play_double(tab, "2112221")
+  expect tab.address() == "/"
+  tab.click("Surprise order")
+  expect order_shown(open_tab(tab.address())) == order_shown(tab)
+}
+
+test "an untidy address still opens its first order, and ends in it" {
+  (address, tidied) = each(
+    ("/?order=0100%2Dlop", "/?order=100-lop"),
+    ("/?order=100-lop&order=5-pisan&from=mail", "/?from=mail&order=100-lop"),
+    (`/?order=100-lop&from=a\b`, "/?from=a%5Cb&order=100-lop"),
+    ("/.//?order=0100-lop", "/?order=100-lop"),
+  )
+  tab = open_game(address)
+  expect text_of(tab, ".wanted strong") == "100" and tab.address() == tidied
+}
+
+test "after going back over a fragment, the address still has the order that's showing" {
+  tab = open_game("/?order=200-pisan")
+  tab.visit("/?order=200-pisan#notes")
+  go_to_market(tab, "Sleepy Lop")
+  tab.back()
+  expect order_shown(open_tab(tab.address())) == order_shown(tab)
 }

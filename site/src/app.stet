@@ -3,6 +3,7 @@ import icons { Icon }
 import widgets/shortcuts
 import widgets/toasts
 
+import ./address
 import ./calendar { Calendar }
 import ./controls { Controls }
 import ./game
@@ -19,14 +20,6 @@ type Popup = picker | help
 
 var popup: Popup? = none
 var listener = shortcuts.Listener()
-
-task tell_of_refused_link {
-  if not game.has_refused_link { return }
-
-  // In a tab that was opened behind another, the notice would be gone before it was seen.
-  while not Window.is_visible() { await Window.wait_for(["visibilitychange"]) }
-  toasts.show("That link isn't an order that the market can take.", kind: :warning, duration: 10s)
-}
 
 // A game shouldn't run on behind a dialog.
 fn open(chosen: Popup) {

@@ -6,7 +6,7 @@ import storage
 import ./breed { Breed }
 import ./fairs { Fair, double_market_order, market_order }
 import ./judging { Verdict, judge }
-import ./link { opening }
+import ./link
 import ./order { Order }
 import ./parade { Family }
 import ./plan { presses }
@@ -26,8 +26,8 @@ pub type Phase = planning | ready | running | parade
 live saved = storage.slot("progress", Progress {})
 pub live progress = @saved.value
 
-var first_game = opening(router.query("order"), @progress)
-pub var has_refused_link = router.query("order") is not none and @first_game.fair is not none
+var first_game = link.opening(router.query(link.parameter), @progress)
+pub var has_refused_link = router.query(link.parameter) is not none and @first_game.fair is not none
 
 // This is none at the open market.
 pub var fair: Fair? = @first_game.fair

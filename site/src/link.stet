@@ -1,8 +1,12 @@
 // A market order as it's written in an address, such as "200-pisan" or "89-pisan-28-lop".
+import url
+
 import ./breed { Breed }
 import ./fairs { Fair, market_order_for }
 import ./order { Count, Order }
 import ./progress { Progress }
+
+pub const parameter = "order"
 
 // Links that people have sent hold the breeds' names in the source, so those mustn't change.
 pub fn link_to(order: Order) -> Text {
@@ -21,6 +25,18 @@ pub fn linked_order(link: Str) -> Order? {
 
 fn read_count(digits: Str, name: Str) -> Count? {
   Count { breed: try Breed.from_name(name), wanted: try digits.parse_digits(10) }
+}
+
+// The same address with this link as its last parameter, or with no order. The rest isn't touched.
+pub fn with_link(address: Str, link: Text?) -> Text {
+  (before_fragment, fragment) = address.cut('#')
+  (path, query) = before_fragment.cut('?')
+  var kept: List<Text> = (query else "").split('&').list().map(part => copy part)
+  kept.retain(part => not part.is_empty() and url.find_param(part, parameter) is none)
+  if link is some(text) { kept.push("{parameter}={text}") }
+  var changed = if kept.is_empty() { copy path } else { "{path}?{kept.join("&")}" }
+  if fragment is some(text) { changed.add("#{text}") }
+  changed
 }
 
 // Where a visit begins. There's no fair at the open market.

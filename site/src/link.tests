@@ -93,3 +93,14 @@ test "two counts are taken just when they can be met and compete, and have their
     }
   }
 }
+
+test "an order goes last in an address, and everything else there is left as it is" {
+  (address, without, linked) = each(
+    ("/", "/", "/?order=5-lop"),
+    ("/index.html?order=9-pisan", "/index.html", "/index.html?order=5-lop"),
+    ("/?order=9-pisan&from=a+b%2F&x", "/?from=a+b%2F&x", "/?from=a+b%2F&x&order=5-lop"),
+    ("/?order&reorder=1&%6Frder=2-lop&order=", "/?reorder=1", "/?reorder=1&order=5-lop"),
+    ("/#a?order=1-lop", "/#a?order=1-lop", "/?order=5-lop#a?order=1-lop"),
+  )
+  expect with_link(address, none) == without and with_link(address, "5-lop") == linked
+}

@@ -109,14 +109,15 @@ test "so does one ribbon that can't be read, among others that can" {
   expect text_of(tab, "#place") == "1. Village Green" and medals(tab) == List<Text>.filled(18, "")
 }
 
-test "a reload loses a market order and its plan" {
+test "a reload keeps a market order, and loses its plan" {
   tab = open_game()
   tab.click(css("#place"))
   tab.click("Quicksilver")
   click_month(tab, 1)
   expect tab.count(css(".month[aria-pressed=true]")) == 1
+  wanted = text_of(tab, ".wanted strong")
   tab.reload()
-  expect text_of(tab, "#place") == "1. Village Green"
+  expect text_of(tab, "#place, .wanted strong, .rule b") == "Open market | {wanted} | Quicksilver."
   expect tab.count(css(".month[aria-pressed=true]")) == 0
 }
 
