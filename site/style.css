@@ -133,7 +133,7 @@ main {
 @media (min-width: 560px) and (max-height: 640px) {
   .page { gap: 0.3rem; padding-top: 0.3rem }
   h1 { font-size: 1.25rem }
-  .toasts { --toasts-inset: 0.3rem auto auto 0.6rem; max-width: 36% }
+  .toasts { --toasts-inset: -0.3rem auto auto 0.6rem; max-width: 36% }
 
   main {
     grid-template:

@@ -81,6 +81,17 @@ test "a link to a fair's own order has no blots or tip, and winning it changes n
   expect medals(tab) == before and tab.stored(:local, "progress") == saved
 }
 
+test "an order for one pair doesn't say pairs" {
+  tab = open_game("/?order=1-quicksilver")
+  expect text_of(tab, ".wanted") == "The fair wants exactly 1 pair"
+  play(tab, [8])
+  expect text_of(tab, "#summary") == "You brought 1 pair for an order of 1, with 1 press. Par is 1."
+  tab.visit("/?order=2-quicksilver")
+  expect text_of(tab, ".wanted") == "The fair wants exactly 2 pairs"
+  tab.visit("/?order=1-quicksilver-13-dandy")
+  expect text_of(tab, ".wanted") == "Q 1 pair of Quicksilver | D 13 pairs of Dandy Dutch"
+}
+
 const unusable: List<Text> = [
   "200-ferret", "0-pisan", "1.5-lop", "pisan", "20-lop-30-lop", "20-lop-30-pisan-40-dandy",
   "610-pisan", "89-pisan-19-lop", "", "%ff-%", "+5-pisan",
@@ -206,4 +217,15 @@ test "after going back over a fragment, the address still has the order that's s
   go_to_market(tab, "Sleepy Lop")
   tab.back()
   expect order_shown(open_tab(tab.address())) == order_shown(tab)
+}
+
+test "the help mentions links, and its examples work" {
+  tab = open_game()
+  tab.click("How to play")
+  expect tab.has_text(css(".help"), "the page's address is a link to the order")
+  examples = tab.texts(css(".help code"))
+  expect examples.size == 2
+  for example in examples {
+    expect text_of(open_tab("/{example}"), "#place") == "Open market"
+  }
 }

@@ -36,6 +36,13 @@ pub view Help(on.close) {
         "month's first press stands. Space releases the breed that's penciled in, if one is."
       </li>
     </ul>
+    <h3>"Links"</h3>
+    <p>
+      "At the market, the page's address is a link to the order, which you can keep or send. "
+      "You can write your own, such as " <code>"?order=200-pisan"</code> ", or "
+      <code>"?order=89-pisan-28-lop"</code> " for two breeds that compete for the same months."
+    </p>
+    <h3>"Keys"</h3>
     <shortcuts.Sheet commands={keys.all}/>
     <footer><button class="primary" on.click={on.close()}>"Got it"</button></footer>
   </dialog.Dialog>

@@ -21,7 +21,7 @@ view OneCount(quota: Quota) {
     <span class="lead">"The fair wants exactly "</span> <strong>
       {quota.wanted.with_commas()}
     </strong>
-    " pairs"
+    " {words.pair_noun(quota.wanted)}"
   </h2>
   <Gauge quota={quota}/>
   <dl class="figures">
@@ -40,7 +40,7 @@ view TwoCounts() {
       <p class="wanted">
         <Initial breed={quota.breed}/>
         <strong>{quota.wanted.with_commas()}</strong>
-        <span class="sr-only">" pairs of "</span>
+        <span class="sr-only">" {words.pair_noun(quota.wanted)} of "</span>
         {quota.breed.title}
       </p>
       <p class="coming">
