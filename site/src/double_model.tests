@@ -197,3 +197,9 @@ test "so do random games with two breeds at the market" {
 
   play_beside_model(tab, game)
 }
+
+test "so do random games with linked orders that the market would never draw" {
+  set_time_limit(120s)
+  link = each("1-quicksilver-13-dandy", "13-pisan-6-lop", "200-dandy-45-angora")
+  play_beside_model(open_game("/?order={link}"), each(0, 1))
+}

@@ -236,3 +236,11 @@ test "a game that's paused and paced on its way to par still gets the blue ribbo
   ]
   play_beside_model(open_game(), steps)
 }
+
+test "a random game with a very small or large linked order goes as the displayed rule says" {
+  set_time_limit(120s)
+  link = each("1-quicksilver", "2-angora", "7-lop", "609-pisan")
+  tab = open_game("/?order={link}")
+  expect_opening(tab)
+  play_beside_model(tab, random_steps(link.size))
+}

@@ -30,7 +30,9 @@ pub fn family_name(number: Int) -> Text { family_names[number] }
 
 pub fn pairs(count: Int) -> Text { count.with_noun("pair", "pairs") }
 
-pub fn pair_noun(count: Int) -> Str { if count == 1 { "pair" } else { "pairs" } }
+pub fn pair_noun(count: Int) -> Str {
+  if count == 1 { "pair" } else { "pairs" }
+}
 
 pub fn presses(count: Int) -> Text { count.with_noun("press", "presses") }
 
