@@ -91,8 +91,24 @@ fn double_market_months(first: Breed, second: Breed) -> Size {
   if first == :quicksilver or second == :quicksilver { 9 } else { 11 }
 }
 
+pub spec fn has_market_calendar(order: Order) -> Bool {
+  order.months()
+    == if order.quotas is [only] {
+      market_months(only.breed)
+    } else if any quota in order.quotas { quota.breed == :quicksilver } {
+      9
+    } else {
+      11
+    }
+}
+
 // The market takes any counts that make an order in its calendar, even those that it never draws.
 pub fn market_order_for(counts: [Count]) -> Order? {
+  claim if result is some(order) { order.asks_for(counts) and has_market_calendar(order) }
+  claim every order: Order {
+    if order.asks_for(counts) and has_market_calendar(order) { result is not none }
+  }
+
   match counts {
     [only] => Order.of(only.breed, market_months(only.breed), only.wanted)
     [first, second] => Order.double(first, second, double_market_months(first.breed, second.breed))
@@ -102,6 +118,7 @@ pub fn market_order_for(counts: [Count]) -> Order? {
 
 pub fn market_order(breed: Breed, luck: Size) -> Order {
   claim result.quotas is [only] and only.breed == breed
+  claim has_market_calendar(result)
 
   months = market_months(breed)
   Order.of(breed, months, market_size(breed, months, luck))
@@ -132,7 +149,7 @@ pub fn double_market_order(luck: Size) -> Order {
     and second.wanted >= 10
     and result.months()
       == if first.breed == :quicksilver or second.breed == :quicksilver { 9 } else { 11 }
-  claim result.par() <= 8
+  claim result.par() <= 8 and has_market_calendar(result)
 
   var rng = random.new(u64(luck)), breeds = Breed.all.list()
   rng.shuffle(edit breeds)

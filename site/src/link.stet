@@ -2,19 +2,49 @@
 import url
 
 import ./breed { Breed }
-import ./fairs { Fair, market_order_for }
+import ./fairs { Fair, has_market_calendar, market_order_for }
 import ./order { Count, Order }
+import ./plan { Quota }
 import ./progress { Progress }
 
 pub const parameter = "order"
 
+// Whether a link gives each of an order's counts in digits and then its breed, and nothing else.
+spec fn spells(link: [u8], order: Order) -> Bool {
+  parts = link.parts('-')
+  parts.size == 2 * order.quotas.size and every i, quota in order.quotas {
+    parts[2 * i].parse_digits(10) == quota.wanted and parts[2 * i + 1] == quota.breed.name
+  }
+}
+
 // Links that people have sent hold the breeds' names in the source, so those mustn't change.
 pub fn link_to(order: Order) -> Text {
-  order.quotas.map(quota => "{quota.wanted}-{quota.breed.name}").join("-")
+  claim spells(result, order)
+
+  first = write_count(order.quotas[0])
+  second = write_count(order.quotas.get(1) else return first)
+  proof parts_join(first, '-', second)
+  "{first}-{second}"
+}
+
+fn write_count(quota: Quota) -> Text {
+  proved require quota.wanted >= 1
+  claim result.bytes.parts('-') is [digits, name]
+    and digits.parse_digits(10) == quota.wanted
+    and name == quota.breed.name
+
+  proof number_reads_back(quota.wanted, 0)
+  proof parts_join(decimal(quota.wanted), '-', quota.breed.name)
+  "{quota.wanted}-{quota.breed.name}"
 }
 
 // Returns none unless the link is an order that the market can take.
 pub fn linked_order(link: Str) -> Order? {
+  claim if result is some(order) { spells(link, order) and has_market_calendar(order) }
+  claim every order: Order {
+    if spells(link, order) and has_market_calendar(order) { result is not none }
+  }
+
   match link.split('-').list() {
     [digits, name] => market_order_for([try read_count(digits, name)])
     [digits, name, rival_digits, rival_name] =>
@@ -43,6 +73,22 @@ pub fn with_link(address: Str, link: Text?) -> Text {
 pub data Opening { fair: Fair?, order: Order }
 
 pub fn opening(link: Text?, progress: Progress) -> Opening {
+  // Whatever has been saved, a link opens the market with its own counts, calendar and par.
+  claim every order: Order {
+    if link is some(text) and spells(text, order) and has_market_calendar(order) {
+      result.fair is none
+        and result.order.quotas == order.quotas
+        and result.order.months() == order.months()
+        and result.order.par() == order.par()
+    }
+  }
+
+  // Any other visit is an ordinary one.
+  claim match result.fair {
+    some(fair) => fair == progress.next_fair() and result.order.asks_for(fair.counts())
+    none => link is some(text) and spells(text, result.order) and has_market_calendar(result.order)
+  }
+
   if link is some(text) and linked_order(text) is some(order) {
     return Opening { fair: none, order }
   }

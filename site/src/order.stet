@@ -59,6 +59,11 @@ pub data Count { breed: Breed, wanted: Int }
 pub fn Order.double(first: Count, second: Count, months: Size) -> Order? {
   claim if result is some(order) { order.asks_for([first, second]) and order.months() == months }
 
+  // Nothing else is refused.
+  claim every order: Order {
+    if order.asks_for([first, second]) and order.months() == months { result is not none }
+  }
+
   if first.breed == second.breed or first.wanted < 1 or second.wanted < 1 { return none }
   quotas: List<Quota> = [first.quota(months), second.quota(months)]
   best = try best_plan(quotas)
