@@ -23,7 +23,6 @@ pub fn link_to(order: Order) -> Text {
 
   first = write_count(order.quotas[0])
   second = write_count(order.quotas.get(1) else return first)
-  proof parts_join(first, '-', second)
   "{first}-{second}"
 }
 
@@ -33,8 +32,6 @@ fn write_count(quota: Quota) -> Text {
     and digits.parse_digits(10) == quota.wanted
     and name == quota.breed.name
 
-  proof number_reads_back(quota.wanted, 0)
-  proof parts_join(decimal(quota.wanted), '-', quota.breed.name)
   "{quota.wanted}-{quota.breed.name}"
 }
 
