@@ -57,7 +57,8 @@ with a blot in it gives no distance.
   `?order=610-pisan` is refused, since 13 months bring at most 609. So is `?order=89-pisan-19-lop`,
   where each breed takes the month that it would take alone.
 - If the order can't be used, the page opens as on an ordinary visit, drops the order from the address,
-  and says "That link isn't an order that the market can take."
+  and says "That link isn't an order that the market can take." That notice hangs over the meadow for
+  ten seconds, from when the tab is first seen.
 - Anything else in the address is ignored, and is left there. Of several orders only the first is read,
   and the rest are dropped. So are a count's leading zeros.
 
@@ -80,9 +81,14 @@ counts' own pars together, so for now such a link is refused.
 - **Par is the true minimum.** Some plan fills the order in that many presses, and none in fewer.
   The claims count presses and pairs with functions of their own, which the code never calls.
 - **A double order's breeds compete.** They're different, and par is more than the two counts' own pars
-  together. One from the market also has at least 10 pairs of each, a par of at most 8, and 9 months
-  with Quicksilver or else 11. The competing and the par of 8 are checked as each order is made, and
-  the market draws again until they hold. That it stops drawing is only tested.
+  together, even in a link. One that the market draws also has at least 10 pairs of each, a par of at
+  most 8, and 9 months with Quicksilver or else 11. The competing and the par of 8 are checked as each
+  order is made, and the market draws again until they hold. That it stops drawing is only tested.
+- **A link gives everyone the same order, calendar and par,** whatever ribbons they've saved. It has
+  just the counts and breeds that the link spells, in that order, on the market's calendar, and belongs
+  to no fair. No link that spells such an order is refused, and any other gives an ordinary visit. The
+  link that's written for a market order spells that order. Finding the link in the address, and
+  putting it there, are only tested.
 - **Each pair in the parade is in exactly one family.** That's its parents' family, and each family
   has one founding pair, from one press. That pair is the first of its members, and was born in the
   month of the press.
@@ -98,8 +104,9 @@ counts' own pars together, so for now such a link is refused.
 **Where the proofs stop**
 
 They're about the values that the rules work out, from the ages in the table of breeds. None covers a
-view, the wording, the layout, the clock, the keys or the browser's storage, nor game.stet, which joins
-those to the rules. They don't rule out a panic or a hang.
+view, the wording, the layout, the clock, the keys, the address or the browser's storage, nor game.stet
+and address.stet, which join those to the rules. They don't rule out a panic or a
+hang.
 
 **Checked at run time**
 
@@ -114,8 +121,8 @@ Each of these panics if it's broken, so that no wrong number is shown.
 
 - That the page shows the right numbers and advice, and that the sentence and the picture of each
   breed's rule are true. A model reads the ages from that sentence, follows each pair, and is compared
-  with the page in 102 random games, at every fair, and with each breed and with two at the market.
-  In a double order, it also checks which breed each pair is drawn as.
+  with the page in 112 random games: at every fair, with each breed and with two at the market, and
+  from links. In a double order, it also checks which breed each pair is drawn as.
 - That the market's orders vary, and the pencil sums and their distances.
 - That the tips are right. The tests read their words, work out every blot as they say, and check
   what they say about par against every plan.
@@ -130,6 +137,9 @@ Each of these panics if it's broken, so that no wrong number is shown.
   A double order has both counts, what's on the way and the whole advice in sight in all 14, and both
   rules in the eight largest.
 - That the page records a win at the fair where it was won, and that ribbons last through a reload.
+- That opening or winning a linked order changes no saved ribbon, even if a fair has the same order.
+- That the address follows the order and adds nothing to the history, the length of each breed's market
+  calendar, and the notice of a refused link, which covers no button in the 14 sizes of window.
 - That a press releases at most one pair, in the month when it went down. Twelve random runs in
   Chromium hold and mix the mouse, a finger, Space, Enter and a simulated screen reader's click.
   With two breeds, there are set cases for each way to press, and for two fingers at once.
@@ -176,13 +186,13 @@ late, so dropping one has only been tried by hand.
 
 | Files | What they have |
 |-|-|
-| breed, plan, order, warren, parade, outlook, judging, progress | The rules and their claims |
+| breed, plan, order, warren, parade, outlook, judging, progress, link | The rules and their claims |
 | fairs, words, layout | The levels, the names, and where each pair stands |
-| game, settings, keys, press, sound | The state, the clock and the input |
+| game, address, settings, keys, press, sound | The state, the clock, the address and the input |
 | scene, scenery, crowd, rabbit, life_story | The picture |
 | app, calendar, controls, order_card, initial, result_card, roll, picker, help | The rest of the page |
-| model, double, double_model, tips, clock, windows, years and notice (.tests) | Tests that span the page, which share playing.tests and reading.tests |
+| address, model, double, double_model, tips, clock, windows, years and notice (.tests) | Tests that span the page, which share playing.tests and reading.tests |
 
-It uses Stet's look, icons, dialog, shortcuts and extra/zoomable. It leaves extra/data_table, since
+It uses Stet's look, icons, dialog, shortcuts, toasts and extra/zoomable. It leaves extra/data_table, since
 the calendar, the fairs and the families are rows of buttons with nothing to sort or filter, and
 tooltips, since the few icons that have no words beside them are familiar ones.
