@@ -73,40 +73,40 @@ counts' own pars together, so for now such a link is refused.
 - **Populations follow the breeding rule.** A press adds one newborn pair, and a second in the same
   month adds none, whichever breed it's for. Every pair is of its founders' breed. At each flip, every
   pair of that breed's breeding age has exactly one new pair, no other pair has any, and nobody leaves.
-  At the fair, each family is as large as its month's worth for its breed, and each breed's head count
-  is the sum of those.
+  At the fair, each family is as large as the worth of the press that founded it, and each breed's
+  head count is its families added together.
 - **Every order can be met** with at most one press a month. An order that can't be met can't be
   made. For one breed, any number from 1 up to what pressing every month would bring can be ordered,
   and the market picks only such numbers.
 - **Par is the true minimum.** Some plan fills the order in that many presses, and none in fewer.
-  The claims count presses and pairs with functions of their own, which the code never calls.
-- **A double order's breeds compete.** They're different, and par is more than the two counts' own pars
-  together, even in a link. One that the market draws also has at least 10 pairs of each, a par of at
-  most 8, and 9 months with Quicksilver or else 11. The competing and the par of 8 are checked as each
-  order is made, and the market draws again until they hold. That it stops drawing is only tested.
-- **A link gives everyone the same order, calendar and par,** whatever ribbons they've saved. It has
-  just the counts and breeds that the link spells, in that order, on the market's calendar, and belongs
-  to no fair. No link that spells such an order is refused, and any other gives an ordinary visit. The
-  link that's written for a market order spells that order. Finding the link in the address, and
-  putting it there, are only tested.
+- **A double order's two breeds compete.** They're different breeds, and par is more than the two
+  counts' own pars together. That's checked as each order is made, at a fair, at the market or from a link.
+- **"Two breeds" keeps to the market's terms:** at least 10 pairs of each, a par of at most 8, and 9
+  months with Quicksilver or else 11. The market checks each draw's par, and draws again until it has
+  an order that will do. That it always finds one is only tested.
+- **A link gives everyone the same order, calendar and par,** whatever ribbons they've saved. It opens
+  the market with just the counts and breeds that it names, first breed first. The link that's written
+  for a market order names that order.
+- **A link is refused only if** it isn't written as "Links" says, its counts can't be met in the market's
+  months, or its two breeds don't compete. A refused link gives an ordinary visit.
 - **Each pair in the parade is in exactly one family.** That's its parents' family, and each family
   has one founding pair, from one press. That pair is the first of its members, and was born in the
   month of the press.
-- **The advice is right.** What a breed needs, or has too many of, is the true difference, and it's
-  "too many" just when a breed is over. After "N more" or "exactly right", some choice of the months
-  that are left fills every count. After "too many" or "too late", none does.
-- **A ribbon** is won just when each breed's head count equals its order, and a miss has each one's
-  true distance. It's blue for par, red for one press more, and otherwise yellow. Recording it leaves
-  that fair with the better of its two ribbons, and every other fair as it was.
-- The fair that's chosen to open a visit has no ribbon, if any has none, and otherwise no blue one,
-  unless all are blue.
+- **The advice is right.** The number that a breed needs, or has too many of, is the true difference,
+  and it's "too many" just when a breed is over. After "N more" or "exactly right", the game can still
+  be won. After "too many" or "too late", it can't.
+- **A ribbon** is won just when each breed's head count equals its order, and a miss gives how far off
+  each one is. It's blue for par, red for one press more, and otherwise yellow. A fair keeps the better
+  of its old and new ribbons, and a win there changes no other fair's.
+- **An ordinary visit opens at a fair that you haven't won.** Once you've won them all, it opens at one
+  that has no blue ribbon, if there is one.
 
 **Where the proofs stop**
 
-They're about the values that the rules work out, from the ages in the table of breeds. None covers a
-view, the wording, the layout, the clock, the keys, the address or the browser's storage, nor game.stet
-and address.stet, which join those to the rules. They don't rule out a panic or a
-hang.
+The proofs cover what the rules work out, from the ages in the table of breeds. The page around those
+rules is only tested: what it shows and says, the clock, which month a press lands in, reading and
+writing the address, and saving ribbons. So ribbons can still be lost, since one saved ribbon that can't
+be read starts the season afresh. The proofs don't rule out a panic or a hang.
 
 **Checked at run time**
 
