@@ -1,10 +1,22 @@
 // Steps that the page tests share.
-import test_tabs { BrowserTab, css, open_tab, wait }
+import test_tabs { BrowserTab, css, open_blank_tab, open_tab, wait }
 
 // The simulated browser has no sound, so turning that off keeps a test out of the slower real one.
 pub fn open_game(address: Str = "/") -> BrowserTab {
   tab = open_tab(address)
   tab.store(:local, "settings", `{"has_sound": false}`)
+  tab
+}
+
+// A touch screen has larger buttons.
+pub fn open_window(width: Int, height: Int, has_touch: Bool) -> BrowserTab {
+  tab = open_blank_tab()
+  if has_touch { tab.add_touch_screen() }
+  tab.store(:local, "settings", `{"has_sound": false}`)
+  tab.set_reduced_motion(true)
+  tab.set_frame_rate(10)
+  tab.resize(width, height)
+  tab.visit("/")
   tab
 }
 

@@ -1,8 +1,8 @@
 // The calendar doesn't wait for anyone to scroll, so a game has to fit its window.
-import test_tabs { BrowserTab, css, open_blank_tab, wait }
+import test_tabs { BrowserTab, css, wait }
 
 import ./fairs { Fair, double_fairs }
-import ./playing { click_month, go_to_fair, open_game, start, text_of, type_keys, worth_button }
+import ./playing { click_month, go_to_fair, open_game, open_window, start, text_of, type_keys, worth_button }
 
 with test_tabs
 
@@ -92,18 +92,6 @@ fn expect_advised(tab: BrowserTab, width: Int, height: Int) {
 
   // There's still a meadow to watch.
   expect tab.bounding_box(css(".scene")).height >= 80.0
-}
-
-// A touch screen has larger buttons.
-fn open_window(width: Int, height: Int, has_touch: Bool) -> BrowserTab {
-  tab = open_blank_tab()
-  if has_touch { tab.add_touch_screen() }
-  tab.store(:local, "settings", `{"has_sound": false}`)
-  tab.set_reduced_motion(true)
-  tab.set_frame_rate(10)
-  tab.resize(width, height)
-  tab.visit("/")
-  tab
 }
 
 test "every upright window shows each tip and each kind of advice whole, with no scrolling" {
