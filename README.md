@@ -142,7 +142,8 @@ Each of these panics if it's broken, so that no wrong number is shown.
   calendar, and the notice of a refused link, which covers no button in the 14 sizes of window.
 - That a press releases at most one pair, in the month when it went down. Twelve random runs in
   Chromium hold and mix the mouse, a finger, Space, Enter and a simulated screen reader's click.
-  With two breeds, there are set cases for each way to press, and for two fingers at once.
+  With two breeds, there are set cases for each way to press, and for two fingers at once. About a
+  hundred random touches land on and around the edges of the buttons and leaves, and lift a month later.
 - The clock, the keys and the rest of "Where the brief was silent".
 
 The tests play a game with the sound on, but nobody has listened to it. A test can't deliver a press
@@ -166,6 +167,8 @@ late, so dropping one has only been tried by hand.
   down before the first month releases nothing. Holding it, sliding it and letting it go do nothing
   more, and the finger doesn't scroll the page. If a busy page hears of a press only after its month
   has ended, it's dropped. Enter and a screen reader's click release a pair too.
+- Wherever a touch lands, it releases a pair as it goes down, or not at all. The browser decides whether
+  one that's just outside a button is on it.
 - During a game, Space releases a pair whichever button has the focus. Enter works that button.
   With one breed, 1 and 2 do nothing.
 - A double order's two rule pictures have the same color, since in the meadow a color means a family.

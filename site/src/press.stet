@@ -33,8 +33,9 @@ pub view PressButton(breed: Breed, is_in_play: Bool, on.choose, children: view()
   }
 
   // A screen reader's click may have a count, as a pointer's does, but nothing came up before it.
+  // A touch on the button's edge can't be prevented, so it clicks all the same.
   fn click(event: PointerEvent) {
-    is_from_pointer = event.click_count > 0 and event.time_stamp < @click_due_by
+    is_from_pointer = event.touch or (event.click_count > 0 and event.time_stamp < @click_due_by)
     @click_due_by = 0.0
     if is_from_pointer and (is_in_play or @intent != :choosing) { return }
     if is_in_play { game.release(breed, event.time_stamp) } else { on.choose() }
