@@ -1,6 +1,6 @@
 import test_tabs { css }
 
-import ./playing { medals, open_game, play }
+import ./playing { medals, open_game, open_window, play, start, text_of }
 
 with test_tabs
 
@@ -33,4 +33,20 @@ test "a ribbon that can't be saved gets a notice, which keeps its own colors" {
   expect ours.filter(selector => tab.count(css("{notice}:is({selector})")) > 0) == []
   tab.click("Dismiss")
   expect medals(tab)[0] == "Blue ribbon"
+}
+
+test "the notice that changes couldn't be saved hangs over the meadow, clear of the big button" {
+  set_time_limit(120s)
+  (width, height) = each((390, 844), (1280, 800))
+  tab = open_window(width, height, has_touch: false)
+  tab.store(:local, "settings", `{"has_sound": true}`)
+  tab.set_storage_full(true)
+  start(tab)
+  tab.click("Sound")
+  (notice, meadow) = (tab.bounding_box(css("#notices")), tab.bounding_box(css(".scene")))
+  expect notice.y >= meadow.y and notice.y + notice.height <= meadow.y + meadow.height
+  tab.press("right")
+  tab.tap("Release a pair")
+  expect text_of(tab, "#promised") == "13"
+  expect tab.is_visible("Your changes couldn't be saved on this device.")
 }
