@@ -2,7 +2,9 @@
 import test_tabs { BrowserTab, css, wait }
 
 import ./fairs { Fair, double_fairs }
-import ./playing { click_month, go_to_fair, open_game, open_window, start, text_of, type_keys, worth_button }
+import ./playing {
+  click_month, go_to_fair, open_game, open_window, start, text_of, type_keys, worth_button,
+}
 
 with test_tabs
 
@@ -228,5 +230,48 @@ test "in any window, the notice of a refused link covers no button, and none of 
     expect notice.x >= 0.0 and notice.x + notice.width <= F64(width) and notice.y >= 0.0
     needed = tab.bounding_boxes(css("header button, .slip, .month, .controls button"))
     expect not needed.any(box => box.overlaps(notice))
+  }
+}
+
+const any_notice = ".toast, #notices:has(p)"
+
+// Just this notice shows. It's whole, on the meadow, and covers no month, no button and no other
+// notice.
+fn expect_notice(tab: BrowserTab, words: Str) {
+  expect text_of(tab, any_notice).contains(words)
+  (notice, meadow) = (tab.bounding_box(css(any_notice)), tab.bounding_box(css(".scene")))
+  expect notice.x >= meadow.x and notice.x + notice.width <= meadow.x + meadow.width
+  expect notice.y >= meadow.y and notice.y + notice.height <= meadow.y + meadow.height
+  expect not tab.overflows_horizontally(css(any_notice))
+  needed = tab.bounding_boxes(css("button:not(.toast *, #notices *), .month, .today, .slip"))
+  expect not needed.any(box => box.overlaps(notice))
+}
+
+test "in any window and at any point in a game, no notice covers a month or a button" {
+  set_time_limit(120s)
+  windows = upright + sideways + desktops
+  (width, height) = windows[each(0..windows.size)]
+  tab = open_window(width, height, has_touch: true)
+  tab.set_storage_full(true)
+
+  // These leave the meadow the least room.
+  for fair in [12, 18] {
+    tab.visit("/?order=200-ferret")
+    go_to_fair(tab, fair)
+    expect_notice(tab, "That link")
+    start(tab)
+    expect_notice(tab, "That link")
+    tab.click("Pace: Steady")
+    expect_notice(tab, "couldn't be saved")
+    tab.scroll_by(css("h1"), 0.0, 400.0)
+    expect_notice(tab, "couldn't be saved")
+
+    // A dialog's buttons lie over the meadow.
+    tab.click(css("#place"))
+    expect tab.texts(css(any_notice)) == []
+    tab.press("escape")
+    type_keys(tab, ".".repeat(tab.count(css(".month"))))
+    expect tab.is_visible("Try again")
+    expect_notice(tab, "couldn't be saved")
   }
 }
