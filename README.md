@@ -138,8 +138,10 @@ Each of these panics if it's broken, so that no wrong number is shown.
   rules in the eight largest.
 - That the page records a win at the fair where it was won, and that ribbons last through a reload.
 - That opening or winning a linked order changes no saved ribbon, even if a fair has the same order.
-- That the address follows the order and adds nothing to the history, the length of each breed's market
-  calendar, and the notice of a refused link, which covers no button in the 14 sizes of window.
+- That the address follows the order and adds nothing to the history, and the length of each breed's
+  market calendar.
+- That no notice covers a month or a button in the 14 sizes of window: before the start, in play, with
+  the page scrolled, with a dialog open and in the parade.
 - That a press releases at most one pair, in the month when it went down. Twelve random runs in
   Chromium hold and mix the mouse, a finger, Space, Enter and a simulated screen reader's click.
   With two breeds, there are set cases for each way to press, and for two fingers at once. About a
@@ -182,8 +184,10 @@ late, so dropping one has only been tried by hand.
 - Pencil marks last until the order changes, "Show me par" replaces them, or the page is reloaded.
 - Every fair is open from the start. The browser keeps each one's best ribbon, even one won after
   "Show me par" or while paused, along with the pace and the sound. A reload loses the plan and the
-  game. If the browser can't save, a notice says so. If any saved ribbon can't be read,
-  the season starts afresh.
+  game. If the browser can't save, a notice says so, until it's dismissed or the save works. If any
+  saved ribbon can't be read, the season starts afresh.
+- Every notice hangs over the foot of the meadow. Only the newest shows, and none does while a dialog
+  is open. An older one comes back if it still has time left.
 
 ## The code, in site/src
 
@@ -191,10 +195,10 @@ late, so dropping one has only been tried by hand.
 |-|-|
 | breed, plan, order, warren, parade, outlook, judging, progress, link | The rules and their claims |
 | fairs, words, layout | The levels, the names, and where each pair stands |
-| game, address, settings, keys, press, sound | The state, the clock, the address and the input |
+| game, address, settings, keys, press, notice, sound | The state, the clock, the address, the input and the notices |
 | scene, scenery, crowd, rabbit, life_story | The picture |
 | app, calendar, controls, order_card, initial, result_card, roll, picker, help | The rest of the page |
-| address, model, double, double_model, tips, clock, windows, years and notice (.tests) | Tests that span the page, which share playing.tests and reading.tests |
+| address, model, double, double_model, tips, clock, touch, windows and years (.tests) | Tests that span the page, which share playing.tests and reading.tests |
 
 It uses Stet's look, icons, dialog, shortcuts, toasts and extra/zoomable. It leaves extra/data_table, since
 the calendar, the fairs and the families are rows of buttons with nothing to sort or filter, and

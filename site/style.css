@@ -16,11 +16,30 @@
 html, body { background: var(--paper) }
 
 /* A notice has colors of its own, and its words can't be read on ours. */
-button:not(.primary, .plain, .ghost, :where(#notices *)) { background: var(--button) }
-button:not(.primary, .plain, .ghost, :where(#notices *)):enabled:hover { background: var(--edge) }
+button:not(.primary, .plain, .ghost, :where(.toast *, #notices *)) { background: var(--button) }
+button:not(.primary, .plain, .ghost, :where(.toast *, #notices *)):enabled:hover { background: var(--edge) }
 
-/* A toast hangs over the meadow. In its usual corner, it would cover the buttons. */
-.toasts { --toasts-inset: 4rem auto auto max(1.75rem, 50% - 42.25rem); max-width: calc(100% - 3.5rem) }
+/* A notice hangs over the foot of the meadow, since the month's leaf and the zoom buttons are at its
+   top. Ours are toasts, and #notices is where Stet would tell of a panic. */
+.toasts, #notices {
+  --toasts-inset: auto anchor(right) anchor(bottom) anchor(left);
+  position-anchor: --meadow;
+  inset: var(--toasts-inset);
+  width: fit-content;
+  max-width: calc(anchor-size(width) - 0.5rem);
+  margin: 0 auto min(0.75rem, anchor-size(height) / 30);
+}
+
+/* There's room for only the newest, and for none over a dialog's buttons. */
+.toast + .toast, .behind-dialog .toast { display: none }
+
+/* A failed save's has a Dismiss button of its own. */
+.toast > button ~ :is(kbd, .toast-dismiss) { display: none }
+
+@media (max-width: 640px), (max-height: 640px) {
+  .toast { gap: 0.25rem; padding: 0.15rem 0.25rem 0.15rem 0.5rem; font-size: 0.75rem; line-height: 1.15 }
+  .toast > button { padding-inline: 0.3rem }
+}
 
 .page {
   display: grid;
@@ -133,7 +152,6 @@ main {
 @media (min-width: 560px) and (max-height: 640px) {
   .page { gap: 0.3rem; padding-top: 0.3rem }
   h1 { font-size: 1.25rem }
-  .toasts { --toasts-inset: -0.3rem auto auto 0.6rem; max-width: 36% }
 
   main {
     grid-template:

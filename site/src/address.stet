@@ -1,6 +1,5 @@
 // Keeps a market order in the page's address. game.stet reads it from there when the page opens.
 import router
-import widgets/toasts
 
 import ./game
 import ./link { link_to, with_link }
@@ -19,12 +18,4 @@ task follow_the_order {
   // A browser allows a backslash in a query, and a path that begins with "//", but an Href doesn't.
   tidied = "/" + next.trim_start_chars(slash).replace("\\", "%5C")
   router.replace(Href.on_this_site(tidied) else panic("the address isn't on this site"))
-}
-
-task tell_of_refused_link {
-  if not game.has_refused_link { return }
-
-  // In a tab that was opened behind another, the notice would be gone before it was seen.
-  while not Window.is_visible() { await Window.wait_for(["visibilitychange"]) }
-  toasts.show("That link isn't an order that the market can take.", kind: :warning, duration: 10s)
 }

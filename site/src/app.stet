@@ -9,6 +9,7 @@ import ./controls { Controls }
 import ./game
 import ./help { Help }
 import ./keys
+import ./notice
 import ./order_card { OrderCard }
 import ./picker { Picker }
 import ./result_card { ResultCard }
@@ -73,6 +74,6 @@ view Page() {
     </main>
     if @popup == :picker { <Picker on.close={@popup = none}/> }
     if @popup == :help { <Help on.close={@popup = none}/> }
-    <toasts.ToastList/>
+    <toasts.ToastList class.behind-dialog={@popup is not none}/>
   </div>
 }

@@ -23,8 +23,9 @@ const lead_out = 1s
 
 pub type Phase = planning | ready | running | parade
 
-live saved = storage.slot("progress", Progress {})
+live saved = storage.slot("progress", Progress {}, shows_notice: false)
 pub live progress = @saved.value
+pub live unsaved: Progress? = if @saved.has_failed { @progress } else { none }
 
 var first_game = link.opening(router.query(link.parameter), @progress)
 pub var has_refused_link = router.query(link.parameter) is not none and @first_game.fair is not none

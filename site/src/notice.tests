@@ -1,4 +1,4 @@
-import test_tabs { css }
+import test_tabs { css, wait }
 
 import ./playing { medals, open_game, open_window, play, start, text_of }
 
@@ -25,9 +25,9 @@ test "a ribbon that can't be saved gets a notice, which keeps its own colors" {
   tab = open_game()
   tab.set_storage_full(true)
   play(tab, [1, 3])
-  expect tab.has_text(css("#notices"), "couldn't be saved")
+  expect tab.has_text(css(".toast"), "couldn't be saved")
   tab.hover("Dismiss")
-  notice = ":is(#notices, #notices *)"
+  notice = ":is(.toast, .toast *)"
   ours = selectors_setting(["background", "color", "opacity"])
   expect ours.any(selector => tab.count(css("main button:is({selector})")) > 0)
   expect ours.filter(selector => tab.count(css("{notice}:is({selector})")) > 0) == []
@@ -43,10 +43,25 @@ test "the notice that changes couldn't be saved hangs over the meadow, clear of 
   tab.set_storage_full(true)
   start(tab)
   tab.click("Sound")
-  (notice, meadow) = (tab.bounding_box(css("#notices")), tab.bounding_box(css(".scene")))
+  (notice, meadow) = (tab.bounding_box(css(".toast")), tab.bounding_box(css(".scene")))
   expect notice.y >= meadow.y and notice.y + notice.height <= meadow.y + meadow.height
   tab.press("right")
   tab.tap("Release a pair")
   expect text_of(tab, "#promised") == "13"
   expect tab.is_visible("Your changes couldn't be saved on this device.")
+}
+
+test "a failed save's notice stays until it's dismissed or a save works, and each failure brings it back" {
+  tab = open_game()
+  tab.set_storage_full(true)
+  for pace in ["Steady", "Brisk"] { tab.click("Pace: {pace}") }
+  wait(1m)
+  expect tab.has_text(css(".toast"), "couldn't be saved")
+  tab.click("Dismiss")
+  expect tab.count(css(".toast")) == 0
+  tab.click("Pace: Slow")
+  expect tab.has_text(css(".toast"), "couldn't be saved")
+  tab.set_storage_full(false)
+  tab.click("Pace: Steady")
+  expect tab.count(css(".toast")) == 0
 }

@@ -1,4 +1,4 @@
-.scene { grid-area: scene; position: relative; container-type: size; overflow: hidden; border-radius: 16px }
+.scene { grid-area: scene; position: relative; anchor-name: --meadow; container-type: size; overflow: hidden; border-radius: 16px }
 
 /* Zooming is for the parade, where the rabbits are smallest and there's time to look. */
 .scene:not(.parade) { pointer-events: none }

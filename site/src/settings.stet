@@ -13,10 +13,11 @@ pub Pace is Json
 data Settings { pace: Pace = :steady, has_sound: Bool = true }
 Settings is Json
 
-live saved = storage.slot("settings", Settings {})
+live saved = storage.slot("settings", Settings {}, shows_notice: false)
 
 pub live pace = @saved.value.pace
 pub live has_sound = @saved.value.has_sound
+pub live unsaved: (Pace, Bool)? = if @saved.has_failed { (@pace, @has_sound) } else { none }
 
 pub fn toggle_sound() { @saved.change(it => it.has_sound = not it.has_sound) }
 

@@ -273,5 +273,7 @@ test "in any window and at any point in a game, no notice covers a month or a bu
     type_keys(tab, ".".repeat(tab.count(css(".month"))))
     expect tab.is_visible("Try again")
     expect_notice(tab, "couldn't be saved")
+    tab.scroll_by(css("h1"), 0.0, 400.0)
+    expect_notice(tab, "couldn't be saved")
   }
 }
