@@ -2,7 +2,7 @@
 // press in the very frame of a turn, which no screen can be showing yet.
 import test_tabs { BrowserTab, becomes_true, css, wait }
 
-import ./playing { open_game, start, text_of, this_month, type_keys }
+import ./playing { go_to_fair, open_game, start, text_of, this_month, type_keys, worth_button }
 
 with test_tabs
 
@@ -40,4 +40,87 @@ test "a press straight after ending the month by hand counts for the new month" 
   expect tab.count(css(".toast")) == 0
   wait(10s)
   expect tab.is_visible("Blue ribbon!")
+}
+
+type Way = space | digit | spoken_click | enter | mouse | finger
+
+const big_button = "#big-button"
+const todays_leaf = "button[aria-current], [aria-current] .half:first-of-type"
+
+// Village Green and Twin Oaks both run from March to October. Month 8 is the parade.
+fn open_before_turn(fair: Int, next_month: Int) -> BrowserTab {
+  tab = open_game()
+  tab.set_reduced_motion(true)
+  tab.set_frame_rate(20)
+  go_to_fair(tab, fair)
+
+  // Space has a breed to release before each turn, and none after it.
+  if fair == 13 {
+    for month in [2, 7] { tab.click(worth_button(month, 1)) }
+  }
+
+  if next_month == 0 {
+    tab.click("Start the calendar")
+  } else {
+    start(tab)
+    type_keys(tab, ".".repeat(next_month - 1))
+  }
+
+  tab
+}
+
+// Aims at the target as it is now, and presses as the calendar turns, whatever is there by then.
+fn press_at_turn(tab: BrowserTab, way: Way, target: Str) {
+  (box, month) = (tab.bounding_box(css(target)), this_month(tab))
+  (x, y) = (box.x + box.width / 2.0, box.y + box.height / 2.0)
+  if way == :enter { tab.focus(css(target)) }
+  if way == :mouse { tab.point_at(css("html"), x, y) }
+  expect becomes_true(4s, () => this_month(tab) != month)
+  match way {
+    :space => tab.press("space")
+    :digit => tab.press("1")
+    :spoken_click => tab.fire_event(css(target), "click")
+    :enter => tab.press("enter")
+    :mouse => tab.pointer_down()
+    :finger => tab.finger_down(css("html"), x, y)
+  }
+
+  wait(300ms)
+  if way == :mouse { tab.pointer_up() }
+  if way == :finger { tab.finger_up() }
+}
+
+test "however it's made, a press at a turn releases nothing, and is told of unless the game hadn't begun" {
+  set_time_limit(120s)
+  (fair, next_month) = (each(1, 13), each(0, 3, 8))
+  var presses: List<(Way, Text)> = [(:space, big_button)]
+  if fair == 13 { presses.push((:digit, big_button)) }
+  if next_month < 8 { presses.push((:spoken_click, big_button)) }
+  for way in [Way.enter, :mouse, :finger] {
+    presses.push((way, big_button))
+    if next_month > 0 { presses.push((way, todays_leaf)) }
+  }
+
+  (way, target) = presses[each(0..presses.size)]
+  tab = open_before_turn(fair, next_month)
+  press_at_turn(tab, way, target)
+  expect tab.count(css(".month.pressed")) == 0
+  expect tab.texts(css(".toast span")) == if next_month == 0 { [] } else { [turning] }
+
+  // Once it has been drawn, the month is free, and the parade takes no notice of a press.
+  if next_month > 0 { tab.click("Dismiss") }
+  if next_month < 8 { tab.click(css(big_button)) } else { type_keys(tab, " 1") }
+  expect tab.count(css(".pressed[aria-current]")) == if next_month < 8 { 1 } else { 0 }
+  expect tab.count(css(".toast")) == 0
+}
+
+test "the other buttons work at a turn, and aren't taken for presses" {
+  way = each(Way.enter, Way.mouse)
+  tab = open_before_turn(1, 3)
+  press_at_turn(tab, way, ".controls .row:last-child button:first-child")
+  expect tab.is_visible("Paused") and tab.count(css(".toast")) == 0
+
+  // The month is still drawn while the game is paused.
+  tab.press("space")
+  expect text_of(tab, ".pressed .name") == "Jun"
 }
