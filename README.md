@@ -13,7 +13,7 @@ It's written in Stet, in HTML and SVG. Stet's pages are experimental, and this o
 only in Chromium.
 
     stet run --watch    # serves it at http://127.0.0.1:8080
-    stet test           # runs the tests
+    stet test --scripts # runs the tests
     stet prove          # proves the claims
     stet release        # writes the site to site/dist
 
@@ -146,10 +146,12 @@ Each of these panics if it's broken, so that no wrong number is shown.
   Chromium hold and mix the mouse, a finger, Space, Enter and a simulated screen reader's click.
   With two breeds, there are set cases for each way to press, and for two fingers at once. About a
   hundred random touches land on and around the edges of the buttons and leaves, and lift a month later.
+- That a press at a turn is dropped, and told of, for each way to press at the first, a middle and the
+  last turn. test/presses.mjs sends the built site presses and skips that are heard late.
 - The clock, the keys and the rest of "Where the brief was silent".
 
-The tests play a game with the sound on, but nobody has listened to it. A test can't deliver a press
-late, so dropping one has only been tried by hand.
+The tests play a game with the sound on, but nobody has listened to it. No test sees the screen itself,
+so when a month reaches it has only been measured by hand.
 
 ## Where the brief was silent
 
@@ -167,8 +169,18 @@ late, so dropping one has only been tried by hand.
 - A press counts when it goes down, whether it's Space, or the main mouse button or a finger on the big
   button or this month's leaf. It releases at most one pair, and only in that month, so one that goes
   down before the first month releases nothing. Holding it, sliding it and letting it go do nothing
-  more, and the finger doesn't scroll the page. If a busy page hears of a press only after its month
-  has ended, it's dropped. Enter and a screen reader's click release a pair too.
+  more, and the finger doesn't scroll the page. Enter and a screen reader's click release a pair too.
+- When the calendar turns by itself, a press that goes down before the new month has been drawn releases
+  nothing, and leaves that month free. So does one that a busy page hears of only after its month has
+  ended. After → or "Next month", the next press counts for the new month at once.
+- A press that's dropped at a turn gets the notice "The month was turning, so nothing was released." for
+  three seconds. That includes one at the end of the last month, before the parade has been drawn.
+  Presses before the first month has been drawn, and once the parade has, get no notice.
+- **How exactly the page can tell.** It can't see the screen, so it takes a month as drawn once three more
+  frames have begun. Against Chromium's own record of when each turn was shown, that was from 20 ms early
+  to 25 ms late at full speed. With the processor slowed 4 or 6 times it was never early, and was up to
+  360 ms late over a large meadow. When it's early, a press in that moment counts for the new month, and
+  when it's late, one is dropped. Any delay in the display itself isn't allowed for.
 - Wherever a touch lands, it releases a pair as it goes down, or not at all. The browser decides whether
   one that's just outside a button is on it.
 - During a game, Space releases a pair whichever button has the focus. Enter works that button.
@@ -198,7 +210,7 @@ late, so dropping one has only been tried by hand.
 | game, address, settings, keys, press, notice, sound | The state, the clock, the address, the input and the notices |
 | scene, scenery, crowd, rabbit, life_story | The picture |
 | app, calendar, controls, order_card, initial, result_card, roll, picker, help | The rest of the page |
-| address, model, double, double_model, tips, clock, touch, windows and years (.tests) | Tests that span the page, which share playing.tests and reading.tests |
+| address, model, double, double_model, tips, clock, touch, turn, windows and years (.tests) | Tests that span the page, which share playing.tests and reading.tests |
 
 It uses Stet's look, icons, dialog, shortcuts, toasts and extra/zoomable. It leaves extra/data_table, since
 the calendar, the fairs and the families are rows of buttons with nothing to sort or filter, and

@@ -12,6 +12,7 @@ import ./keys
 import ./notice
 import ./order_card { OrderCard }
 import ./picker { Picker }
+import ./press
 import ./result_card { ResultCard }
 import ./roll { Roll }
 import ./scene { Scene }
@@ -29,15 +30,15 @@ fn open(chosen: Popup) {
 }
 
 fn obey(event: KeyEvent) {
-  command = @listener.press(event, keys.active) else return
+  command = @listener.press(event, keys.active) else return press.hear_stray_key(event)
 
   // A key that's held down mustn't release a pair in the next month too.
   if event.repeat and command != :next_month { return }
   match command {
-    :release => if game.breed_for_space is some(breed) { game.release(breed, event.time_stamp) }
+    :release => game.release(game.breed_for_space, event.time_stamp)
     :release_first => game.release(game.order.quotas[0].breed, event.time_stamp)
     :release_second => game.release(game.order.quotas[1].breed, event.time_stamp)
-    :next_month => game.end_month()
+    :next_month => game.skip_month(event.time_stamp)
     :pause => game.set_paused(not game.is_paused)
     :start_over => game.start_over()
     :help => open(:help)
@@ -47,7 +48,7 @@ fn obey(event: KeyEvent) {
 view Page() {
   live place = if game.fair is some(fair) { "{fair.number()}. {fair.title}" } else { "Open market" }
 
-  <div class="page" on.keydown={obey(event)}>
+  <div class="page" on.keydown={obey(event)} on.pointerdown={press.hear_stray_pointer(event)}>
     <header>
       <h1>"Rabbits by the Fair"</h1>
       <button id="place" aria-haspopup="dialog" on.click={open(:picker)}>

@@ -30,7 +30,7 @@ pub view Controls() {
           if game.is_paused { "Resume" } else { "Pause" }
         </span>
       </button>
-      <button disabled={game.phase != :running} on.click={game.end_month()}>
+      <button disabled={game.phase != :running} on.click={game.skip_month(event.time_stamp)}>
         <Icon name={icons.skip_forward}/>
         <span class="label">"Next month"</span>
       </button>

@@ -7,6 +7,7 @@ import ./breed { Breed }
 import ./fairs { Fair, double_market_order, market_order }
 import ./judging { Verdict, judge }
 import ./link
+import ./notice
 import ./order { Order }
 import ./parade { Family }
 import ./plan { presses }
@@ -20,6 +21,9 @@ const lead_in = 1500ms
 
 // A press that comes this soon after the last month was meant for that month.
 const lead_out = 1s
+
+// By the start of this many more frames, the screen has what the page drew.
+const frames_to_show = 3
 
 pub type Phase = planning | ready | running | parade
 
@@ -44,8 +48,9 @@ pub var is_paused = false
 // How much of this month has gone, from 0 to 1.
 pub var month_gone = 0.0
 
-// When this month began, on the clock that stamps events.
-var month_began = 0.0
+// When this month or the parade was first drawn, or skipped to, on the clock that stamps events.
+// It's none while the screen may still have what came before.
+var shown_at: F64? = some(0.0)
 
 // No time passes in a hidden tab.
 var is_in_view = Window.is_visible()
@@ -123,19 +128,43 @@ fn set_out(next: Order) {
 
 pub fn set_paused(pauses: Bool) { @is_paused = pauses and @is_under_way }
 
-// A busy page may hear of a press only after the month that it went down in has ended.
-pub fn release(breed: Breed, went_down: F64) {
-  if went_down < @month_began { return }
-  if @phase == :running and @warren.release(breed) { sound.announce(family_number(@warren.month)) }
+// A press that went down before this month was showing was meant for an earlier one, whether the
+// screen was behind or a busy page heard it late. Returns whether this one did.
+pub fn drop_if_turning(went_down: F64) -> ignorable Bool {
+  if @shown_at is some(time) and went_down >= time { return false }
+  if @warren.month > 0 { notice.tell_of_dropped_press() }
+  true
 }
 
-pub fn end_month() {
+// A press for no breed releases nothing, but may have been for one in the month before.
+pub fn release(aimed_at: Breed?, went_down: F64) {
+  if drop_if_turning(went_down) or @phase != :running { return }
+  breed = aimed_at else return
+  if @warren.release(breed) { sound.announce(family_number(@warren.month)) }
+}
+
+// The player knows which month comes next, and needn't wait to see it.
+pub fn skip_month(asked_at: F64) {
   if @phase != :running { return }
+  end_month()
+  wait_until_shown.stop()
+  @shown_at = asked_at
+}
+
+fn end_month() {
   @month_gone = 0.0
+  wait_until_shown()
   if @warren.is_last_month() { return hold_parade() }
   @warren.flip()
-  @month_began = window.performance.now()
   sound.tick()
+}
+
+action wait_until_shown() {
+  restart if running
+
+  @shown_at = none
+  for _ in 0..frames_to_show { _ = await Window.next_frame() }
+  @shown_at = window.performance.now()
 }
 
 fn hold_parade() {
@@ -171,7 +200,7 @@ task get_ready {
 
   await sleep(lead_in)
   @phase = :running
-  @month_began = window.performance.now()
+  wait_until_shown()
 }
 
 task turn_calendar {

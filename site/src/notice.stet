@@ -4,6 +4,10 @@ import widgets/toasts
 import ./game
 import ./settings
 
+pub fn tell_of_dropped_press() {
+  toasts.show("The month was turning, so nothing was released.", kind: :warning, duration: 3s)
+}
+
 task tell_of_refused_link {
   if not game.has_refused_link { return }
 

@@ -24,7 +24,8 @@ pub view PressButton(breed: Breed, is_in_play: Bool, on.choose, children: view()
       :nothing
     }
 
-    if is_in_play { game.release(breed, event.time_stamp) }
+    // A turn takes the old month's leaf out of play before the screen shows that.
+    game.release(if is_in_play { breed } else { none }, event.time_stamp)
   }
 
   fn come_up(event: PointerEvent) {
@@ -54,4 +55,23 @@ pub view PressButton(breed: Breed, is_in_play: Bool, on.choose, children: view()
   >
     children()
   </button>
+}
+
+// The last turn takes the buttons and their keys away before the screen shows the parade. Any turn
+// takes the focus from the old month's leaf. So these hear a press that has found nothing there.
+pub fn hear_stray_key(event: KeyEvent) {
+  is_press = match event.key {
+    " " => true
+    "1" | "2" => game.order.is_double()
+    "Enter" => event.target_is_self or game.phase == :parade
+    else => false
+  }
+
+  if is_press and not event.repeat { game.drop_if_turning(event.time_stamp) }
+}
+
+pub fn hear_stray_pointer(event: PointerEvent) {
+  if game.is_parade_beginning and event.target_is_self and event.button == 0 {
+    game.drop_if_turning(event.time_stamp)
+  }
 }

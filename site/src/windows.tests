@@ -1,9 +1,10 @@
 // The calendar doesn't wait for anyone to scroll, so a game has to fit its window.
-import test_tabs { BrowserTab, css, wait }
+import test_tabs { BrowserTab, becomes_true, css, wait }
 
 import ./fairs { Fair, double_fairs }
 import ./playing {
-  click_month, go_to_fair, open_game, open_window, start, text_of, type_keys, worth_button,
+  click_month, go_to_fair, open_game, open_window, start, text_of, this_month, type_keys,
+  worth_button,
 }
 
 with test_tabs
@@ -265,6 +266,11 @@ test "in any window and at any point in a game, no notice covers a month or a bu
     expect_notice(tab, "couldn't be saved")
     tab.scroll_by(css("h1"), 0.0, 400.0)
     expect_notice(tab, "couldn't be saved")
+    month = this_month(tab)
+    expect becomes_true(4s, () => this_month(tab) != month)
+    tab.press("space")
+    expect_notice(tab, "The month was turning")
+    tab.click("Dismiss")
 
     // A dialog's buttons lie over the meadow.
     tab.click(css("#place"))
