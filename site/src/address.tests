@@ -8,6 +8,8 @@ import ./playing {
 with test_tabs
 
 const refusal = "That link isn't an order that the market can take."
+const no_plan = "No plan can fill that link's order."
+const no_contest = "That link's breeds don't compete. Try other counts."
 
 // The place, the counts, the breeds, the months and par.
 fn order_shown(tab: BrowserTab) -> Text {
@@ -92,17 +94,32 @@ test "an order for one pair doesn't say pairs" {
   expect text_of(tab, ".wanted") == "Q 1 pair of Quicksilver | D 13 pairs of Dandy Dutch"
 }
 
-const unusable: List<Text> = [
-  "200-ferret", "0-pisan", "1.5-lop", "pisan", "20-lop-30-lop", "20-lop-30-pisan-40-dandy",
-  "610-pisan", "89-pisan-19-lop", "", "%ff-%", "+5-pisan",
+const miswritten: List<Text> = [
+  "200-ferret", "0-pisan", "1.5-lop", "pisan", "20-lop-30-lop", "20-lop-30-pisan-40-dandy", "",
+  "%ff-%", "+5-pisan", "50-pisna", "5-pisan-3-pisan",
 ]
 
-test "an order that can't be used gives an ordinary visit, with a notice" {
-  tab = open_game("/?order={unusable[each(0..unusable.size)]}")
+const unusable: List<(Text, Text)> = miswritten.map(link => (copy link, copy refusal)) + [
+  ("610-pisan", no_plan),
+  ("99999999999999999999999-pisan", no_plan),
+  ("232-pisan-1-lop", no_plan),
+  ("50-pisan-20-lop", no_contest),
+  ("89-pisan-19-lop", no_contest),
+]
+
+test "an order that can't be used gives an ordinary visit, with a notice that says why" {
+  (link, reason) = unusable[each(0..unusable.size)]
+  tab = open_game("/?order={link}")
   expect order_shown(tab) == "1. Village Green | 18 | Pisan Classic. | 8 | 2"
-  expect tab.is_visible(refusal) and tab.address() == "/"
+  expect tab.texts(css(".toast span")) == [reason] and tab.address() == "/"
   tab.press("space")
   expect text_of(tab, ".big") == "Get ready…"
+}
+
+test "two breeds that compete open at the market, with no notice" {
+  tab = open_game("/?order=100-pisan-50-lop")
+  expect text_of(tab, "#place, .wanted strong") == "Open market | 100 | 50"
+  expect tab.count(css(".toast")) == 0
 }
 
 test "after a link that's refused, the season goes on from where it was" {
