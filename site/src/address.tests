@@ -1,6 +1,9 @@
 // Links to market orders, as they're opened and played on the page.
+import random
 import test_tabs { BrowserTab, css, open_blank_tab, open_tab, wait }
 
+import ./breed { Breed }
+import ./link { pars_by_totals }
 import ./playing {
   go_to_fair, medals, open_game, play, play_double, start, text_of, type_keys, worth_button,
 }
@@ -114,6 +117,30 @@ test "an order that can't be used gives an ordinary visit, with a notice that sa
   expect tab.texts(css(".toast span")) == [reason] and tab.address() == "/"
   tab.press("space")
   expect text_of(tab, ".big") == "Get ready…"
+}
+
+test "whatever two counts a link has, its notice agrees with a search of every plan" {
+  set_time_limit(120s)
+  (first, second) = (Breed.all[each(0..6)], Breed.all[each(0..6)])
+  pars = pars_by_totals(first, second, if [first, second].has(:quicksilver) { 9 } else { 11 })
+  var rng = random.new(u64(6 * Int(first) + Int(second)))
+  tab = open_game()
+
+  // Thirty more zeros make a count too large for an Int.
+  for (most, zeros) in [(3, 0), (20, 0), (60, 0), (60, 0), (150, 0), (400, 0), (3, 30)] {
+    (a, b) = (rng.below(most), rng.below(most))
+    found = if zeros > 0 { none } else { pars.get((a, b)) }
+    expected: List<Text> = match found {
+      _ if first == second or a == 0 or b == 0 => [refusal]
+      none => [no_plan]
+      some(par) if par == pars[(a, 0)] + pars[(0, b)] => [no_contest]
+      some(_) => []
+    }
+
+    digits = "{b}" + "0".repeat(zeros)
+    tab.visit("/?order={a}-{first.name}-{digits}-{second.name}")
+    expect tab.texts(css(".toast span")) == expected
+  }
 }
 
 test "two breeds that compete open at the market, with no notice" {

@@ -61,7 +61,7 @@ test "the link to an order that the market drew gives that order" (breed: Breed,
 }
 
 // The fewest presses for each pair of totals that one calendar can bring, found by trying them all.
-fn pars_by_totals(first: Breed, second: Breed, months: Size) -> Map<(Int, Int), Int> {
+pub fn pars_by_totals(first: Breed, second: Breed, months: Size) -> Map<(Int, Int), Int> {
   (ones, others) = (first.worths(months), second.worths(months))
   var fewest = Map<(Int, Int), Int>()
   fewest[(0, 0)] = 0
