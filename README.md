@@ -57,14 +57,15 @@ with a blot in it gives no distance.
   `?order=610-pisan` is refused, since 13 months bring at most 609. So is `?order=89-pisan-19-lop`,
   where each breed takes the month that it would take alone.
 - If the order can't be used, the page opens as on an ordinary visit, drops the order from the address,
-  and says "That link isn't an order that the market can take." That notice hangs over the meadow for
-  ten seconds, from when the tab is first seen.
+  and says why. That notice hangs over the meadow for ten seconds, from when the tab is first seen.
+  - Counts that are rightly written but can't be met, however large, get "No plan can fill that link's
+    order."
+  - Counts that can be met, for breeds that don't compete, get "That link's breeds don't compete. Try
+    other counts."
+  - Anything else gets "That link isn't an order that the market can take." That includes a count of 0,
+    and one breed named twice.
 - Anything else in the address is ignored, and is left there. Of several orders only the first is read,
   and the rest are dropped. So are a count's leading zeros.
-
-**A question for the owner:** should a link be able to order two breeds that don't compete? Links lift
-the market's limits on counts and par, but a double order's par must always be more than its two
-counts' own pars together, so for now such a link is refused.
 
 ## The rules that it keeps
 
@@ -89,6 +90,9 @@ counts' own pars together, so for now such a link is refused.
   for a market order names that order.
 - **A link is refused only if** it isn't written as "Links" says, its counts can't be met in the market's
   months, or its two breeds don't compete. A refused link gives an ordinary visit.
+- **The reason for a refusal is true,** and every refused link has one. There's one exception to the proof:
+  a rightly written count of 2⁶³ or more is taken to be unfillable with no search, which is only tested.
+  So are the words that go with each reason.
 - **Each pair in the parade is in exactly one family.** That's its parents' family, and each family
   has one founding pair, from one press. That pair is the first of its members, and was born in the
   month of the press.
@@ -115,6 +119,7 @@ Each of these panics if it's broken, so that no wrong number is shown.
 - A count never overflows.
 - The calendar isn't flipped past its last month, and a game isn't judged before it.
 - Only a breed that was ordered is released.
+- Two counts that can be met together can each be met alone.
 - Each of the eighteen fairs asks for an order that can be made. Two tests also win them all.
 
 **Only tested**

@@ -2,7 +2,7 @@
 import random
 
 import ./breed { Breed, family_size }
-import ./order { Count, Order, worths_have_no_gaps }
+import ./order { Count, Order, Refusal, worths_have_no_gaps }
 
 // A fair with a rival has a double order, for that many of the second breed too.
 pub table Fair | title: Str          | breed: Breed | months: Size | wanted: Int | rival: (Breed, Int)? {
@@ -65,12 +65,12 @@ pub fn Fair.counts(self) -> List<Count> {
 pub fn Fair.order(self) -> Order {
   claim result.asks_for(@counts()) and result.months() == @months
 
-  order = match @counts() {
-    [first, second] => Order.double(first, second, @months)
-    else => Order.of(@breed, @months, @wanted)
+  match @counts() {
+    [first, second] => Order.double(first, second, @months) catch reason {
+      panic("{@title}'s order is {reason.name}")
+    }
+    else => Order.of(@breed, @months, @wanted) else panic("{@title}'s order is unfillable")
   }
-
-  order else panic("{@title} asks for an order that can't be made")
 }
 
 pub fn Fair.number(self) -> Int { Int(self) + 1 }
@@ -91,28 +91,31 @@ fn double_market_months(first: Breed, second: Breed) -> Size {
   if first == :quicksilver or second == :quicksilver { 9 } else { 11 }
 }
 
+pub spec fn market_calendar(breeds: [Breed]) -> Size {
+  if breeds is [only] { market_months(only) } else if breeds.has(:quicksilver) { 9 } else { 11 }
+}
+
 pub spec fn has_market_calendar(order: Order) -> Bool {
-  order.months()
-    == if order.quotas is [only] {
-      market_months(only.breed)
-    } else if any quota in order.quotas { quota.breed == :quicksilver } {
-      9
-    } else {
-      11
-    }
+  order.months() == market_calendar(order.quotas.map(quota => quota.breed))
+}
+
+pub spec fn is_true_at_market(reason: Refusal, counts: [Count]) -> Bool {
+  reason.is_true_of(counts, market_calendar(counts.map(count => count.breed)))
 }
 
 // The market takes any counts that make an order in its calendar, even those that it never draws.
-pub fn market_order_for(counts: [Count]) -> Order? {
-  claim if result is some(order) { order.asks_for(counts) and has_market_calendar(order) }
+pub fn market_order_for(counts: [Count]) -> Order fails Refusal {
+  claim if succeeds { result.asks_for(counts) and has_market_calendar(result) }
+  claim if fails reason { is_true_at_market(reason, counts) }
   claim every order: Order {
-    if order.asks_for(counts) and has_market_calendar(order) { result is not none }
+    if order.asks_for(counts) and has_market_calendar(order) { succeeds }
   }
 
   match counts {
-    [only] => Order.of(only.breed, market_months(only.breed), only.wanted)
+    [only] if only.wanted >= 1 =>
+      Order.of(only.breed, market_months(only.breed), only.wanted) else fail :unfillable
     [first, second] => Order.double(first, second, double_market_months(first.breed, second.breed))
-    else => none
+    else => fail :miswritten
   }
 }
 
@@ -157,7 +160,8 @@ pub fn double_market_order(luck: Size) -> Order {
   months = double_market_months(first, second)
   loop {
     (one, other) = (random_count(edit rng, first, months), random_count(edit rng, second, months))
-    if Order.double(one, other, months) is some(order) and order.par() <= most_par { return order }
+    order = Order.double(one, other, months) catch _ { continue }
+    if order.par() <= most_par { return order }
   }
 }
 

@@ -32,7 +32,7 @@ pub live progress = @saved.value
 pub live unsaved: Progress? = if @saved.has_failed { @progress } else { none }
 
 var first_game = link.opening(router.query(link.parameter), @progress)
-pub var has_refused_link = router.query(link.parameter) is not none and @first_game.fair is not none
+pub live link_refusal = @first_game.refusal
 
 // This is none at the open market.
 pub var fair: Fair? = @first_game.fair

@@ -1,7 +1,7 @@
 import ./fairs { double_market_order, market_order }
 
-fn months_and_par(link: Str) -> (Int, Int)? {
-  order = try linked_order(link)
+fn months_and_par(link: Str) -> (Int, Int) {
+  order = linked_order(link)
   (Int(order.months()), order.par())
 }
 
@@ -21,7 +21,7 @@ test "a link has the market's calendar, and may have a count under 10 or a par o
     ("1-angora", 16, 1),
   )
   expect months_and_par(link) == (months, par)
-  expect linked_order(link).map(order => link_to(order)) == link
+  expect link_to(linked_order(link)) == link
 }
 
 const nonsense: List<Text> = [
@@ -32,25 +32,35 @@ const nonsense: List<Text> = [
 ]
 
 test "a link that's misspelled, names a breed twice or names three is refused" {
-  expect nonsense.filter(link => linked_order(link) is not none) == []
+  for link in nonsense { expect linked_order(link) fails :miswritten }
+}
+
+test "a slip is a slip, even beside a count that's too large" {
+  huge = "9".repeat(30)
+  link =
+    each("{huge}-pisna", "{huge}x-lop", "{huge}-lop-0-dandy", "{huge}-lop-3-lop", "{huge}-lop-3")
+  expect linked_order(link) fails :miswritten
 }
 
 test "a link that can't be met is refused, however large its count" {
-  expect months_and_par("609-pisan") == (13, 13) and linked_order("610-pisan") is none
+  expect months_and_par("609-pisan") == (13, 13)
+  expect linked_order("610-pisan") fails :unfillable
   count = each("1000", "9223372036854775807", "9223372036854775808", "9".repeat(400))
-  expect linked_order("{count}-pisan") is none and linked_order("89-pisan-{count}-lop") is none
+  expect linked_order("{count}-pisan") fails :unfillable
+  expect linked_order("89-pisan-{count}-lop") fails :unfillable
 
   // Each of these could be met alone, with a press in every month.
-  expect linked_order("232-pisan-87-lop") is none
+  expect linked_order("232-pisan-87-lop") fails :unfillable
 }
 
 test "a link for two breeds that don't compete is refused" {
   // The Pisans take December and the Lops January, as they would alone.
-  expect linked_order("89-pisan-19-lop") is none and linked_order("1-pisan-1-lop") is none
+  expect linked_order("89-pisan-19-lop") fails :uncontested
+  expect linked_order("1-pisan-1-lop") fails :uncontested
 }
 
 test "a count's leading zeros make no difference" {
-  expect linked_order("007-pisan").map(order => link_to(order)) == "7-pisan"
+  expect link_to(linked_order("007-pisan")) == "7-pisan"
 }
 
 test "the link to an order that the market drew gives that order" (breed: Breed, luck: Size) {
@@ -84,12 +94,14 @@ test "two counts are taken just when they can be met and compete, and have their
   counts = [0, 1, 2, 3, 4, 9, 13, 28, 45, 89, 200, 324, 700]
   for a in counts {
     for b in counts {
-      var expected: (Int, Int)? = none
-      if first != second and pars.get((a, b)) is some(par) and par > pars[(a, 0)] + pars[(0, b)] {
-        expected = (Int(months), par)
+      link = "{a}-{first.name}-{b}-{second.name}"
+      match pars.get((a, b)) {
+        _ if first == second or a == 0 or b == 0 => expect linked_order(link) fails :miswritten
+        none => expect linked_order(link) fails :unfillable
+        some(par) if par > pars[(a, 0)] + pars[(0, b)] =>
+          expect months_and_par(link) == (Int(months), par)
+        some(_) => expect linked_order(link) fails :uncontested
       }
-
-      expect months_and_par("{a}-{first.name}-{b}-{second.name}") == expected
     }
   }
 }

@@ -2,18 +2,25 @@
 import widgets/toasts
 
 import ./game
+import ./order { Refusal }
 import ./settings
 
 pub fn tell_of_dropped_press() {
   toasts.show("The month was turning, so nothing was released.", kind: :warning, duration: 3s)
 }
 
+table words_for(reason: Refusal) -> Str {
+  :miswritten  => "That link isn't an order that the market can take."
+  :unfillable  => "No plan can fill that link's order."
+  :uncontested => "That link's breeds don't compete. Try other counts."
+}
+
 task tell_of_refused_link {
-  if not game.has_refused_link { return }
+  reason = game.link_refusal else return
 
   // In a tab that was opened behind another, the notice would be gone before it was seen.
   while not Window.is_visible() { await Window.wait_for(["visibilitychange"]) }
-  toasts.show("That link isn't an order that the market can take.", kind: :warning, duration: 10s)
+  toasts.show(words_for(reason), kind: :warning, duration: 10s)
 }
 
 // A toast that has a button goes when its task stops, so this one ends once a save works.

@@ -55,24 +55,55 @@ pub fn Order.of(breed: Breed, months: Size, wanted: Int) -> Order? {
 // So many pairs of a breed.
 pub data Count { breed: Breed, wanted: Int }
 
-// Returns none unless both counts can be filled in one calendar, and sharing it costs a press.
-pub fn Order.double(first: Count, second: Count, months: Size) -> Order? {
-  claim if result is some(order) { order.asks_for([first, second]) and order.months() == months }
+// Why some counts don't make an order.
+pub type Refusal = miswritten | unfillable | uncontested
+
+// An order is for one breed or two different ones, and for at least a pair of each.
+pub spec fn are_well_formed(counts: [Count]) -> Bool {
+  (every count in counts { count.wanted >= 1 })
+    and (counts is [_] or (counts is [first, second] and first.breed != second.breed))
+}
+
+pub spec fn Refusal.is_true_of(self, counts: [Count], months: Size) -> Bool {
+  quotas = counts.map(count => count.quota(months))
+  match self {
+    :miswritten => not are_well_formed(counts)
+    :unfillable => are_well_formed(counts) and every plan: List<Breed?> { not meets(plan, quotas) }
+
+    // Some plan fills both in as few presses as they'd take with a calendar each.
+    :uncontested => are_well_formed(counts)
+      and quotas is [first, second]
+      and any plan: List<Breed?> {
+        meets(plan, quotas) and not take_fewer_alone(first, second, times_pressed(plan))
+      }
+  }
+}
+
+// Fails unless both counts can be filled in one calendar, and sharing it costs a press.
+pub fn Order.double(first: Count, second: Count, months: Size) -> Order fails Refusal {
+  claim if succeeds {
+    result.asks_for([first, second]) and result.months() == months
+  }
+
+  claim if fails reason { reason.is_true_of([first, second], months) }
 
   // Nothing else is refused.
   claim every order: Order {
-    if order.asks_for([first, second]) and order.months() == months { result is not none }
+    if order.asks_for([first, second]) and order.months() == months { succeeds }
   }
 
-  if first.breed == second.breed or first.wanted < 1 or second.wanted < 1 { return none }
+  if first.breed == second.breed or first.wanted < 1 or second.wanted < 1 { fail :miswritten }
   quotas: List<Quota> = [first.quota(months), second.quota(months)]
-  best = try best_plan(quotas)
-  (one, other) = (try best_plan([quotas[0]]), try best_plan([quotas[1]]))
-  if presses(best) <= presses(one) + presses(other) { return none }
+  best = best_plan(quotas) else fail :unfillable
+  (some(one), some(other)) = (best_plan([quotas[0]]), best_plan([quotas[1]]))
+    else panic("a count that can be met beside another can't be met alone")
+  if presses(best) <= presses(one) + presses(other) { fail :uncontested }
   Order { quotas, best }
 }
 
 fn Count.quota(self, months: Size) -> Quota {
+  claim result.breed == @breed and result.wanted == @wanted and has_true_worths(result, months)
+
   Quota { breed: @breed, wanted: @wanted, worths: @breed.worths(months) }
 }
 

@@ -13,22 +13,23 @@ test "an order can be for one pair, or for a press in every month, and no more" 
 
 // Over eight months, Pisans are worth 21, 13, 8, 5, 3, 2, 1 and 1, and Lops 9, 6, 4, 3, 2, 1, 1
 // and 1.
-pub fn pisans_and_lops(pisans: Int, lops: Int) -> Order? {
+pub fn pisans_and_lops(pisans: Int, lops: Int) -> Order {
   Order.double(Count { breed: :pisan, wanted: pisans }, Count { breed: :lop, wanted: lops }, 8)
 }
 
 test "two breeds that both want March take three presses" {
-  order = pisans_and_lops(21, 9) else panic("the order was refused")
+  order = pisans_and_lops(21, 9)
   expect order.par() == 3 and order.quotas.map(quota => quota.total(order.best)) == [21, 9]
 }
 
 test "a double order is refused unless two breeds compete for it, and can both be filled" {
   // These take March and April, as they would alone.
-  expect pisans_and_lops(21, 6) is none
+  expect pisans_and_lops(21, 6) fails :uncontested
 
   // Neither of these can do without March.
-  expect pisans_and_lops(34, 19) is none
-  expect pisans_and_lops(21, 0) is none and pisans_and_lops(0, 9) is none
+  expect pisans_and_lops(34, 19) fails :unfillable
+  expect pisans_and_lops(21, 0) fails :miswritten
+  expect pisans_and_lops(0, 9) fails :miswritten
   count = Count { breed: :pisan, wanted: 21 }
-  expect Order.double(count, count, 8) is none
+  expect Order.double(count, count, 8) fails :miswritten
 }

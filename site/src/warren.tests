@@ -41,7 +41,7 @@ test "each family grows to the worth of its month" (breed: Breed, plan: [Bool; 9
 
 // Plays 21 Pisans and 9 Lops as far as a month, with each breed released in the months given.
 pub fn played_double(pisans: [Int], lops: [Int], until: Int = 7) -> Warren {
-  var warren = Warren(pisans_and_lops(21, 9) else panic("the order was refused"))
+  var warren = Warren(pisans_and_lops(21, 9))
   loop {
     if pisans.has(warren.month) { _ = warren.release(:pisan) }
     if lops.has(warren.month) { _ = warren.release(:lop) }
