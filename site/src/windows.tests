@@ -283,3 +283,25 @@ test "in any window and at any point in a game, no notice covers a month or a bu
     expect_notice(tab, "couldn't be saved")
   }
 }
+
+// Each big button has its breed's initial and whole name, on one line and clear of its round ends.
+fn expect_names_held(tab: BrowserTab) {
+  (buttons, names) = (tab.bounding_boxes(css(".big")), tab.bounding_boxes(css(".big .breed")))
+  expect names.size == 2 and tab.count(css(".big .initial")) == 2
+  for side, name in names {
+    button = buttons[side]
+    expect name.x >= button.x + 4.0 and name.x + name.width <= button.x + button.width - 4.0
+    expect name.y >= button.y and name.height <= button.height / 2.0
+  }
+
+  expect not tab.overflows_horizontally(css("html, .big, .breed, .controls button"))
+}
+
+test "The Jubilee's names lie inside their buttons, in windows from 641 to 680 wide" {
+  set_time_limit(120s)
+  tab = open_window(each(641, 650, 680), 660, has_touch: false)
+  go_to_fair(tab, 18)
+  start(tab)
+  expect text_of(tab, ".big .breed") == "D Dandy Dutch | P Pisan Classic"
+  expect_names_held(tab)
+}
