@@ -13,6 +13,9 @@ const upright: List<(Int, Int)> = [(320, 568), (360, 640), (375, 553), (390, 844
 const sideways: List<(Int, Int)> = [(568, 320), (640, 360), (667, 331), (844, 390), (932, 430)]
 const desktops: List<(Int, Int)> = [(960, 540), (1280, 561), (1366, 625), (1280, 641)]
 
+const page_styles: [u8] = embed "../style.css"
+const control_styles: [u8] = embed "controls.css"
+
 fn expect_playable(tab: BrowserTab, height: Int) {
   expect not tab.overflows_horizontally(css("html, .worth, .big"))
   advice = tab.bounding_box(css(".advice"))
@@ -304,4 +307,28 @@ test "The Jubilee's names lie inside their buttons, in windows from 641 to 680 w
   start(tab)
   expect text_of(tab, ".big .breed") == "D Dandy Dutch | P Pisan Classic"
   expect_names_held(tab)
+}
+
+// The styles change at these widths, so the buttons are narrowest on one side of each or the other.
+fn widths_that_styles_name() -> List<Int> {
+  sheets = concat([page_styles, control_styles]).utf8_lossy()
+  sheets.lines()
+    .filter(line => line.starts_with("@media"))
+    .flat_map(line => line.replace("px", " ").words().list().filter_map(word => word.to_int()))
+}
+
+test "at any width from 320 up, each big button holds its breed's initial and whole name" {
+  set_time_limit(120s)
+
+  // Between them these have all six breeds. Height matters only as over 640 or not.
+  (fair, height) = (each(14, 15, 16), each(400, 660))
+  tab = open_window(1280, height, has_touch: each(false, true))
+  go_to_fair(tab, fair)
+  start(tab)
+  tab.press("p")
+  edges = widths_that_styles_name().flat_map(width => [width - 1, width, width + 1])
+  for width in Set.of(edges + List.filled_by(15, step => 320 + 50 * step)) {
+    tab.resize(width, height)
+    expect_names_held(tab)
+  }
 }
