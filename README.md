@@ -141,6 +141,8 @@ Each of these panics if it's broken, so that no wrong number is shown.
   make room. You may have to scroll to the breed's rule, and on a sideways phone to the advice.
   A double order has both counts, what's on the way and the whole advice in sight in all 14, and both
   rules in the eight largest.
+- That each big button holds its breed's initial and whole name, for all six breeds, at every 50th width
+  from 320 to 1,020 and on both sides of each change of layout. That's in the fonts of the test's machine.
 - That the page records a win at the fair where it was won, and that ribbons last through a reload.
 - That opening or winning a linked order changes no saved ribbon, even if a fair has the same order.
 - That the address follows the order and adds nothing to the history, and the length of each breed's
@@ -190,6 +192,8 @@ so when a month reaches it has only been measured by hand.
   one that's just outside a button is on it.
 - During a game, Space releases a pair whichever button has the focus. Enter works that button.
   With one breed, 1 and 2 do nothing.
+- Keys go by their characters, and not by their places. So on a French keyboard 1 and 2 need Shift, and
+  on a Russian one P and R do nothing.
 - A double order's two rule pictures have the same color, since in the meadow a color means a family.
 - In a double order, the breed that's named first has the upper worth, the left button and key 1. Once
   anything is penciled in, a breed with no marks has a sum of 0.
@@ -202,7 +206,7 @@ so when a month reaches it has only been measured by hand.
 - Every fair is open from the start. The browser keeps each one's best ribbon, even one won after
   "Show me par" or while paused, along with the pace and the sound. A reload loses the plan and the
   game. If the browser can't save, a notice says so, until it's dismissed or the save works. If any
-  saved ribbon can't be read, the season starts afresh.
+  saved ribbon can't be read, the season starts afresh, with no notice.
 - Every notice hangs over the foot of the meadow. Only the newest shows, and none does while a dialog
   is open. An older one comes back if it still has time left.
 

@@ -38,6 +38,11 @@
   .row { flex-wrap: nowrap; gap: 0.25rem }
 }
 
+/* Two big buttons share this row with four others, which make room for the breeds' names. */
+@media (640px < width <= 840px) and (height > 640px) {
+  .double .row button { gap: 0.2rem; padding-inline: 0.4rem; font-size: 0.72rem }
+}
+
 /* On an upright phone, the big button has a row of its own. */
 @media (width < 560px), (max-width: 640px) and (height > 640px) {
   .controls { grid-template-columns: 1fr 1fr; gap: 0.35rem 0.25rem }
@@ -55,4 +60,8 @@
   .row button { gap: 0.2rem; padding-inline: 0.4rem; font-size: 0.72rem; white-space: nowrap }
   .big { height: 2.5rem; font-size: 1.1rem }
   .big.named { font-size: 0.85rem }
+}
+
+@media (560px <= width < 600px) and (max-height: 640px) {
+  .double .row button { padding-inline: 0.2rem; font-size: 0.68rem }
 }

@@ -8,7 +8,7 @@ import ./press { PressButton }
 import ./settings
 
 pub view Controls() {
-  <div class="controls">
+  <div class="controls" class.double={game.order.is_double()}>
     <div class="row before">
       <button aria-label="Pace: {settings.pace.title}" on.click={settings.change_pace()}>
         <Icon name={icons.gauge}/>
