@@ -147,14 +147,14 @@ Each of these panics if it's broken, so that no wrong number is shown.
 - That opening or winning a linked order changes no saved ribbon, even if a fair has the same order.
 - That the address follows the order and adds nothing to the history, and the length of each breed's
   market calendar.
-- That no notice covers a month or a button in the 14 sizes of window: before the start, in play, with
+- That no notice covers a month or a button in 17 sizes of window: before the start, in play, with
   the page scrolled, with a dialog open and in the parade.
 - That a press releases at most one pair, in the month when it went down. Twelve random runs in
   Chromium hold and mix the mouse, a finger, Space, Enter and a simulated screen reader's click.
   With two breeds, there are set cases for each way to press, and for two fingers at once. About a
   hundred random touches land on and around the edges of the buttons and leaves, and lift a month later.
-- That a press at a turn is dropped, and told of, for each way to press at the first, a middle and the
-  last turn. test/presses.mjs sends the built site presses and skips that are heard late.
+- That a press at a turn is dropped, and whether it gets a notice, for each way to press at the first, a
+  middle and the last turn. test/presses.mjs sends the built site presses and skips that are heard late.
 - The clock, the keys and the rest of "Where the brief was silent".
 
 The tests play a game with the sound on, but nobody has listened to it. No test sees the screen itself,
@@ -185,7 +185,7 @@ so when a month reaches it has only been measured by hand.
   Presses before the first month has been drawn, and once the parade has, get no notice.
 - **How exactly the page can tell.** It can't see the screen, so it takes a month as drawn once three more
   frames have begun. Against Chromium's own record of when each turn was shown, that was from 20 ms early
-  to 25 ms late at full speed. With the processor slowed 4 or 6 times it was never early, and was up to
+  to 40 ms late at full speed. With the processor slowed 4 or 6 times it was never early, and was up to
   360 ms late over a large meadow. When it's early, a press in that moment counts for the new month, and
   when it's late, one is dropped. Any delay in the display itself isn't allowed for.
 - Wherever a touch lands, it releases a pair as it goes down, or not at all. The browser decides whether
@@ -201,14 +201,15 @@ so when a month reaches it has only been measured by hand.
 - Starting the calendar and penciling take an ordinary click. The parade ignores clicks and taps for
   its first second, since they were meant for the last month.
 - Space starts the calendar when the page opens, and after a fair or a market order is chosen.
-- During a game the meadow doesn't zoom, and → always ends the month. The parade zooms.
+- During a game the meadow doesn't zoom, and → always ends the month, even one that hasn't been drawn
+  yet. The parade zooms.
 - Pencil marks last until the order changes, "Show me par" replaces them, or the page is reloaded.
 - Every fair is open from the start. The browser keeps each one's best ribbon, even one won after
   "Show me par" or while paused, along with the pace and the sound. A reload loses the plan and the
   game. If the browser can't save, a notice says so, until it's dismissed or the save works. If any
   saved ribbon can't be read, the season starts afresh, with no notice.
-- Every notice hangs over the foot of the meadow. Only the newest shows, and none does while a dialog
-  is open. An older one comes back if it still has time left.
+- The game's notices hang over the foot of the meadow, and scroll with it. Only the newest shows, and none
+  does while a dialog is open. An older one comes back if it still has time left.
 
 ## The code, in site/src
 

@@ -253,14 +253,14 @@ fn expect_notice(tab: BrowserTab, words: Str) {
 
 test "in any window and at any point in a game, no notice covers a month or a button" {
   set_time_limit(120s)
-  windows = upright + sideways + desktops
+  windows = upright + sideways + desktops + [(1280, 800), (650, 660), (320, 440)]
   (width, height) = windows[each(0..windows.size)]
   tab = open_window(width, height, has_touch: true)
   tab.set_storage_full(true)
 
   // These leave the meadow the least room.
-  for fair in [12, 18] {
-    tab.visit("/?order=200-ferret")
+  for (fair, link) in [(12, "200-ferret"), (18, "50-pisan-20-lop")] {
+    tab.visit("/?order={link}")
     go_to_fair(tab, fair)
     expect_notice(tab, "That link")
     start(tab)
@@ -273,7 +273,9 @@ test "in any window and at any point in a game, no notice covers a month or a bu
     expect becomes_true(4s, () => this_month(tab) != month)
     tab.press("space")
     expect_notice(tab, "The month was turning")
-    tab.click("Dismiss")
+
+    // In the shortest window, the meadow and its notice have scrolled out of a pointer's reach.
+    tab.press_in("Dismiss", "enter")
 
     // A dialog's buttons lie over the meadow.
     tab.click(css("#place"))
