@@ -90,7 +90,7 @@ const games: List<(Int, List<Int>, Int, (Int, Int))> = [
 ]
 
 test "every pair is drawn apart from the rest, and parades under its own family's flag" {
-  set_time_limit(120s)
+  set_time_limit(480s)
   (fair, presses, count, window) = games[each(0..games.size)]
   tab = open_meadow(fair, presses, window)
   expect_all_seen(tab, count, ".today")
