@@ -77,6 +77,16 @@ test "after a greedy game, Show me par pencils in a plan that wins the blue ribb
   expect tab.is_visible("Blue ribbon!") and not tab.is_visible("Show me par")
 }
 
+test "Show me par puts the blots back, so its pencil sum gives none of them away" {
+  tab = open_game()
+  go_to_fair(tab, 5)
+  play(tab, [])
+  expect text_of(tab, ".result h2") == "214 pairs short"
+  tab.click("Show me par")
+  expect marked(tab) == "Mar | Apr | Jun | Aug | Sep"
+  expect text_of(tab, "#pencil-sum") == "? + ? + ? + 4 + 2 = ?"
+}
+
 test "a long calendar can be followed by a short one" {
   tab = open_game()
   go_to_fair(tab, 12)

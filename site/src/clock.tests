@@ -88,3 +88,15 @@ test "a game that's started over while paused runs again" {
   wait(3s)
   expect this_month(tab) == "Apr"
 }
+
+test "a change of pace applies to what's left of the month" {
+  tab = open_game()
+  start(tab)
+  tab.press("right")
+  wait(1500ms)
+  tab.click("Pace: Steady")
+  wait(650ms)
+  expect this_month(tab) == "Apr"
+  wait(200ms)
+  expect this_month(tab) == "May"
+}

@@ -158,6 +158,24 @@ test "the advice says what each breed needs, and names any that's over" {
     == "The Pisans are 1 too many, and the Lops 2 too many. Start over, or stay for the parade."
 }
 
+// Each part of a breed's bar, as its classes, where it starts and how wide it is.
+fn bar(tab: BrowserTab, side: Int) -> List<Text> {
+  parts = ".gauge:nth-of-type({side}) rect"
+  List.filled_by(tab.count(css(parts)), i => {
+    part = css("{parts}:nth-child({i + 1})")
+    ["class", "x", "width"].map(name => tab.attribute(part, name) else "none").join(" ")
+  })
+}
+
+test "each breed's bar has its own families' shares, in their colors, and its own surplus" {
+  tab = open_fair(13)
+  start(tab)
+  type_keys(tab, "1.2.2")
+  expect bar(tab, 1) == ["share family-0 0 21", "surplus 21 0"]
+  expect bar(tab, 2) == ["share family-1 0 6", "share family-2 6 4", "surplus 9 1"]
+  expect text_of(tab, ".advice") == "The Lops are 1 too many. Start over, or stay for the parade."
+}
+
 test "it's too late as soon as both counts can't be filled, though either could alone" {
   tab = open_fair(13)
   start(tab)
@@ -204,6 +222,14 @@ test "the right total with the wrong split wins nothing, and the miss gives each
   tab.press("r")
   play_double(tab, "1")
   expect text_of(tab, ".result h2") == "The Pisans are exactly right, and the Lops 9 short"
+}
+
+test "a double order's result names the breeds in the order's own sequence, even with no presses" {
+  tab = open_game("/?order=28-lop-89-pisan")
+  play_double(tab, "")
+  expect text_of(tab, ".result h2") == "The Lops are 28 short, and the Pisans 89 short"
+  expect text_of(tab, "#summary")
+    == "You brought 0 pairs of Lops and 0 pairs of Pisans for an order of 28 and 89, with 0 presses. Par is 3."
 }
 
 test "Space in every month plays a penciled plan, and one press over par is a red ribbon" {

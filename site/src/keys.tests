@@ -37,6 +37,16 @@ test "holding Space down releases only one pair" {
   expect this_month(tab) == "Apr" and text_of(tab, "#presses") == "1"
 }
 
+test "holding the right arrow down ends a month each time that it repeats, as far as the parade" {
+  tab = open_game()
+  start(tab)
+  tab.key_down("right")
+  for _ in 0..2 { tab.key_repeat("right") }
+  expect this_month(tab) == "Jun"
+  for _ in 0..10 { tab.key_repeat("right") }
+  expect text_of(tab, ".result h2") == "18 pairs short" and tab.count(css(".toast")) == 0
+}
+
 test "the help pauses the game, and P resumes it" {
   tab = open_game()
   start(tab)

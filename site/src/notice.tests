@@ -1,6 +1,6 @@
-import test_tabs { css, wait }
+import test_tabs { becomes_true, css, wait }
 
-import ./playing { medals, open_game, open_window, play, start, text_of }
+import ./playing { medals, open_game, open_window, play, start, text_of, this_month }
 
 with test_tabs
 
@@ -63,5 +63,17 @@ test "a failed save's notice stays until it's dismissed or a save works, and eac
   expect tab.has_text(css(".toast"), "couldn't be saved")
   tab.set_storage_full(false)
   tab.click("Pace: Steady")
+  expect tab.count(css(".toast")) == 0
+}
+
+test "only the newest notice shows, and an older one comes back for the time that it has left" {
+  tab = open_game("/?order=610-pisan")
+  start(tab)
+  expect becomes_true(4s, () => this_month(tab) == "Apr")
+  tab.press("space")
+  expect text_of(tab, ".toast span") == "The month was turning, so nothing was released."
+  wait(3500ms)
+  expect text_of(tab, ".toast span") == "No plan can fill that link's order."
+  wait(3s)
   expect tab.count(css(".toast")) == 0
 }

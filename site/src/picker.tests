@@ -82,6 +82,18 @@ test "twelve blue ribbons from before the double orders open at Twin Oaks" {
     == "21 pairs · Pisan Classic | 9 pairs · Sleepy Lop"
 }
 
+test "a saved ribbon whose name is no fair's isn't counted, and outlasts the next win" {
+  tab = open_game()
+  tab.store(:local, "progress", `{"ribbons": {"green": "blue", "moon": "blue"}}`)
+  tab.reload()
+  expect text_of(tab, "#place") == "2. Market Cross"
+  play(tab, [1, 6, 8])
+  tab.click(css("#place"))
+  expect text_of(tab, "#blues") == "2 of 18 blue ribbons"
+  expect tab.stored(:local, "progress")
+    == `{"ribbons":{"green":"blue","moon":"blue","market":"blue"}}`
+}
+
 test "a ribbon won after Show me par is kept, but a game that's under way isn't" {
   tab = open_game()
   play(tab, [0])

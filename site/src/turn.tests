@@ -42,6 +42,32 @@ test "a press straight after ending the month by hand counts for the new month" 
   expect tab.is_visible("Blue ribbon!")
 }
 
+test "the right arrow ends a month that hasn't been drawn, and a press then counts at once" {
+  tab = open_game()
+  start(tab)
+  expect becomes_true(4s, () => this_month(tab) == "Apr")
+  for key in ["right", "space"] { tab.press(key) }
+  expect this_month(tab) == "May" and text_of(tab, "#promised, #presses") == "8 | 1"
+  expect tab.count(css(".toast")) == 0
+}
+
+test "Space or a breed's key gets the notice at a turn even with a modifier, and no other key does" {
+  (fair, key, is_press) = each(
+    (1, "shift+space", true),
+    (13, "ctrl+2", true),
+    (1, "1", false),
+    (13, "3", false),
+    (13, "ctrl+p", false),
+  )
+  tab = open_game()
+  go_to_fair(tab, fair)
+  start(tab)
+  tab.focus("Pause")
+  expect becomes_true(4s, () => this_month(tab) == "Apr")
+  tab.press(key)
+  expect text_of(tab, "#presses") == "0" and tab.is_visible(turning) == is_press
+}
+
 type Way = space | digit | spoken_click | enter | mouse | finger
 
 const big_button = "#big-button"
