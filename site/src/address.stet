@@ -1,4 +1,4 @@
-// Keeps a market order in the page's address. game.stet reads it from there when the page opens.
+// Keeps a market order in the page's address. visit.stet reads it from there when the page opens.
 import router
 
 import ./game

@@ -35,7 +35,7 @@ fn obey(event: KeyEvent) {
   // A key that's held down mustn't release a pair in the next month too.
   if event.repeat and command != :next_month { return }
   match command {
-    :release => game.release(game.breed_for_space, event.time_stamp)
+    :release => game.release(press.breed_for_space, event.time_stamp)
     :release_first => game.release(game.order.quotas[0].breed, event.time_stamp)
     :release_second => game.release(game.order.quotas[1].breed, event.time_stamp)
     :next_month => game.skip_month(event.time_stamp)

@@ -2,6 +2,7 @@
 import ./fairs { blots }
 import ./game
 import ./initial { Initial }
+import ./pencil
 import ./plan { Quota, presses }
 import ./press { PressButton }
 import ./words
@@ -39,7 +40,7 @@ pub view Calendar() {
 }
 
 view Caption() {
-  if game.phase != :planning or presses(game.penciled) == 0 {
+  if game.phase != :planning or presses(pencil.marks) == 0 {
     "Each month shows how many pairs one press will become by the fair."
     if game.phase == :planning {
       if game.order.is_double() {
@@ -74,13 +75,13 @@ fn shown_worth(month: Int, quota: Quota) -> Text {
 fn pencil_sum(quota: Quota) -> Text {
   months = List
     .filled_by(game.order.months(), month => month)
-    .filter(month => game.penciled[month] == quota.breed)
+    .filter(month => pencil.marks[month] == quota.breed)
   terms = months.map(month => shown_worth(month, quota)).join(" + ")
   if months.any(month => is_hidden(month)) {
     return if months.size == 1 { terms } else { "{terms} = ?" }
   }
 
-  total = quota.total(game.penciled)
+  total = quota.total(pencil.marks)
   sum = if months.size > 1 { "{terms} = {total.with_commas()}" } else { total.with_commas() }
   "{sum}, {words.distance(total - quota.wanted)}"
 }
@@ -138,11 +139,11 @@ view WorthButton(month: Int, quota: Quota, children: view(), ...button) {
   <PressButton
     ...
     aria-label="Month {month + 1}, {name_of(month)}{@whose}, worth {shown_worth(month, quota)}{@state}"
-    aria-pressed={game.penciled[month] == quota.breed}
+    aria-pressed={pencil.marks[month] == quota.breed}
     disabled={not (game.phase == :planning or is_now(month))}
     breed={quota.breed}
     is_in_play={is_now(month)}
-    on.choose={game.toggle_pencil(month, quota.breed)}
+    on.choose={pencil.toggle(month, quota.breed)}
   >
     children()
   </PressButton>

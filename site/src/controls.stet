@@ -76,5 +76,5 @@ view BigButton(side: Int, ...button) {
 }
 
 fn keys_for(breed: Breed, side: Int) -> Text {
-  if game.breed_for_space == breed { "Penciled: {side + 1} or Space" } else { "Key {side + 1}" }
+  if press.breed_for_space == breed { "Penciled: {side + 1} or Space" } else { "Key {side + 1}" }
 }

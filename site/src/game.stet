@@ -1,19 +1,17 @@
 // The game that's being played, and the clock that turns its calendar.
 import browser
-import router
-import storage
 
 import ./breed { Breed }
-import ./fairs { Fair, double_market_order, market_order }
+import ./fairs { Fair }
 import ./judging { Verdict, judge }
-import ./link
 import ./notice
 import ./order { Order }
 import ./parade { Family }
 import ./plan { presses }
-import ./progress { Progress }
+import ./ribbons
 import ./settings
 import ./sound
+import ./visit
 import ./warren { Warren }
 
 // This gives time to find the button, and keeps a double click on Start from releasing a pair.
@@ -27,20 +25,10 @@ const frames_to_show = 3
 
 pub type Phase = planning | ready | running | parade
 
-live saved = storage.slot("progress", Progress {}, shows_notice: false)
-pub live progress = @saved.value
-pub live unsaved: Progress? = if @saved.has_failed { @progress } else { none }
-
-var first_game = link.opening(router.query(link.parameter), @progress)
-pub live link_refusal = @first_game.refusal
-
 // This is none at the open market.
-pub var fair: Fair? = @first_game.fair
-pub var warren = Warren(@first_game.order)
+pub var fair: Fair? = visit.opening.fair
+pub var warren = Warren(visit.opening.order)
 pub var phase = Phase.planning
-
-// The player's plan. It releases nobody by itself, and it lasts from one try to the next.
-pub var penciled = List<Breed?>.filled(@warren.order.months(), none)
 
 // Pausing stops the calendar, but the player can still press, and turn it by hand.
 pub var is_paused = false
@@ -66,13 +54,6 @@ pub live can_release = @phase == :running and @warren.pressed[@warren.month] is 
 pub live verdict: Verdict? = if @phase == :parade { judge(@warren) } else { none }
 pub live families: List<Family> = if @phase == :parade { parade.families(@warren) } else { [] }
 
-// With two breeds to choose from, Space follows the pencil.
-pub live breed_for_space: Breed? = if @order.is_double() {
-  @penciled[@warren.month]
-} else {
-  some(@order.quotas[0].breed)
-}
-
 // Families are colored and named in the order that they were founded, from 0.
 pub fn family_number(founded: Int) -> Int { presses(@warren.pressed[..founded]) }
 
@@ -80,45 +61,10 @@ pub fn start() {
   if @phase == :planning { @phase = :ready }
 }
 
-pub fn go_to(chosen: Fair) {
-  @fair = chosen
-  take_order(chosen.order())
-}
+pub fn start_over() { set_out(@order, @fair) }
 
-pub fn go_to_market(breed: Breed) {
-  @fair = none
-  take_order(market_order(breed, luck()))
-}
-
-pub fn go_to_double_market() {
-  @fair = none
-  take_order(double_market_order(luck()))
-}
-
-// The market's next order is for the same breed as this one, or else for any two.
-pub fn take_surprise_order() {
-  if @order.is_double() { go_to_double_market() } else { go_to_market(@order.quotas[0].breed) }
-}
-
-fn luck() -> Size { Size(Random.below(1_000_000)) }
-
-fn take_order(next: Order) {
-  if next != @order { @penciled = List.filled(next.months(), none) }
-  set_out(next)
-}
-
-pub fn start_over() { set_out(@order) }
-
-pub fn pencil_in_par() {
-  @penciled = @order.best
-  start_over()
-}
-
-pub fn toggle_pencil(month: Int, breed: Breed) {
-  @penciled[month] = if @penciled[month] == breed { none } else { some(breed) }
-}
-
-fn set_out(next: Order) {
+pub fn set_out(next: Order, place: Fair?) {
+  @fair = place
   @phase = :planning
   @warren = Warren(next)
   @is_paused = false
@@ -171,10 +117,7 @@ fn hold_parade() {
   @phase = :parade
   wait_for_late_presses()
   decision = judge(@warren)
-  if @fair is some(fair) and decision is :won(ribbon) {
-    @saved.change(it => it.record(fair, ribbon))
-  }
-
+  if @fair is some(fair) and decision is :won(ribbon) { ribbons.award(fair, ribbon) }
   sound.fanfare(decision)
 }
 

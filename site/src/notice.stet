@@ -1,9 +1,10 @@
 // The notices that hang over the meadow.
 import widgets/toasts
 
-import ./game
 import ./order { Refusal }
+import ./ribbons
 import ./settings
+import ./visit
 
 pub fn tell_of_dropped_press() {
   toasts.show("The month was turning, so nothing was released.", kind: :warning, duration: 3s)
@@ -16,7 +17,7 @@ table words_for(reason: Refusal) -> Str {
 }
 
 task tell_of_refused_link {
-  reason = game.link_refusal else return
+  reason = visit.opening.refusal else return
 
   // In a tab that was opened behind another, the notice would be gone before it was seen.
   while not Window.is_visible() { await Window.wait_for(["visibilitychange"]) }
@@ -25,8 +26,8 @@ task tell_of_refused_link {
 
 // A toast that has a button goes when its task stops, so this one ends once a save works.
 task tell_of_failed_save {
-  run while game.unsaved is not none or settings.unsaved is not none
-  restart on game.unsaved, settings.unsaved
+  run while ribbons.unsaved is not none or settings.unsaved is not none
+  restart on ribbons.unsaved, settings.unsaved
 
   words = "Your changes couldn't be saved on this device."
   _ = await toasts.show_with_button(words, "Dismiss", kind: :warning, duration: 0s)

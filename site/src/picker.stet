@@ -3,11 +3,13 @@ import icons { Icon }
 import widgets/dialog
 
 import ./breed { Breed }
+import ./choosing
 import ./fairs { Fair }
 import ./game
+import ./ribbons
 
 pub view Picker(on.close) {
-  live blues = Fair.all.count(fair => game.progress.ribbon(fair) == :blue)
+  live blues = Fair.all.count(fair => ribbons.progress.ribbon(fair) == :blue)
 
   // The dialog would give the focus back to its own button, where Space would open it again.
   fn leave_for_the_game() {
@@ -28,7 +30,7 @@ pub view Picker(on.close) {
         <FairButton
           fair={fair}
           on.choose={
-            game.go_to(fair)
+            choosing.go_to(fair)
             leave_for_the_game()
           }
         />
@@ -39,7 +41,7 @@ pub view Picker(on.close) {
       for breed in Breed.all {
         <button
           on.click={
-            game.go_to_market(breed)
+            choosing.go_to_market(breed)
             leave_for_the_game()
           }
         >
@@ -48,7 +50,7 @@ pub view Picker(on.close) {
       }
       <button
         on.click={
-          game.go_to_double_market()
+          choosing.go_to_double_market()
           leave_for_the_game()
         }
       >
@@ -65,7 +67,7 @@ view FairButton(fair: Fair, on.choose) {
     autofocus={game.fair == fair}
     on.click={on.choose()}
   >
-    if game.progress.ribbon(fair) is some(ribbon) {
+    if ribbons.progress.ribbon(fair) is some(ribbon) {
       <span class="medal ribbon-{ribbon.name}" role="img" aria-label={ribbon.title}>
         <Icon name={icons.award}/>
       </span>

@@ -1,9 +1,17 @@
 // The buttons that release a pair. A mouse or a finger presses one as it goes down.
 import ./breed { Breed }
 import ./game
+import ./pencil
 
 // A pointer's click comes within this many milliseconds of its coming up.
 const click_delay = 500.0
+
+// With two breeds to choose from, Space follows the pencil.
+pub live breed_for_space: Breed? = if game.order.is_double() {
+  pencil.marks[game.warren.month]
+} else {
+  some(game.order.quotas[0].breed)
+}
 
 // What a pointer was doing when it went down, which doesn't change while it's held.
 type Intent = choosing | pressing | nothing

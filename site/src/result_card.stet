@@ -1,6 +1,8 @@
 // What the judges said.
+import ./choosing
 import ./game
 import ./judging { Verdict }
+import ./pencil
 import ./words
 
 pub view ResultCard(verdict: Verdict) {
@@ -28,7 +30,7 @@ pub view ResultCard(verdict: Verdict) {
         "Try again"
       </button>
       if verdict != :won(:blue) {
-        <button on.click={game.pencil_in_par()}>"Show me par"</button>
+        <button on.click={pencil.show_par()}>"Show me par"</button>
       }
       if verdict is :won(_) { <Onward/> }
     </div>
@@ -45,9 +47,9 @@ fn brought() -> Text {
 // After the last fair, the open market always has another order.
 view Onward() {
   if game.fair?.next() is some(next) {
-    <button class="primary" on.click={game.go_to(next)}>"Next fair"</button>
+    <button class="primary" on.click={choosing.go_to(next)}>"Next fair"</button>
   } else {
-    <button class="primary" on.click={game.take_surprise_order()}>"Surprise order"</button>
+    <button class="primary" on.click={choosing.take_surprise_order()}>"Surprise order"</button>
   }
 }
 
