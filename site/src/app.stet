@@ -5,6 +5,7 @@ import widgets/toasts
 
 import ./address
 import ./calendar { Calendar }
+import ./clock
 import ./controls { Controls }
 import ./game
 import ./help { Help }
@@ -38,7 +39,7 @@ fn obey(event: KeyEvent) {
     :release => game.release(press.breed_for_space, event.time_stamp)
     :release_first => game.release(game.order.quotas[0].breed, event.time_stamp)
     :release_second => game.release(game.order.quotas[1].breed, event.time_stamp)
-    :next_month => game.skip_month(event.time_stamp)
+    :next_month => clock.skip_month(event.time_stamp)
     :pause => game.set_paused(not game.is_paused)
     :start_over => game.start_over()
     :help => open(:help)
@@ -67,7 +68,7 @@ view Page() {
         <Icon name={icons.circle_question_mark}/>
       </button>
     </header>
-    <main class.parade-beginning={game.is_parade_beginning}>
+    <main class.parade-beginning={clock.is_parade_beginning}>
       <Scene/>
       if game.verdict is some(verdict) { <ResultCard verdict={verdict}/> } else { <OrderCard/> }
       <Calendar/>

@@ -1,4 +1,5 @@
 // The calendar, with what a press is worth in each month. Before the start, it takes pencil marks.
+import ./clock
 import ./fairs { blots }
 import ./game
 import ./initial { Initial }
@@ -151,5 +152,5 @@ view WorthButton(month: Int, quota: Quota, children: view(), ...button) {
 
 // This is a view of its own, since it's the only thing that changes in every frame.
 view Sand() {
-  <span class="sand" style.width="{(1.0 - game.month_gone) * 100.0}%"></span>
+  <span class="sand" style.width="{(1.0 - clock.month_gone) * 100.0}%"></span>
 }

@@ -2,6 +2,7 @@
 import icons { Icon }
 
 import ./breed { Breed }
+import ./clock
 import ./game
 import ./initial { Initial }
 import ./press { PressButton }
@@ -30,7 +31,7 @@ pub view Controls() {
           if game.is_paused { "Resume" } else { "Pause" }
         </span>
       </button>
-      <button disabled={game.phase != :running} on.click={game.skip_month(event.time_stamp)}>
+      <button disabled={game.phase != :running} on.click={clock.skip_month(event.time_stamp)}>
         <Icon name={icons.skip_forward}/>
         <span class="label">"Next month"</span>
       </button>

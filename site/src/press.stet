@@ -1,5 +1,6 @@
 // The buttons that release a pair. A mouse or a finger presses one as it goes down.
 import ./breed { Breed }
+import ./clock
 import ./game
 import ./pencil
 
@@ -79,7 +80,7 @@ pub fn hear_stray_key(event: KeyEvent) {
 }
 
 pub fn hear_stray_pointer(event: PointerEvent) {
-  if game.is_parade_beginning and event.target_is_self and event.button == 0 {
+  if clock.is_parade_beginning and event.target_is_self and event.button == 0 {
     game.drop_if_turning(event.time_stamp)
   }
 }
