@@ -32,14 +32,12 @@ fn open(chosen: Popup) {
 
 fn obey(event: KeyEvent) {
   command = @listener.press(event, keys.active) else return press.hear_stray_key(event)
-
-  // A key that's held down mustn't release a pair in the next month too.
-  if event.repeat and command != :next_month { return }
   match command {
-    :release => game.release(press.breed_for_space, event.time_stamp)
-    :release_first => game.release(game.order.quotas[0].breed, event.time_stamp)
-    :release_second => game.release(game.order.quotas[1].breed, event.time_stamp)
+    :release(aim) => press.hear_key(event, aim)
     :next_month => clock.skip_month(event.time_stamp)
+
+    // The rest act just once when their key is held down.
+    _ if event.repeat => {}
     :pause => game.set_paused(not game.is_paused)
     :start_over => game.start_over()
     :help => open(:help)

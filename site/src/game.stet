@@ -1,14 +1,11 @@
 // The game that's being played: its order, its rabbits and how far it has got.
-
 import ./breed { Breed }
 import ./fairs { Fair }
 import ./judging { Verdict, judge }
-import ./notice
 import ./order { Order }
 import ./parade { Family }
 import ./plan { presses }
 import ./ribbons
-import ./shown
 import ./sound
 import ./visit
 import ./warren { Warren }
@@ -54,19 +51,8 @@ pub fn set_out(next: Order, place: Fair?) {
 
 pub fn set_paused(pauses: Bool) { @is_paused = pauses and @is_under_way }
 
-// A press that went down before this month was showing was meant for an earlier one, whether the
-// screen was behind or a busy page heard it late. Returns whether this one did.
-pub fn drop_if_turning(went_down: F64) -> ignorable Bool {
-  if shown.was_showing_at(went_down) { return false }
-  if @warren.month > 0 { notice.tell_of_dropped_press() }
-  true
-}
-
-// A press for no breed releases nothing, but may have been for one in the month before.
-pub fn release(aimed_at: Breed?, went_down: F64) {
-  if drop_if_turning(went_down) or @phase != :running { return }
-  breed = aimed_at else return
-  if @warren.release(breed) { sound.announce(family_number(@warren.month)) }
+pub fn release(breed: Breed) {
+  if @phase == :running and @warren.release(breed) { sound.announce(family_number(@warren.month)) }
 }
 
 pub fn end_month() {
