@@ -1,7 +1,8 @@
 // The ways to choose the next order, at a fair or at the open market.
 import ./breed { Breed }
-import ./fairs { Fair, double_market_order, market_order }
+import ./fairs { Fair }
 import ./game
+import ./market { double_market_order, market_order }
 import ./order { Order }
 import ./pencil
 

@@ -2,7 +2,8 @@
 import url
 
 import ./breed { Breed }
-import ./fairs { Fair, has_market_calendar, is_true_at_market, market_order_for }
+import ./fairs { Fair }
+import ./market { has_market_calendar, is_true_at_market, market_order_for }
 import ./order { Count, Order, Refusal }
 import ./plan { Quota }
 import ./progress { Progress }

@@ -1,4 +1,4 @@
-import ./fairs { double_market_order, market_order }
+import ./market { double_market_order, market_order }
 
 fn months_and_par(link: Str) -> (Int, Int) {
   order = linked_order(link)
