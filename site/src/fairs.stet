@@ -1,27 +1,25 @@
 // The fairs, with their orders, tips and blots.
-import ./breed { Breed }
 import ./order { Count, Order }
 
-// A fair with a rival has a double order, for that many of the second breed too.
-pub table Fair | title: Str          | breed: Breed | months: Size | wanted: Int | rival: (Breed, Int)? {
-  green        | "Village Green"     | :pisan       | 8            | 18          | none
-  market       | "Market Cross"      | :pisan       | 12           | 100         | none
-  leonardo     | "Leonardo's Fair"   | :pisan       | 14           | 480         | none
-  mill         | "Millrace Meet"     | :quicksilver | 9            | 329         | none
-  tinkers      | "Tinkers' Day"      | :quicksilver | 9            | 214         | none
-  haystack     | "Haystack Show"     | :lop         | 12           | 51          | none
-  lantern      | "Lantern Night"     | :lop         | 15           | 167         | none
-  tulip        | "Tulip Wharf"       | :dandy       | 11           | 204         | none
-  wool         | "The Wool Fair"     | :angora      | 15           | 100         | none
-  michaelmas   | "Michaelmas"        | :angora      | 16           | 263         | none
-  mummers      | "Mummers' Revel"    | :harlequin   | 14           | 291         | none
-  royal        | "The Royal Show"    | :harlequin   | 16           | 644         | none
-  oaks         | "Twin Oaks"         | :pisan       | 8            | 21          | (:lop, 9)
-  apple        | "Apple Day"         | :pisan       | 10           | 76          | (:harlequin, 35)
-  hare         | "Hare and Tortoise" | :quicksilver | 9            | 324         | (:lop, 16)
-  goose        | "Goose Fair"        | :dandy       | 11           | 265         | (:angora, 30)
-  harvest      | "Harvest Home"      | :harlequin   | 12           | 135         | (:lop, 43)
-  jubilee      | "The Jubilee"       | :dandy       | 12           | 395         | (:pisan, 212)
+pub table Fair | title: Str          | months: Size | counts: List<Count> {
+  green        | "Village Green"     | 8            | [Count(18, :pisan)]
+  market       | "Market Cross"      | 12           | [Count(100, :pisan)]
+  leonardo     | "Leonardo's Fair"   | 14           | [Count(480, :pisan)]
+  mill         | "Millrace Meet"     | 9            | [Count(329, :quicksilver)]
+  tinkers      | "Tinkers' Day"      | 9            | [Count(214, :quicksilver)]
+  haystack     | "Haystack Show"     | 12           | [Count(51, :lop)]
+  lantern      | "Lantern Night"     | 15           | [Count(167, :lop)]
+  tulip        | "Tulip Wharf"       | 11           | [Count(204, :dandy)]
+  wool         | "The Wool Fair"     | 15           | [Count(100, :angora)]
+  michaelmas   | "Michaelmas"        | 16           | [Count(263, :angora)]
+  mummers      | "Mummers' Revel"    | 14           | [Count(291, :harlequin)]
+  royal        | "The Royal Show"    | 16           | [Count(644, :harlequin)]
+  oaks         | "Twin Oaks"         | 8            | [Count(21, :pisan), Count(9, :lop)]
+  apple        | "Apple Day"         | 10           | [Count(76, :pisan), Count(35, :harlequin)]
+  hare         | "Hare and Tortoise" | 9            | [Count(324, :quicksilver), Count(16, :lop)]
+  goose        | "Goose Fair"        | 11           | [Count(265, :dandy), Count(30, :angora)]
+  harvest      | "Harvest Home"      | 12           | [Count(135, :harlequin), Count(43, :lop)]
+  jubilee      | "The Jubilee"       | 12           | [Count(395, :dandy), Count(212, :pisan)]
 }
 
 pub table tip(fair: Fair) -> Str {
@@ -55,20 +53,10 @@ pub table blots(fair: Fair) -> List<Int> {
   else      => []
 }
 
-pub fn Fair.counts(self) -> List<Count> {
-  first = Count { breed: @breed, wanted: @wanted }
-  if @rival is some((breed, wanted)) { [first, Count { breed, wanted }] } else { [first] }
-}
-
 pub fn Fair.order(self) -> Order {
-  claim result.asks_for(@counts()) and result.months() == @months
+  claim result.asks_for(@counts) and result.months() == @months
 
-  match @counts() {
-    [first, second] => Order.double(first, second, @months) catch reason {
-      panic("{@title}'s order is {reason.name}")
-    }
-    else => Order.of(@breed, @months, @wanted) else panic("{@title}'s order is unfillable")
-  }
+  Order.of(@counts, @months) catch reason { panic("{@title}'s order is {reason.name}") }
 }
 
 pub fn Fair.number(self) -> Int { Int(self) + 1 }

@@ -15,8 +15,8 @@ pub fn greedy_presses(order: Order) -> Int {
   count
 }
 
-pub const single_fairs: List<Fair> = Fair.all.filter(fair => fair.rival is none)
-pub const double_fairs: List<Fair> = Fair.all.filter(fair => fair.rival is not none)
+pub const single_fairs: List<Fair> = Fair.all.filter(fair => fair.counts.size == 1)
+pub const double_fairs: List<Fair> = Fair.all.filter(fair => fair.counts.size == 2)
 
 test "six double orders follow the twelve of one breed" {
   expect single_fairs.size == 12 and single_fairs + double_fairs == Fair.all.list()

@@ -126,7 +126,7 @@ pub fn opening(link: Text?, progress: Progress) -> Opening {
 
   // Any other visit is an ordinary one.
   claim match result.fair {
-    some(fair) => fair == progress.next_fair() and result.order.asks_for(fair.counts())
+    some(fair) => fair == progress.next_fair() and result.order.asks_for(fair.counts)
     none => link is some(text) and spells(text, result.order) and has_market_calendar(result.order)
   }
 

@@ -14,10 +14,16 @@ table market_months(breed: Breed) -> Size {
   :angora      => 16
 }
 
-fn double_market_months(first: Breed, second: Breed) -> Size {
-  if first == :quicksilver or second == :quicksilver { 9 } else { 11 }
+fn months_for(breeds: [Breed]) -> Size {
+  match breeds {
+    [only] => market_months(only)
+    _ if breeds.has(:quicksilver) => 9
+    else => 11
+  }
 }
 
+// The claims go by this, and the code by `months_for`. Keep the two apart, so that a slip in either
+// is caught.
 pub spec fn market_calendar(breeds: [Breed]) -> Size {
   if breeds is [only] { market_months(only) } else if breeds.has(:quicksilver) { 9 } else { 11 }
 }
@@ -38,12 +44,7 @@ pub fn market_order_for(counts: [Count]) -> Order fails Refusal {
     if order.asks_for(counts) and has_market_calendar(order) { succeeds }
   }
 
-  match counts {
-    [only] if only.wanted >= 1 =>
-      Order.of(only.breed, market_months(only.breed), only.wanted) else fail :unfillable
-    [first, second] => Order.double(first, second, double_market_months(first.breed, second.breed))
-    else => fail :miswritten
-  }
+  Order.of(counts, months_for(counts.map(count => count.breed)))
 }
 
 pub fn market_order(breed: Breed, luck: Size) -> Order {
@@ -51,8 +52,9 @@ pub fn market_order(breed: Breed, luck: Size) -> Order {
   claim has_market_calendar(result)
 
   months = market_months(breed)
-  Order.of(breed, months, market_size(breed, months, luck))
-    else panic("the market asked for too many")
+  Order.of([Count(market_size(breed, months, luck), breed)], months) catch _ {
+    panic("the market asked for too many")
+  }
 }
 
 // Any luck gives an order from the middle half of what the breed can bring.
@@ -84,10 +86,10 @@ pub fn double_market_order(luck: Size) -> Order {
   var rng = random.new(u64(luck)), breeds = Breed.all.list()
   rng.shuffle(edit breeds)
   (first, second) = (breeds[0], breeds[1])
-  months = double_market_months(first, second)
+  months = months_for([first, second])
   loop {
-    (one, other) = (random_count(edit rng, first, months), random_count(edit rng, second, months))
-    order = Order.double(one, other, months) catch _ { continue }
+    counts = [random_count(edit rng, first, months), random_count(edit rng, second, months)]
+    order = Order.of(counts, months) catch _ { continue }
     if order.par() <= most_par { return order }
   }
 }

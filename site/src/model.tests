@@ -129,7 +129,7 @@ test "each fair's calendar, par and picture follow the rule that it displays" {
   fair = single_fairs[each(0..single_fairs.size)]
   tab = open_game()
   go_to_fair(tab, fair.number())
-  expect figure(tab, ".wanted strong") == fair.wanted
+  expect figure(tab, ".wanted strong") == fair.counts[0].wanted
   expect_opening(tab)
 }
 

@@ -33,27 +33,10 @@ pub spec fn has_true_worths(quota: Quota, months: Int) -> Bool {
   }
 }
 
-// Any number can be ordered, from one pair up to what a press in every month would bring.
-pub fn Order.of(breed: Breed, months: Size, wanted: Int) -> Order? {
-  claim (result is not none)
-    == (1 <= wanted <= range_list(0, months).sum(left => family_size(breed, 0, left)))
-  claim if result is some(order) {
-    order.quotas is [only]
-      and only.breed == breed
-      and only.wanted == wanted
-      and order.months() == months
-  }
-
-  if wanted < 1 { return none }
-  worths = breed.worths(months)
-  proof worths_have_no_gaps(breed, worths)
-  quotas: List<Quota> = [Quota { breed, wanted, worths }]
-  best = try best_plan(quotas)
-  Order { quotas, best }
-}
-
 // So many pairs of a breed.
 pub data Count { breed: Breed, wanted: Int }
+
+pub fn Count.new(wanted: Int, breed: Breed) -> Count { Count { breed, wanted } }
 
 // Why some counts don't make an order.
 pub type Refusal = miswritten | unfillable | uncontested
@@ -79,25 +62,37 @@ pub spec fn Refusal.is_true_of(self, counts: [Count], months: Size) -> Bool {
   }
 }
 
-// Fails unless both counts can be filled in one calendar, and sharing it costs a press.
-pub fn Order.double(first: Count, second: Count, months: Size) -> Order fails Refusal {
-  claim if succeeds {
-    result.asks_for([first, second]) and result.months() == months
-  }
-
-  claim if fails reason { reason.is_true_of([first, second], months) }
+// Fails unless the counts can be filled in one calendar. If there are two, sharing it has to cost
+// a press.
+pub fn Order.of(counts: [Count], months: Size) -> Order fails Refusal {
+  claim if succeeds { result.asks_for(counts) and result.months() == months }
+  claim if fails reason { reason.is_true_of(counts, months) }
 
   // Nothing else is refused.
   claim every order: Order {
-    if order.asks_for([first, second]) and order.months() == months { succeeds }
+    if order.asks_for(counts) and order.months() == months { succeeds }
   }
 
-  if first.breed == second.breed or first.wanted < 1 or second.wanted < 1 { fail :miswritten }
-  quotas: List<Quota> = [first.quota(months), second.quota(months)]
+  // For one breed, that allows any number up to what a press in every month would bring.
+  claim if counts is [only] {
+    succeeds
+      == (1 <= only.wanted <= range_list(0, months).sum(left => family_size(only.breed, 0, left)))
+  }
+
+  if counts.is_empty() or counts.size > 2 or counts.any(count => count.wanted < 1) {
+    fail :miswritten
+  }
+
+  if counts is [first, second] and first.breed == second.breed { fail :miswritten }
+  quotas = counts.map(count => count.quota(months))
+  proof worths_have_no_gaps(quotas[0].breed, quotas[0].worths)
   best = best_plan(quotas) else fail :unfillable
-  (some(one), some(other)) = (best_plan([quotas[0]]), best_plan([quotas[1]]))
-    else panic("a count that can be met beside another can't be met alone")
-  if presses(best) <= presses(one) + presses(other) { fail :uncontested }
+  if quotas is [first, second] {
+    (some(one), some(other)) = (best_plan([first]), best_plan([second]))
+      else panic("a count that can be met beside another can't be met alone")
+    if presses(best) <= presses(one) + presses(other) { fail :uncontested }
+  }
+
   Order { quotas, best }
 }
 

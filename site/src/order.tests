@@ -1,20 +1,27 @@
+fn pisans(wanted: Int, months: Size) -> Order { Order.of([Count(wanted, :pisan)], months) }
+
 test "an order of 100 classic pairs takes 89, 8 and 3" {
-  order = Order.of(:pisan, 12, 100) else panic("the order was refused")
+  order = pisans(100, 12)
   expect order.par() == 3 and order.quotas[0].total(order.best) == 100
   expect [1, 6, 8].all(month => order.best[month] == :pisan)
 }
 
 test "an order can be for one pair, or for a press in every month, and no more" {
-  expect Order.of(:pisan, 6, 1)?.par() == 1
-  expect Order.of(:pisan, 6, 20)?.par() == 6
-  expect Order.of(:pisan, 6, 21) is none and Order.of(:pisan, 6, 0) is none
-  expect Order.of(:pisan, 0, 1) is none
+  expect pisans(1, 6).par() == 1 and pisans(20, 6).par() == 6
+  expect pisans(21, 6) fails :unfillable
+  expect pisans(0, 6) fails :miswritten
+  expect pisans(1, 0) fails :unfillable
+}
+
+test "an order for no breed, or for three, is refused" {
+  expect Order.of([], 8) fails :miswritten
+  expect Order.of([Count(21, :pisan), Count(9, :lop), Count(1, :dandy)], 8) fails :miswritten
 }
 
 // Over eight months, Pisans are worth 21, 13, 8, 5, 3, 2, 1 and 1, and Lops 9, 6, 4, 3, 2, 1, 1
 // and 1.
-pub fn pisans_and_lops(pisans: Int, lops: Int) -> Order {
-  Order.double(Count { breed: :pisan, wanted: pisans }, Count { breed: :lop, wanted: lops }, 8)
+pub fn pisans_and_lops(first: Int, second: Int) -> Order {
+  Order.of([Count(first, :pisan), Count(second, :lop)], 8)
 }
 
 test "two breeds that both want March take three presses" {
@@ -30,6 +37,5 @@ test "a double order is refused unless two breeds compete for it, and can both b
   expect pisans_and_lops(34, 19) fails :unfillable
   expect pisans_and_lops(21, 0) fails :miswritten
   expect pisans_and_lops(0, 9) fails :miswritten
-  count = Count { breed: :pisan, wanted: 21 }
-  expect Order.double(count, count, 8) fails :miswritten
+  expect Order.of([Count(21, :pisan), Count(21, :pisan)], 8) fails :miswritten
 }

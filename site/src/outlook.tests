@@ -1,4 +1,4 @@
-import ./order { Order }
+import ./order { Count, Order }
 import ./warren { played_double }
 
 test "an order is called out of reach just when no later presses could fill it" (
@@ -6,7 +6,7 @@ test "an order is called out of reach just when no later presses could fill it" 
   choices: [Bool; 8],
   wanted: u8,
 ) {
-  var game = Warren(Order.of(breed, 8, wanted % 25 + 1) else return)
+  var game = Warren(Order.of([Count(wanted % 25 + 1, breed)], 8) catch :unfillable { return })
   for month, is_pressed in choices {
     if month > 0 { game.flip() }
     if is_pressed { _ = game.release(breed) }
@@ -21,7 +21,7 @@ test "an order is called out of reach just when no later presses could fill it" 
 
 test "an order is in reach while it needs every month that's left, and not once one has gone" {
   // The months are worth 3, 2, 1 and 1.
-  var game = Warren(Order.of(:pisan, 4, 7) else panic("the order was refused"))
+  var game = Warren(Order.of([Count(7, :pisan)], 4))
   quota = game.order.quotas[0]
   expect outlook(game) == :needs_more and still_needed(game, quota) == 7
   _ = game.release(:pisan)

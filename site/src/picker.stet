@@ -76,7 +76,7 @@ view FairButton(fair: Fair, on.choose) {
     }
     <span>
       <b>{fair.title}</b>
-      for count in fair.counts() key count.breed {
+      for count in fair.counts key count.breed {
         <small>"{count.wanted.with_commas()} pairs · {count.breed.title}"</small>
       }
     </span>

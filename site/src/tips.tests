@@ -73,7 +73,7 @@ fn greed_makes_par(fair: Fair) -> Bool {
 
 test "the tips that count presses give par" {
   expect numbers_in(tip(:green), "Which # months add up to #")
-    == [ways_to_make_par(:green)[0].size, Fair.green.wanted]
+    == [ways_to_make_par(:green)[0].size, Fair.green.counts[0].wanted]
   expect numbers_in(tip(:wool), "# presses will do it") == [ways_to_make_par(:wool)[0].size]
   expect says(:haystack, "There's more than one way to make par")
     and ways_to_make_par(:haystack).size > 1
@@ -98,7 +98,7 @@ test "The Royal Show's tip doesn't call it the finale, since six fairs follow it
 
 test "the warren doubles at every flip where the tip says so" with test_tabs {
   expect says(:mill, "These breed a month sooner, so the warren doubles at every flip")
-  expect Fair.mill.breed.first_litter == Fair.leonardo.breed.first_litter - 1
+  expect Fair.mill.counts[0].breed.first_litter == Fair.leonardo.counts[0].breed.first_litter - 1
   tab = open_game()
   go_to_fair(tab, Fair.mill.number())
   start(tab)
@@ -143,7 +143,7 @@ fn Split.used(self) -> List<Int> { (@months[0] + @months[1]).sorted() }
 
 // The months that a split gives to a breed, by name.
 fn given_to(breed: Breed, split: Split, fair: Fair) -> List<Text> {
-  side = fair.counts().find_where(count => count.breed == breed) else panic("it isn't ordered")
+  side = fair.counts.find_where(count => count.breed == breed) else panic("it isn't ordered")
   split.months[side].map(month => month_name(month, fair.months))
 }
 
@@ -157,7 +157,7 @@ test "the double orders' tips say rightly who gets which month" {
 
   [trap] = numbers_in(tip(:apple), "The Harlequins' # is a trap") else panic("the tip has changed")
   month = Fair.apple.order().quotas[1].worths.find(trap) else panic("no month is worth that")
-  expect Fair.apple.counts()[1].breed == :harlequin
+  expect Fair.apple.counts[1].breed == :harlequin
   expect not splits_that_make_par(:apple).any(split => split.months[1].has(month))
   expect says(:apple, "To make par, the breeds take turns")
     and splits_that_make_par(:apple) == [Split { months: [[0, 2], [1, 3]] }]

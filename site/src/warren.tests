@@ -1,8 +1,8 @@
-import ./order { pisans_and_lops }
+import ./order { Count, pisans_and_lops }
 
 // Plays a whole calendar, with a press in each of the months given.
 pub fn played(breed: Breed, months: Size, wanted: Int, presses: [Int]) -> Warren {
-  var warren = Warren(Order.of(breed, months, wanted) else panic("the order was refused"))
+  var warren = Warren(Order.of([Count(wanted, breed)], months))
   loop {
     if presses.has(warren.month) { _ = warren.release(breed) }
     if warren.is_last_month() { return warren }

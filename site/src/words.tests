@@ -44,7 +44,7 @@ test "in the fullest game at each fair, no number anywhere lacks its comma" with
   start(tab)
   for month in 0..fair.months {
     if month > 0 { tab.press("right") }
-    tab.press(if fair.rival is none { "space" } else { "1" })
+    tab.press(if fair.counts.size == 1 { "space" } else { "1" })
   }
 
   expect texts_lacking_commas(tab) == []
