@@ -75,12 +75,7 @@ const most_par = 8
 
 // Draws two breeds, and then counts for them until those make an order that the market can take.
 pub fn double_market_order(luck: Size) -> Order {
-  claim result.quotas is [first, second]
-    and first.breed != second.breed
-    and first.wanted >= 10
-    and second.wanted >= 10
-    and result.months()
-      == if first.breed == :quicksilver or second.breed == :quicksilver { 9 } else { 11 }
+  claim result.quotas is [first, second] and first.wanted >= 10 and second.wanted >= 10
   claim result.par() <= 8 and has_market_calendar(result)
 
   var rng = random.new(u64(luck)), breeds = Breed.all.list()

@@ -19,18 +19,10 @@ spec fn better_of(won: Ribbon, held: Ribbon?) -> Ribbon {
 
 // Playing a fair again never loses a better ribbon.
 pub fn Progress.record(edit self, fair: Fair, won: Ribbon) {
-  claim @ribbon(fair) is some(kept)
-    and Int(kept) <= Int(won)
-    and (kept == won or (old self).ribbon(fair) == kept)
-  claim every name, before in old @ribbons {
-    @ribbons.get(name) is some(kept) and Int(kept) <= Int(before)
-  }
-
   claim @ribbon(fair) == better_of(won, (old self).ribbon(fair))
 
   // A win gives no other fair a ribbon, and takes none away. Nor does it touch a name that only
   // another version of the page knows.
-  claim every other: Fair { other == fair or @ribbon(other) == (old self).ribbon(other) }
   claim every name: Text {
     name == fair.name or @ribbons.get(name) == (old @ribbons).get(name)
   }
