@@ -29,11 +29,7 @@ pub view Calendar() {
               and (month == 0 or words.year(month - 1, @months) != year) {
             <span class="year" aria-hidden="true">"Year {year}"</span>
           }
-          if game.order.is_double() {
-            <DoubleMonth month={month}/>
-          } else {
-            <Month month={month} quota={game.order.quotas[0]}/>
-          }
+          <Month month={month}/>
         </li>
       }
     </ol>
@@ -91,45 +87,47 @@ fn is_now(month: Int) -> Bool { game.phase == :running and month == game.warren.
 
 fn name_of(month: Int) -> Text { words.month_name(month, game.order.months()) }
 
-// With one breed, the whole leaf is its button.
-view Month(month: Int, quota: Quota) {
+// With one breed, the whole leaf is its button. With two, each has a button on the leaf.
+view Month(month: Int) {
+  live past: Literal = if is_past(month) { "past" } else { "" }
+  live pressed: Literal = if game.warren.pressed[month] is not none { "pressed" } else { "" }
+  live classes: HtmlName = "month family-{game.family_number(month)} {@past} {@pressed}"
+  live current: Literal? = if is_now(month) { "date" } else { none }
+
+  if game.order.quotas is [only] {
+    <WorthButton month={month} quota={only} class="plain {@classes}" aria-current={@current}>
+      <Face month={month}><Worth month={month} quota={only}/></Face>
+    </WorthButton>
+  } else {
+    <div class={@classes} aria-current={@current}>
+      <Face month={month} aria-hidden="true">
+        for quota in game.order.quotas { <Half month={month} quota={quota}/> }
+      </Face>
+    </div>
+  }
+}
+
+// What's on a leaf: its name, its worths, and the time that it has left.
+view Face(month: Int, children: view(), ...span) {
+  <span ... class="name">{name_of(month).first_bytes(3)}</span>
+  children()
+  if is_now(month) { <Sand/> }
+}
+
+view Half(month: Int, quota: Quota) {
   <WorthButton
     month={month}
     quota={quota}
-    class="plain month family-{game.family_number(month)}"
-    class.past={is_past(month)}
-    class.pressed={game.warren.pressed[month] is not none}
-    aria-current={if is_now(month) { "date" } else { none }}
+    class="plain half"
+    class.passed-over={game.warren.pressed[month] is some(breed) and breed != quota.breed}
   >
-    <span class="name">{name_of(month).first_bytes(3)}</span>
-    <span class="worth" class.blot={is_hidden(month)}>{shown_worth(month, quota)}</span>
-    if is_now(month) { <Sand/> }
+    <Initial breed={quota.breed}/>
+    <Worth month={month} quota={quota}/>
   </WorthButton>
 }
 
-view DoubleMonth(month: Int) {
-  live released = game.warren.pressed[month]
-
-  <div
-    class="month family-{game.family_number(month)}"
-    class.past={is_past(month)}
-    class.pressed={@released is not none}
-    aria-current={if is_now(month) { "date" } else { none }}
-  >
-    <span class="name" aria-hidden="true">{name_of(month).first_bytes(3)}</span>
-    for quota in game.order.quotas {
-      <WorthButton
-        month={month}
-        quota={quota}
-        class="plain half"
-        class.passed-over={@released is some(breed) and breed != quota.breed}
-      >
-        <Initial breed={quota.breed}/>
-        <span class="worth">{shown_worth(month, quota)}</span>
-      </WorthButton>
-    }
-    if is_now(month) { <Sand/> }
-  </div>
+view Worth(month: Int, quota: Quota) {
+  <span class="worth" class.blot={is_hidden(month)}>{shown_worth(month, quota)}</span>
 }
 
 // It pencils a breed in before the start, and releases it when its month has come.
