@@ -1,4 +1,5 @@
 @import "stet/look";
+@import "./layouts.css";
 
 @palette { color: #c8402f; gray: warm }
 
@@ -36,7 +37,7 @@ button:not(.primary, .plain, .ghost, :where(.toast *, #notices *)):enabled:hover
 /* A failed save's has a Dismiss button of its own. */
 .toast > button ~ :is(kbd, .toast-dismiss) { display: none }
 
-@media (max-width: 640px), (max-height: 640px) {
+@variant phone {
   .toast { gap: 0.25rem; padding: 0.15rem 0.25rem 0.15rem 0.5rem; font-size: 0.75rem; line-height: 1.15 }
   .toast > button { padding-inline: 0.3rem }
 }
@@ -64,7 +65,7 @@ main {
 }
 
 /* Two breeds' rules need a wider card. */
-@media (width > 900px) and (height > 640px) {
+@variant desktop {
   main:has(.calendar.double) { grid-template-columns: minmax(0, 1fr) 26rem }
 }
 
@@ -112,7 +113,7 @@ main {
 .ribbon-yellow { --ribbon: #e3ac1c }
 .ribbon-missed { --ribbon: #b9ad9c }
 
-@media (max-width: 900px), (max-height: 640px) {
+@variant compact {
   .page { padding: 0.5rem 0.6rem 0 }
 
   main {
@@ -127,14 +128,14 @@ main {
   .slip { gap: 0.4rem; padding: 0.6rem 0.75rem }
 }
 
-@media (max-width: 640px) {
+@variant narrow {
   h1 { font-size: 1.05rem; line-height: 1.05 }
   .page > header > button { flex: none }
 }
 
 /* On an upright phone, the page may run past the window only by the breed's rule, which is the last
    thing behind the buttons. The meadow shrinks to keep it so, until there's no more to give. */
-@media (width < 560px), (max-width: 640px) and (height > 640px) {
+@variant upright {
   .page { --rule-height: 3.1rem; grid-template: auto minmax(0, 1fr) / minmax(0, 1fr); gap: 0.35rem }
   .page:has(.controls) { max-height: max(100dvh + var(--rule-height) + 0.6rem, 37rem) }
   .page:has(.slip.double) { max-height: max(100dvh + 2 * var(--rule-height) + 0.85rem, 40.35rem) }
@@ -142,14 +143,14 @@ main {
   .slip:not(.result) { gap: 0.25rem; padding: 0.35rem 0.5rem }
 }
 
-@media (max-width: 400px) {
+@variant narrower {
   .page > header { gap: 0.25rem }
   h1 { flex: 1 0 4.4rem; font-size: 0.9rem }
   #place { flex: 0 1 auto; gap: 0.15rem; min-width: 0; padding-inline: 0.45rem; font-size: 0.75rem; line-height: 1.1; white-space: normal }
 }
 
-/* In a short window, such as a sideways phone's, the order's card scrolls and the page doesn't. */
-@media (min-width: 560px) and (max-height: 640px) {
+/* The order's card scrolls here, and the page doesn't. */
+@variant sideways {
   .page { gap: 0.3rem; padding-top: 0.3rem }
   h1 { font-size: 1.25rem }
 

@@ -94,7 +94,7 @@ ol:has(.year) { --year-height: 1.15rem; margin-top: -0.45rem; padding-top: var(-
   from { transform: perspective(20rem) rotateX(-80deg) }
 }
 
-@media (max-width: 900px), (max-height: 640px) {
+@variant compact {
   .caption { font-size: 0.75rem; line-height: 1.25; min-height: 2.5em; margin-bottom: 0.3rem }
   ol { --between: 0.2rem; row-gap: 0.3rem }
   ol:has(.year) { --year-height: 0.9rem; margin-top: -0.2rem }
@@ -108,24 +108,24 @@ ol:has(.year) { --year-height: 1.15rem; margin-top: -0.45rem; padding-top: var(-
   .double .name { line-height: 1.25 }
 }
 
-@media (width < 560px), (max-width: 640px) and (height > 640px) {
+@variant upright {
   ol { flex-wrap: wrap }
   li { flex: 0 0 calc(100% / var(--across) - 0.2rem) }
 }
 
-@media (width < 560px) and (max-height: 640px) {
+@variant low-upright {
   .worth { line-height: 1.7rem }
   .double { --half-height: 1.4rem }
 }
 
-@media (min-width: 560px) and (max-height: 640px) {
+@variant sideways {
   .caption { min-height: 0 }
   .worth { font-size: 1rem; line-height: 1.8rem }
   ol:has(.year) .worth { line-height: 1.4rem }
   ol:has(.year) .blot::before { inset-block: 12% }
 }
 
-@media (min-width: 560px) and (max-height: 440px) {
+@variant low-sideways {
   .double { --half-size: 0.9rem; --half-height: 1.25rem }
   .double .caption { line-height: 1.1 }
 }

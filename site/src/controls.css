@@ -25,7 +25,7 @@
 
 .big:active, .big[aria-disabled="true"] { translate: 0 3px; box-shadow: none }
 
-@media (max-width: 900px), (max-height: 640px) {
+@variant compact {
   .controls {
     position: sticky;
     bottom: 0;
@@ -38,30 +38,26 @@
   .row { flex-wrap: nowrap; gap: 0.25rem }
 }
 
-/* Two big buttons share this row with four others, which make room for the breeds' names. */
-@media (640px < width <= 840px) and (height > 640px) {
-  .double .row button { gap: 0.2rem; padding-inline: 0.4rem; font-size: 0.72rem }
-}
-
-/* On an upright phone, the big button has a row of its own. */
-@media (width < 560px), (max-width: 640px) and (height > 640px) {
+@variant upright {
   .controls { grid-template-columns: 1fr 1fr; gap: 0.35rem 0.25rem }
-  .row button { flex: auto; gap: 0.2rem; min-width: 0; padding-inline: 0.2rem; font-size: 0.72rem; white-space: nowrap }
   .big-buttons { grid-area: 2 / 1 / 3 / 3 }
   .big { height: 3rem }
 }
 
-@media (max-width: 340px) {
-  .row button { font-size: 0.68rem }
-}
-
-@media (min-width: 560px) and (max-height: 640px) {
+@variant sideways {
   .controls { grid-template-columns: auto minmax(0, 20rem) auto; justify-content: center; min-height: 0 }
-  .row button { gap: 0.2rem; padding-inline: 0.4rem; font-size: 0.72rem; white-space: nowrap }
   .big { height: 2.5rem; font-size: 1.1rem }
   .big.named { font-size: 0.85rem }
 }
 
-@media (560px <= width < 600px) and (max-height: 640px) {
-  .double .row button { padding-inline: 0.2rem; font-size: 0.68rem }
+/* The four small buttons shrink as the room runs out, and sooner beside two big ones. */
+.row button {
+  @variant phone { gap: 0.2rem; padding-inline: 0.4rem; font-size: 0.72rem; white-space: nowrap }
+  @variant upright { flex: auto; min-width: 0; padding-inline: 0.2rem }
+  @variant narrowest { font-size: 0.68rem }
+
+  .double & {
+    @variant narrow-tablet { gap: 0.2rem; padding-inline: 0.4rem; font-size: 0.72rem }
+    @variant narrow-sideways { padding-inline: 0.2rem; font-size: 0.68rem }
+  }
 }

@@ -31,7 +31,7 @@ dd { margin: 0; font: 700 1.6rem var(--font-heading) }
 .good { background: light-dark(#e1f3d8, #23391f); color: var(--good); font-weight: 700 }
 .bad { background: light-dark(#fce0d9, #45231d); color: light-dark(#9c2617, #ffb4a8); font-weight: 700 }
 
-@media (max-width: 900px), (max-height: 540px) {
+@variant small-cards {
   .slip { display: grid; grid-template-columns: 1fr 1.25fr; align-items: center }
   .wanted { font-size: 0.85rem; line-height: 1.2 }
   .wanted strong { display: inline; font-size: 2.2rem }
@@ -60,12 +60,12 @@ dd { margin: 0; font: 700 1.6rem var(--font-heading) }
 .counts .figures { grid-area: 1 / 3 / 6; grid-template-columns: auto; align-content: space-around; align-self: stretch; padding-left: 0.4rem; border-left: 1px solid var(--edge) }
 .double .urgent { font-size: 1.3rem; line-height: 1.15; white-space: pre-line }
 
-@media (max-height: 720px) {
+@variant low {
   .counts strong { font-size: 1.9rem }
   .double .rule { font-size: 0.8rem; line-height: 1.3 }
 }
 
-@media (max-width: 900px), (max-height: 540px) {
+@variant small-cards {
   .slip.double { --initial-size: 0.7rem; gap: 0.25rem }
   .counts .lead, .counts .wanted { font-size: 0.85rem; line-height: 1 }
   .heading, .counts dt { font-size: 0.7rem; line-height: 1 }
@@ -76,7 +76,7 @@ dd { margin: 0; font: 700 1.6rem var(--font-heading) }
   .double .urgent { font-size: 0.95rem; line-height: 1.1 }
 }
 
-@media (min-width: 560px) and (max-height: 440px) {
+@variant low-sideways {
   .slip.double { justify-content: start; gap: 0.15rem; padding-block: 0.2rem }
   .double .advice { min-height: 2.2rem }
   .double .bad { font-size: 0.75rem }

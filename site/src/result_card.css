@@ -15,7 +15,7 @@ text { fill: var(--ink); font: 700 24px var(--font-heading); text-anchor: middle
   from { transform: scale(0) rotate(-40deg) }
 }
 
-@media (max-width: 900px), (max-height: 540px) {
+@variant small-cards {
   .result { display: grid; grid-template-columns: auto 1fr; column-gap: 0.75rem }
   .rosette { grid-row: span 2; width: 4rem }
   h2 { font-size: 1.5rem }

@@ -25,7 +25,7 @@ small { color: inherit }
 .family[aria-pressed="true"] { box-shadow: 0 0 0 3px var(--primary) }
 
 /* On a phone the cards wrap into rows, which line up if the cards have one width. */
-@media (max-width: 900px), (max-height: 540px) {
+@variant small-cards {
   .roll { align-items: stretch; padding-bottom: 0.6rem }
   .roll > p { align-self: center }
   .family { align-content: center; width: min(13rem, 50% - 0.25rem); padding-inline: 0.4rem }

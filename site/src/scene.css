@@ -42,13 +42,13 @@ svg { display: block; width: 100cqw; height: 100cqh; overflow: visible }
   translate: -50%;
 }
 
-@media (max-width: 640px), (max-height: 640px) {
+@variant phone {
   .today { inset: 0.4rem auto auto 0.4rem; min-width: 6rem; padding-bottom: 0.15rem; font-size: 0.72rem; line-height: 1.3 }
   .today strong { margin-bottom: 0.15rem; padding-block: 0.05rem; font-size: 0.85rem }
   .paused { inset: 0.4rem 0.4rem auto auto; padding-inline: 0.6rem; font-size: 0.9rem; translate: none }
 }
 
-@media (width < 560px), (max-width: 640px) and (height > 640px) {
+@variant upright {
   /* This is the meadow's height on an upright phone, unless the page has less room than that. */
   .scene { contain-intrinsic-height: min(64vw, 30dvh) }
 
@@ -61,6 +61,6 @@ svg { display: block; width: 100cqw; height: 100cqh; overflow: visible }
 }
 
 /* The frame is small here, so this keeps the zoom buttons off the flags. */
-@media (min-width: 560px) and (max-height: 640px) {
+@variant sideways {
   .parade { min-height: 13rem }
 }

@@ -13,8 +13,7 @@ const upright: List<(Int, Int)> = [(320, 568), (360, 640), (375, 553), (390, 844
 const sideways: List<(Int, Int)> = [(568, 320), (640, 360), (667, 331), (844, 390), (932, 430)]
 const desktops: List<(Int, Int)> = [(960, 540), (1280, 561), (1366, 625), (1280, 641)]
 
-const page_styles: [u8] = embed "../style.css"
-const control_styles: [u8] = embed "controls.css"
+const layouts: [u8] = embed "../layouts.css"
 
 fn expect_playable(tab: BrowserTab, height: Int) {
   expect not tab.overflows_horizontally(css("html, .worth, .big"))
@@ -313,11 +312,17 @@ test "The Jubilee's names lie inside their buttons, in windows from 641 to 680 w
 
 // The styles change at these widths, so the buttons are narrowest on one side of each or the other.
 fn widths_that_styles_name() -> List<Int> {
-  sheets = concat([page_styles, control_styles]).utf8_lossy()
-  sheets.lines()
-    .filter(line => line.starts_with("@media"))
-    .flat_map(line => line.replace("px", " ").words().list().filter_map(word => word.to_int()))
+  layouts.utf8_lossy()
+    .lines()
+    .filter(line => line.starts_with("@custom-variant"))
+    .flat_map(line => line.split('(').list())
+    .filter(condition => condition.contains("width"))
+    .flat_map(
+      condition => condition.replace("px", " ").words().list().filter_map(word => word.to_int())
+    )
 }
+
+expect Set.of(widths_that_styles_name()).keys().sorted() == [340, 400, 560, 600, 640, 840, 900]
 
 test "at any width from 320 up, each big button holds its breed's initial and whole name" {
   set_time_limit(120s)
