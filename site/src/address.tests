@@ -5,7 +5,8 @@ import test_tabs { BrowserTab, css, open_blank_tab, open_tab, wait }
 import ./breed { Breed }
 import ./link { pars_by_totals }
 import ./playing {
-  go_to_fair, medals, open_game, play, play_double, start, text_of, type_keys, worth_button,
+  go_to_fair, go_to_market, medals, open_fair, open_game, play, play_double, start, text_of,
+  type_keys, worth_button,
 }
 
 with test_tabs
@@ -181,11 +182,6 @@ test "anything else in an address is ignored" {
   }
 }
 
-fn go_to_market(tab: BrowserTab, choice: Str) {
-  tab.click(css("#place"))
-  tab.click(choice)
-}
-
 test "each breed's market order is in the address, which gives a friend the same order" {
   (title, name) = each(
     ("Pisan Classic", "pisan"),
@@ -236,8 +232,7 @@ test "a fair that has the link's own order takes it out of the address too" {
 }
 
 test "a surprise order after the last fair is in the address" {
-  tab = open_game()
-  go_to_fair(tab, 18)
+  tab = open_fair(18)
   play_double(tab, "2112221")
   expect tab.address() == "/"
   tab.click("Surprise order")

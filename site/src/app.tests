@@ -1,6 +1,6 @@
 import test_tabs { css, open_tab, wait }
 
-import ./playing { go_to_fair, medals, open_game, play, start, text_of, this_month }
+import ./playing { go_to_fair, medals, open_game, play, released, start, text_of, this_month }
 
 with test_tabs
 
@@ -33,7 +33,7 @@ test "two presses at the right times win a blue ribbon" {
   expect text_of(tab, "#promised") == "13" and text_of(tab, "#presses") == "1"
   wait(6s)
   tab.click("Release a pair")
-  expect text_of(tab, ".month.pressed .name") == "Apr | Jun"
+  expect released(tab) == "Apr Jun"
   wait(15s)
   expect tab.is_visible("Blue ribbon!")
   expect text_of(tab, "#summary")

@@ -1,11 +1,9 @@
 import random
-import test_tabs { BrowserTab, css }
+import test_tabs { css }
 
-import ./playing { open_game, click_month, go_to_fair, play, start, text_of }
+import ./playing { click_month, go_to_fair, open_fair, open_game, penciled, play, start, text_of }
 
 with test_tabs
-
-fn marked(tab: BrowserTab) -> Text { text_of(tab, ".month[aria-pressed=true] .name") }
 
 test "pencil marks add up, and can be rubbed out" {
   tab = open_game()
@@ -15,14 +13,13 @@ test "pencil marks add up, and can be rubbed out" {
   click_month(tab, 1)
   expect text_of(tab, "#pencil-sum") == "21 + 13 + 5 = 39, 21 too many"
   click_month(tab, 0)
-  expect text_of(tab, "#pencil-sum") == "13 + 5 = 18, exactly right" and marked(tab) == "Apr | Jun"
+  expect text_of(tab, "#pencil-sum") == "13 + 5 = 18, exactly right" and penciled(tab) == "Apr Jun"
 }
 
 test "a pencil sum ends with its distance from the order, unless it has a blot in it" {
-  tab = open_game()
-  go_to_fair(tab, 2)
+  tab = open_fair(2)
   for month in [1, 6] { click_month(tab, month) }
-  expect marked(tab) == "Dec | May" and text_of(tab, "#pencil-sum") == "89 + 8 = 97, 3 short"
+  expect penciled(tab) == "Dec May" and text_of(tab, "#pencil-sum") == "89 + 8 = 97, 3 short"
   click_month(tab, 7)
   expect text_of(tab, "#pencil-sum") == "89 + 8 + 5 = 102, 2 too many"
   go_to_fair(tab, 3)
@@ -40,9 +37,9 @@ test "pencil marks release nobody, and last until the order changes" {
   play(tab, [])
   expect tab.is_visible("18 pairs short")
   tab.click("Try again")
-  expect marked(tab) == "Apr"
+  expect penciled(tab) == "Apr"
   go_to_fair(tab, 2)
-  expect marked(tab) == ""
+  expect penciled(tab) == ""
 }
 
 test "while the calendar runs, only this month can be clicked, and that's a press" {
@@ -50,12 +47,11 @@ test "while the calendar runs, only this month can be clicked, and that's a pres
   start(tab)
   expect tab.is_disabled("Month 2, April, worth 13")
   tab.click("Month 1, March, worth 21")
-  expect text_of(tab, "#promised") == "21" and marked(tab) == ""
+  expect text_of(tab, "#promised") == "21" and penciled(tab) == ""
 }
 
 test "a blot hides a worth until its month is pressed or has gone" {
-  tab = open_game()
-  go_to_fair(tab, 5)
+  tab = open_fair(5)
   click_month(tab, 1)
   click_month(tab, 7)
   expect text_of(tab, "#pencil-sum") == "? + 2 = ?"
@@ -67,8 +63,7 @@ test "a blot hides a worth until its month is pressed or has gone" {
 }
 
 test "after a greedy game, Show me par pencils in a plan that wins the blue ribbon" {
-  tab = open_game()
-  go_to_fair(tab, 9)
+  tab = open_fair(9)
   play(tab, [0, 5, 9])
   expect tab.is_visible("Red ribbon!")
   tab.click("Show me par")
@@ -78,26 +73,23 @@ test "after a greedy game, Show me par pencils in a plan that wins the blue ribb
 }
 
 test "Show me par puts the blots back, so its pencil sum gives none of them away" {
-  tab = open_game()
-  go_to_fair(tab, 5)
+  tab = open_fair(5)
   play(tab, [])
   expect text_of(tab, ".result h2") == "214 pairs short"
   tab.click("Show me par")
-  expect marked(tab) == "Mar | Apr | Jun | Aug | Sep"
+  expect penciled(tab) == "Mar Apr Jun Aug Sep"
   expect text_of(tab, "#pencil-sum") == "? + ? + ? + 4 + 2 = ?"
 }
 
 test "a long calendar can be followed by a short one" {
-  tab = open_game()
-  go_to_fair(tab, 12)
+  tab = open_fair(12)
   play(tab, [8, 15])
   go_to_fair(tab, 1)
   expect text_of(tab, ".month .worth") == "21 | 13 | 8 | 5 | 3 | 2 | 1 | 1"
 }
 
 test "a blot hides its worth from a screen reader too" {
-  tab = open_game()
-  go_to_fair(tab, 5)
+  tab = open_fair(5)
   expect tab.name_of(css(".calendar li:first-child .month")) == "Month 1, February, worth ?"
 }
 
@@ -105,7 +97,7 @@ test "choosing the fair that's already open keeps the pencil marks" {
   tab = open_game()
   click_month(tab, 1)
   go_to_fair(tab, 1)
-  expect marked(tab) == "Apr"
+  expect penciled(tab) == "Apr"
 }
 
 type Step = pencil | choose | close_picker | read_help | start_over | try_again
@@ -148,6 +140,6 @@ test "a plan changes only by penciling, or with the order" {
     }
 
     names = tab.texts(css(".month .name"))
-    expect marked(tab) == marks.keys().sorted().map(month => copy names[month]).join(" | ")
+    expect penciled(tab) == marks.keys().sorted().map(month => copy names[month]).join(" ")
   }
 }

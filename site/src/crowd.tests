@@ -1,15 +1,13 @@
 // These measure the picture as a browser draws it, styles and all.
 import test_tabs { BoundingBox, BrowserTab, css }
 
-import ./playing { go_to_fair, open_game, start, type_keys }
+import ./playing { go_to_fair, open_window, start, type_keys }
 
 with test_tabs
 
 // Plays a fair as far as its last month. The rabbits keep still, so each is where it ends up.
 fn open_meadow(fair: Int, presses: [Int], window: (Int, Int)) -> BrowserTab {
-  tab = open_game()
-  tab.set_reduced_motion(true)
-  tab.resize(window.0, window.1)
+  tab = open_window(window.0, window.1)
   go_to_fair(tab, fair)
   start(tab)
   tab.click("Pause")
@@ -106,9 +104,7 @@ test "two breeds are drawn apart too, and parade under their own families' flags
     (15, "1.2.1.2.2..1..", 340, 6, desktop),
     (18, "2.1.1.2.2.2.1.....", 607, 7, smallest_phone),
   )
-  tab = open_game()
-  tab.set_reduced_motion(true)
-  tab.resize(window.0, window.1)
+  tab = open_window(window.0, window.1)
   go_to_fair(tab, fair)
   start(tab)
   type_keys(tab, "p{keys}")

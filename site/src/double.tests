@@ -2,16 +2,11 @@
 import test_tabs { BrowserTab, css, wait }
 
 import ./playing {
-  go_to_fair, medals, open_game, picture, play_double, start, text_of, type_keys, worth_button,
+  go_to_fair, go_to_market, medals, open_fair, open_game, penciled, picture, play_double, released,
+  start, text_of, type_keys, worth_button,
 }
 
 with test_tabs
-
-fn open_fair(number: Int) -> BrowserTab {
-  tab = open_game()
-  go_to_fair(tab, number)
-  tab
-}
 
 test "each double order shows both counts, both rules and par" {
   (number, title, counts, breeds, par) = each(
@@ -37,34 +32,19 @@ test "each month shows both worths, and says whose each is" {
   expect tab.name_of(worth_button(1, 2)) == "Month 2, April, Sleepy Lop, worth 6"
 }
 
-// The months that are penciled in for a side.
-fn marked(tab: BrowserTab, side: Int) -> Text {
-  names = tab.texts(css(".month .name"))
-  List
-    .filled_by(names.size, month => month)
-    .filter(month => tab.attribute(worth_button(month, side), "aria-pressed") == "true")
-    .map(month => copy names[month])
-    .join(" ")
-}
-
 test "picking a worth pencils its breed in for the other, and picking it again rubs it out" {
   tab = open_fair(14)
   tab.click(worth_button(0, 1))
   expect text_of(tab, ".breed-sum") == "Pisans: 55, 21 short | Harlequins: 0, 35 short"
   tab.click(worth_button(0, 2))
-  expect marked(tab, 1) == "" and marked(tab, 2) == "Jan"
+  expect penciled(tab) == "Jan H"
   expect text_of(tab, ".breed-sum") == "Pisans: 0, 76 short | Harlequins: 35, exactly right"
   for month in [1, 2] { tab.click(worth_button(month, 1)) }
   expect text_of(tab, ".breed-sum b") == "34 + 21 = 55, 21 short | 35, exactly right"
   tab.click(worth_button(9, 2))
   expect text_of(tab, ".breed-sum b") == "34 + 21 = 55, 21 short | 35 + 1 = 36, 1 too many"
   tab.click(worth_button(9, 2))
-  expect marked(tab, 1) == "Feb Mar" and marked(tab, 2) == "Jan"
-}
-
-// The months that have been pressed, each with the breed that it went to.
-fn released(tab: BrowserTab) -> Text {
-  text_of(tab, ".month.pressed :is(.name, .half:not(.passed-over) .initial)").replace(" | ", " ")
+  expect penciled(tab) == "Jan H Feb P Mar P"
 }
 
 test "each breed is released by its big button, its key and its worth, and the first press stands" {
@@ -89,7 +69,7 @@ test "each breed is released by its big button, its key and its worth, and the f
       ("Mar L", "0 | 9", "Month taken | Released!")
     }
 
-  expect tab.is_disabled(worth_button(1, side)) and marked(tab, side) == ""
+  expect tab.is_disabled(worth_button(1, side)) and penciled(tab) == ""
 }
 
 test "Space releases the breed that's penciled in, or nothing, whichever button has the focus" {
@@ -192,7 +172,7 @@ test "it's too late as soon as both counts can't be filled, though either could 
   go_to_fair(tab, 15)
   start(tab)
   type_keys(tab, "2")
-  expect text_of(tab, ".month.pressed .name") == "Feb" and text_of(tab, ".advice") == too_late
+  expect released(tab) == "Feb L" and text_of(tab, ".advice") == too_late
 }
 
 test "Twin Oaks has two ways to a blue ribbon, and the roll names each family's breed" {
@@ -251,7 +231,7 @@ test "after a miss at The Jubilee, Show me par pencils in both breeds, and wins"
   tab = open_fair(18)
   play_double(tab, "")
   tab.click("Show me par")
-  expect marked(tab, 2) == "Nov Feb Mar Apr" and marked(tab, 1) == "Dec Jan May"
+  expect penciled(tab) == "Nov P Dec D Jan D Feb P Mar P Apr P May D"
   start(tab)
   for month in 0..12 {
     tab.press("space")
@@ -299,17 +279,13 @@ test "both rule pictures have the same color, which is that of a single breed's"
   expect tab.count(css(".life.family-0")) == 1
 }
 
-fn order_shown(tab: BrowserTab) -> Text { text_of(tab, ".wanted strong, .rule b") }
-
 test "Surprise order gives another double order, after The Jubilee and after the market's own" {
   set_time_limit(120s)
   tab = open_fair(18)
-  if each(false, true) {
-    tab.click(css("#place"))
-    tab.click("Two breeds")
-  }
+  if each(false, true) { go_to_market(tab, "Two breeds") }
 
-  (before, is_at_market) = (order_shown(tab), text_of(tab, "#place") == "Open market")
+  counts = ".wanted strong, .rule b"
+  (before, is_at_market) = (text_of(tab, counts), text_of(tab, "#place") == "Open market")
   play_double(tab, "")
   tab.click("Show me par")
   start(tab)
@@ -317,7 +293,7 @@ test "Surprise order gives another double order, after The Jubilee and after the
   wait(1100ms)
   expect tab.is_visible("Blue ribbon!") and (tab.stored(:local, "progress") is none) == is_at_market
   tab.click("Surprise order")
-  expect text_of(tab, "#place") == "Open market" and order_shown(tab) != before
+  expect text_of(tab, "#place") == "Open market" and text_of(tab, counts) != before
   expect tab.count(css(".wanted")) == 2 and tab.count(css(".half[aria-pressed=true]")) == 0
   tab.press("space")
   expect text_of(tab, ".big small") == "Get ready… | Get ready…"

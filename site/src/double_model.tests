@@ -6,7 +6,7 @@ import test_tabs { BrowserTab, css }
 import ./breed { Breed }
 import ./fairs { double_fairs }
 import ./model { Rule, expect_pictured, read_rule }
-import ./playing { go_to_fair, open_game, picture, start, text_of, worth_button }
+import ./playing { go_to_market, open_fair, open_game, picture, start, text_of, worth_button }
 
 with test_tabs
 
@@ -179,8 +179,7 @@ fn play_beside_model(tab: BrowserTab, seed: Int) {
 test "random games at every double order go as the two displayed rules say" {
   set_time_limit(120s)
   (fair, game) = (double_fairs[each(0..double_fairs.size)], each(0..6))
-  tab = open_game()
-  go_to_fair(tab, fair.number())
+  tab = open_fair(fair.number())
   play_beside_model(tab, 10 * fair.number() + game)
 }
 
@@ -190,10 +189,7 @@ test "so do random games with two breeds at the market" {
   tab = open_game()
 
   // A test's luck is the same on every run, so each game takes a later order.
-  for _ in 0..=game {
-    tab.click(css("#place"))
-    tab.click("Two breeds")
-  }
+  for _ in 0..=game { go_to_market(tab, "Two breeds") }
 
   play_beside_model(tab, game)
 }

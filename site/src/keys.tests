@@ -1,6 +1,6 @@
 import test_tabs { css, wait }
 
-import ./playing { go_to_fair, open_game, start, text_of, this_month }
+import ./playing { go_to_fair, open_game, open_window, start, text_of, this_month }
 
 with test_tabs
 
@@ -80,8 +80,7 @@ const meadow = "[aria-label='The meadow']"
 const picture = ".scene svg[role=img]"
 
 test "in a game, + doesn't zoom the meadow, and the right arrow ends the month" {
-  tab = open_game()
-  tab.set_reduced_motion(true)
+  tab = open_window()
   go_to_fair(tab, 2)
   tab.press("space")
   expect text_of(tab, ".big") == "Get ready…"
@@ -94,8 +93,7 @@ test "in a game, + doesn't zoom the meadow, and the right arrow ends the month" 
 
 test "wherever the focus is in a game, the meadow keeps still, and Space and the arrow work" {
   set_time_limit(120s)
-  tab = open_game()
-  tab.set_reduced_motion(true)
+  tab = open_window()
   go_to_fair(tab, 9)
   before = tab.bounding_box(css(picture))
   if each(false, true) { tab.press_in(css(meadow), "+") }

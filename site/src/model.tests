@@ -4,7 +4,7 @@ import test_tabs { BrowserTab, css }
 
 import ./breed { Breed }
 import ./fairs { single_fairs }
-import ./playing { go_to_fair, open_game, start, text_of }
+import ./playing { go_to_market, open_fair, open_game, start, text_of }
 import ./reading { numbers_in }
 
 with test_tabs
@@ -127,8 +127,7 @@ pub fn expect_pictured(tab: BrowserTab, rule: Rule, picture: Str) {
 
 test "each fair's calendar, par and picture follow the rule that it displays" {
   fair = single_fairs[each(0..single_fairs.size)]
-  tab = open_game()
-  go_to_fair(tab, fair.number())
+  tab = open_fair(fair.number())
   expect figure(tab, ".wanted strong") == fair.counts[0].wanted
   expect_opening(tab)
 }
@@ -136,8 +135,7 @@ test "each fair's calendar, par and picture follow the rule that it displays" {
 test "the market's calendar, par and picture follow the rule that it displays" {
   breed = Breed.all[each(0..Breed.all.size)]
   tab = open_game()
-  tab.click(css("#place"))
-  tab.click(breed.title)
+  go_to_market(tab, breed.title)
   expect text_of(tab, ".rule b") == "{breed.title}."
   expect_opening(tab)
 }
@@ -215,8 +213,7 @@ fn random_steps(seed: Int) -> List<Step> {
 test "random games at every fair go as the displayed rule says" {
   set_time_limit(120s)
   (fair, game) = (single_fairs[each(0..single_fairs.size)], each(0..4))
-  tab = open_game()
-  go_to_fair(tab, fair.number())
+  tab = open_fair(fair.number())
   play_beside_model(tab, random_steps(10 * fair.number() + game))
 }
 
@@ -224,8 +221,7 @@ test "a random game with each breed at the market goes as the displayed rule say
   set_time_limit(120s)
   breed = Breed.all[each(0..Breed.all.size)]
   tab = open_game()
-  tab.click(css("#place"))
-  tab.click(breed.title)
+  go_to_market(tab, breed.title)
   play_beside_model(tab, random_steps(Int(breed)))
 }
 

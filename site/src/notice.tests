@@ -38,7 +38,7 @@ test "a ribbon that can't be saved gets a notice, which keeps its own colors" {
 test "the notice that changes couldn't be saved hangs over the meadow, clear of the big button" {
   set_time_limit(120s)
   (width, height) = each((390, 844), (1280, 800))
-  tab = open_window(width, height, has_touch: false)
+  tab = open_window(width, height)
   tab.store(:local, "settings", `{"has_sound": true}`)
   tab.set_storage_full(true)
   start(tab)

@@ -1,37 +1,32 @@
 import test_tabs { BrowserTab, css, wait }
 
-import ./playing { open_game, click_month, go_to_fair, medals, play, start, text_of, this_month }
+import ./playing {
+  click_month, go_to_fair, go_to_market, medals, open_fair, open_game, play, start, text_of,
+  this_month,
+}
 
 with test_tabs
 
 test "another fair brings its own order, breed and calendar" {
-  tab = open_game()
-  go_to_fair(tab, 6)
+  tab = open_fair(6)
   expect text_of(tab, "#place") == "6. Haystack Show" and text_of(tab, ".wanted strong") == "51"
   expect text_of(tab, ".month .worth") == "41 | 28 | 19 | 13 | 9 | 6 | 4 | 3 | 2 | 1 | 1 | 1"
   expect tab.has_text(css(".rule"), "first new pair at 3 months old")
 }
 
-fn first_ribbon(tab: BrowserTab) -> Text? {
-  tab.click(css("#place"))
-  ribbon = tab.attribute(css(".fair:nth-child(1) .medal"), "aria-label")
-  tab.click("Close")
-  ribbon
-}
-
 test "a fair keeps its best ribbon, and a reload goes on to the next fair" {
   tab = open_game()
   play(tab, [0])
-  expect first_ribbon(tab) is none and not tab.is_visible("Next fair")
+  expect medals(tab)[0] == "" and not tab.is_visible("Next fair")
   tab.click("Try again")
   play(tab, [1, 4, 5])
-  expect first_ribbon(tab) == "Red ribbon" and tab.is_visible("Next fair")
+  expect medals(tab)[0] == "Red ribbon" and tab.is_visible("Next fair")
   tab.click("Try again")
   play(tab, [1, 3])
   tab.click("Try again")
   play(tab, [1, 4, 6, 7])
   tab.reload()
-  expect first_ribbon(tab) == "Blue ribbon" and text_of(tab, "#place") == "2. Market Cross"
+  expect medals(tab)[0] == "Blue ribbon" and text_of(tab, "#place") == "2. Market Cross"
   tab.click(css("#place"))
   expect text_of(tab, "#blues") == "1 of 18 blue ribbons"
 }
@@ -103,7 +98,7 @@ test "a ribbon won after Show me par is kept, but a game that's under way isn't"
   start(tab)
   tab.click("Release a pair")
   tab.reload()
-  expect first_ribbon(tab) == "Blue ribbon"
+  expect medals(tab)[0] == "Blue ribbon"
   expect text_of(tab, "#presses") == "0" and tab.is_visible("Start the calendar")
 }
 
@@ -123,8 +118,7 @@ test "so does one ribbon that can't be read, among others that can" {
 
 test "a reload keeps a market order, and loses its plan" {
   tab = open_game()
-  tab.click(css("#place"))
-  tab.click("Quicksilver")
+  go_to_market(tab, "Quicksilver")
   click_month(tab, 1)
   expect tab.count(css(".month[aria-pressed=true]")) == 1
   wanted = text_of(tab, ".wanted strong")
@@ -150,8 +144,7 @@ test "the picker pauses a game, and choosing a fair ends it" {
 
 test "the open market has an order for the chosen breed, and gives no fair a ribbon" {
   tab = open_game()
-  tab.click(css("#place"))
-  tab.click("Quicksilver")
+  go_to_market(tab, "Quicksilver")
   expect text_of(tab, "#place") == "Open market"
 
   // This breed doubles, so the months to press are the order's binary digits.
@@ -168,8 +161,7 @@ test "the open market has an order for the chosen breed, and gives no fair a rib
 }
 
 test "after a fair is chosen, Space starts the calendar" {
-  tab = open_game()
-  go_to_fair(tab, 2)
+  tab = open_fair(2)
   tab.press("space")
   expect text_of(tab, ".big") == "Get ready…" and not tab.is_visible("Choose a fair")
 }
@@ -214,8 +206,7 @@ test "Space starts the calendar after every other way to a new game" {
     (12, 5, "Next fair"),
     (1, 0, "Start over"),
   )
-  tab = open_game()
-  go_to_fair(tab, fair)
+  tab = open_fair(fair)
   winning: List<Int> = if fair == 1 { [1, 3] } else { [0, 2, 4, 6, 8] }
   if presses == 0 { start(tab) } else { play(tab, winning[..presses]) }
   tab.click(way)

@@ -8,13 +8,25 @@ pub fn open_game(address: Str = "/") -> BrowserTab {
   tab
 }
 
-// A touch screen has larger buttons.
-pub fn open_window(width: Int, height: Int, has_touch: Bool) -> BrowserTab {
+pub fn open_fair(number: Int) -> BrowserTab {
+  tab = open_game()
+  go_to_fair(tab, number)
+  tab
+}
+
+// Nothing moves in this window, so a box is where it ends up and a pointer lands where it's aimed.
+// A touch screen has larger buttons. Fewer frames make a wait quicker.
+pub fn open_window(
+  width: Int = 1280,
+  height: Int = 800,
+  has_touch: Bool = false,
+  frame_rate: Int = 10,
+) -> BrowserTab {
   tab = open_blank_tab()
   if has_touch { tab.add_touch_screen() }
   tab.store(:local, "settings", `{"has_sound": false}`)
   tab.set_reduced_motion(true)
-  tab.set_frame_rate(10)
+  tab.set_frame_rate(frame_rate)
   tab.resize(width, height)
   tab.visit("/")
   tab
@@ -43,6 +55,12 @@ pub fn go_to_fair(tab: BrowserTab, number: Int) {
   tab.click(css(".fair:nth-child({number})"))
 }
 
+// The choice is a breed's title, or "Two breeds".
+pub fn go_to_market(tab: BrowserTab, choice: Str) {
+  tab.click(css("#place"))
+  tab.click(choice)
+}
+
 pub fn click_month(tab: BrowserTab, month: Int) {
   tab.click(css(".calendar li:nth-child({month + 1}) .month"))
 }
@@ -50,6 +68,18 @@ pub fn click_month(tab: BrowserTab, month: Int) {
 pub fn text_of(tab: BrowserTab, selector: Str) -> Text { tab.texts(css(selector)).join(" | ") }
 
 pub fn this_month(tab: BrowserTab) -> Text { text_of(tab, ".month[aria-current] .name") }
+
+// The months that have been pressed, as in "Apr Jun". With two breeds, each has its breed's
+// initial, as in "Mar L May P".
+pub fn released(tab: BrowserTab) -> Text {
+  tab.texts(css(".month.pressed :is(.name, .half:not(.passed-over) .initial)")).join(" ")
+}
+
+// The months that are penciled in, written as `released` writes them.
+pub fn penciled(tab: BrowserTab) -> Text {
+  marks = "li:has([aria-pressed=true]) .name, .half[aria-pressed=true] .initial"
+  tab.texts(css(marks)).join(" ")
+}
 
 // Each fair's ribbon as the picker shows it, or "" if it has none.
 pub fn medals(tab: BrowserTab) -> List<Text> {

@@ -2,7 +2,7 @@
 import random
 import test_tabs { BrowserTab, css, wait }
 
-import ./playing { go_to_fair, open_game, start, text_of, this_month }
+import ./playing { go_to_fair, open_game, open_window, released, start, text_of, this_month }
 
 with test_tabs
 
@@ -23,20 +23,10 @@ fn lift(tab: BrowserTab, pointer: Pointer) {
   if pointer == :finger { tab.finger_up() } else { tab.pointer_up() }
 }
 
-fn released(tab: BrowserTab) -> Text { text_of(tab, ".month.pressed .name") }
-
-// The leaves and the buttons keep still, so that a pointer lands where it's aimed.
-fn open_still_game() -> BrowserTab {
-  tab = open_game()
-  tab.set_reduced_motion(true)
-  tab.set_frame_rate(5)
-  tab
-}
-
 test "a press that goes down in April and comes up in May releases only April" {
   set_time_limit(120s)
   (pointer, target) = (each(Pointer.mouse, Pointer.finger), each(big_button, todays_leaf))
-  tab = open_still_game()
+  tab = open_window(frame_rate: 5)
   start(tab)
   wait(5500ms)
   expect this_month(tab) == "Apr"
@@ -51,7 +41,7 @@ test "a press that goes down in April and comes up in May releases only April" {
 }
 
 test "a press that goes down before the first month releases nothing, and Enter then does" {
-  tab = open_still_game()
+  tab = open_window(frame_rate: 5)
   tab.click("Start the calendar")
   expect tab.is_visible("Get ready…")
   put_down(tab, :mouse, big_button)
@@ -65,8 +55,7 @@ test "a press that goes down before the first month releases nothing, and Enter 
 test "a finger that goes down in October and is lifted in the parade leaves the parade alone" {
   set_time_limit(120s)
   (width, height) = each((1280, 800), (320, 568), (390, 844))
-  tab = open_still_game()
-  tab.resize(width, height)
+  tab = open_window(width, height, frame_rate: 5)
   start(tab)
   for month in 0..7 {
     if month == 1 { tab.press("space") }
@@ -92,7 +81,7 @@ test "holding Enter down releases only one pair" {
 
 test "a press on next month's leaf releases nothing, even if it comes up in that month" {
   pointer = each(Pointer.mouse, Pointer.finger)
-  tab = open_still_game()
+  tab = open_window(frame_rate: 5)
   start(tab)
   put_down(tab, pointer, ".calendar li:nth-child(2)")
   tab.press("right")
@@ -104,7 +93,7 @@ test "starting and penciling wait for the press to be let go, and then it releas
   set_time_limit(120s)
   (pointer, target) =
     (each(Pointer.mouse, Pointer.finger), each(big_button, "li:first-child .month"))
-  tab = open_still_game()
+  tab = open_window(frame_rate: 5)
   before = tab.screen()
   put_down(tab, pointer, target)
   expect tab.screen() == before
@@ -124,8 +113,7 @@ test "starting and penciling wait for the press to be let go, and then it releas
 test "a finger that presses doesn't scroll the page, as one before the start does" {
   set_time_limit(120s)
   (is_started, target) = each((true, big_button), (true, todays_leaf), (false, big_button))
-  tab = open_still_game()
-  tab.resize(320, 400)
+  tab = open_window(320, 400, frame_rate: 5)
   if is_started { start(tab) }
   top = tab.bounding_box(css("h1")).y
   put_down(tab, :finger, target)
@@ -213,18 +201,18 @@ fn Player.take_step(edit self, tab: BrowserTab, step: Step, pointer: Pointer, ta
 test "however presses are held and mixed, each releases just the month that it went down in" {
   set_time_limit(120s)
   var rng = random.new(u64(each(0..12))), player = Player {}
-  tab = open_still_game()
+  tab = open_window(frame_rate: 5)
   start(tab)
   for _ in 0..70 {
     target = if rng.below(2) == 0 and this_month(tab) != "" { todays_leaf } else { big_button }
     step = likely_steps[rng.below(likely_steps.size)]
     player.take_step(tab, step, Pointer.all[rng.below(2)], target)
-    expect released(tab) == player.months.join(" | ")
+    expect released(tab) == player.months.join(" ")
   }
 }
 
 test "letting go of Space releases nothing, even while the mouse holds the button down" {
-  tab = open_still_game()
+  tab = open_window(frame_rate: 5)
   start(tab)
   tab.key_down("space")
   put_down(tab, :mouse, big_button)
@@ -240,14 +228,14 @@ test "with two breeds, a press counts as it goes down, for the breed that it wen
     (".big:last-child", ".big:first-child"),
     ("{todays_leaf} .half:nth-of-type(2)", "{todays_leaf} .half:nth-of-type(1)"),
   )
-  tab = open_still_game()
+  tab = open_window(frame_rate: 5)
   go_to_fair(tab, 13)
   start(tab)
   put_down(tab, pointer, lops)
   expect text_of(tab, ".promised") == "0 | 9"
   wait(3500ms)
   lift(tab, pointer)
-  expect this_month(tab) == "Apr" and released(tab) == "Mar"
+  expect this_month(tab) == "Apr" and released(tab) == "Mar L"
   put_down(tab, pointer, pisans)
   tab.press("2")
   lift(tab, pointer)
@@ -255,7 +243,7 @@ test "with two breeds, a press counts as it goes down, for the breed that it wen
 }
 
 test "with a finger on each big button, the one that went down first has the month" {
-  tab = open_still_game()
+  tab = open_window(frame_rate: 5)
   go_to_fair(tab, 13)
   start(tab)
   tab.finger_down("Sleepy Lop", 40.0, 20.0)
@@ -263,5 +251,5 @@ test "with a finger on each big button, the one that went down first has the mon
   tab.press("right")
   tab.finger_up(finger: 2)
   tab.finger_up()
-  expect released(tab) == "Mar" and text_of(tab, ".promised") == "0 | 9"
+  expect released(tab) == "Mar L" and text_of(tab, ".promised") == "0 | 9"
 }

@@ -1,6 +1,6 @@
 import test_tabs { css, wait }
 
-import ./playing { click_month, go_to_fair, open_game, start, text_of }
+import ./playing { click_month, go_to_fair, open_game, penciled, start, text_of }
 
 with test_tabs
 
@@ -21,7 +21,7 @@ test "on a small phone, a press that just misses the last month keeps the parade
   expect text_of(tab, ".result h2") == "1 pair short"
   tab.pointer_down()
   tab.pointer_up()
-  expect text_of(tab, ".month[aria-pressed=true] .name") == "Oct"
+  expect penciled(tab) == "Oct"
   expect text_of(tab, ".result h2") == "1 pair short"
 }
 

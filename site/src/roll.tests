@@ -1,7 +1,7 @@
 import test_tabs { BrowserTab, css }
 
 import ./fairs { Fair }
-import ./playing { go_to_fair, open_game, play, text_of }
+import ./playing { go_to_fair, open_fair, open_game, open_window, play, text_of }
 
 with test_tabs
 
@@ -76,10 +76,7 @@ test "the parade can be zoomed, and the next game isn't" {
 test "on a phone, the roll's cards all have one width" {
   set_time_limit(120s)
   (width, height) = each((320, 568), (390, 844), (667, 331), (932, 430))
-  tab = open_game()
-  tab.set_reduced_motion(true)
-  tab.set_frame_rate(5)
-  tab.resize(width, height)
+  tab = open_window(width, height, frame_rate: 5)
   go_to_fair(tab, 12)
   play(tab, [6, 8, 14, 15])
   cards = tab.bounding_boxes(css(".family"))
@@ -99,8 +96,7 @@ const styles: [u8] = embed "../style.css"
 test "with a press in every month of the longest calendar, no two families share a name or a coat" {
   set_time_limit(120s)
   longest = Fair.all.max_by(fair => fair.months) else panic("there are no fairs")
-  tab = open_game()
-  go_to_fair(tab, longest.number())
+  tab = open_fair(longest.number())
   play(tab, List.filled_by(longest.months, month => month))
   expect Set.of(tab.texts(css(".family b"))).size == longest.months
 

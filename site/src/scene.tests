@@ -1,6 +1,6 @@
 import test_tabs { css }
 
-import ./playing { go_to_fair, open_game, start, text_of }
+import ./playing { open_fair, open_game, open_window, start, text_of }
 
 with test_tabs
 
@@ -36,8 +36,7 @@ test "before the start, the meadow shows the breeding rule" {
 }
 
 test "a breed that retires shows when, and its retired pairs wear hats" {
-  tab = open_game()
-  go_to_fair(tab, 8)
+  tab = open_fair(8)
   expect text_of(tab, ".life .stage") == "young | +1 pair | +1 pair | retired"
   start(tab)
   tab.click("Release a pair")
@@ -45,4 +44,14 @@ test "a breed that retires shows when, and its retired pairs wear hats" {
 
   // The pairs that are over two months old are the founders, their first young, and two more.
   expect tab.count(css(".pair")) == 20 and tab.count(css(".pair .retired")) == 4
+}
+
+test "the picture narrows for a phone, whether the window opens at that size or is resized to it" {
+  tab = open_window(640, 800)
+  svg = css(".scene svg[role=img]")
+  expect tab.attribute(svg, "viewBox") == "-450 0 900 480"
+  tab.resize(639, 800)
+  expect tab.attribute(svg, "viewBox") == "-280 0 560 480"
+  tab.reload()
+  expect tab.attribute(svg, "viewBox") == "-280 0 560 480"
 }

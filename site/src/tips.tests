@@ -4,7 +4,7 @@ import test_tabs { css }
 import ./breed { Breed }
 import ./fairs { Fair, blots, double_fairs, greedy_presses, single_fairs, tip }
 import ./plan { Quota }
-import ./playing { go_to_fair, open_game, start, text_of }
+import ./playing { open_fair, start, text_of }
 import ./reading { numbers_in }
 import ./words { month_name }
 
@@ -33,8 +33,7 @@ fn worth_by(advice: Str, next: [Int]) -> Int {
 
 test "every blot can be worked out from the tip and the calendar on the page" with test_tabs {
   fair = single_fairs[each(0..single_fairs.size)]
-  tab = open_game()
-  go_to_fair(tab, fair.number())
+  tab = open_fair(fair.number())
   (advice, shown) = (text_of(tab, ".advice"), tab.texts(css(".month .worth")))
   expect advice == tip(fair)
   expect range(shown.size).filter(month => shown[month] == "?") == blots(fair)
@@ -99,8 +98,7 @@ test "The Royal Show's tip doesn't call it the finale, since six fairs follow it
 test "the warren doubles at every flip where the tip says so" with test_tabs {
   expect says(:mill, "These breed a month sooner, so the warren doubles at every flip")
   expect Fair.mill.counts[0].breed.first_litter == Fair.leonardo.counts[0].breed.first_litter - 1
-  tab = open_game()
-  go_to_fair(tab, Fair.mill.number())
+  tab = open_fair(Fair.mill.number())
   start(tab)
   tab.click("Release a pair")
   for flips in 1..Fair.mill.months {
@@ -111,8 +109,7 @@ test "the warren doubles at every flip where the tip says so" with test_tabs {
 
 test "a double order shows its tip, and has no blots" with test_tabs {
   fair = double_fairs[each(0..double_fairs.size)]
-  tab = open_game()
-  go_to_fair(tab, fair.number())
+  tab = open_fair(fair.number())
   expect text_of(tab, ".advice") == tip(fair) and not tab.texts(css(".worth")).has("?")
 }
 

@@ -2,7 +2,10 @@
 // press in the very frame of a turn, which no screen can be showing yet.
 import test_tabs { BrowserTab, becomes_true, css, wait }
 
-import ./playing { go_to_fair, open_game, start, text_of, this_month, type_keys, worth_button }
+import ./playing {
+  go_to_fair, open_fair, open_game, open_window, released, start, text_of, this_month, type_keys,
+  worth_button,
+}
 
 with test_tabs
 
@@ -59,8 +62,7 @@ test "Space or a breed's key gets the notice at a turn even with a modifier, and
     (13, "3", false),
     (13, "ctrl+p", false),
   )
-  tab = open_game()
-  go_to_fair(tab, fair)
+  tab = open_fair(fair)
   start(tab)
   tab.focus("Pause")
   expect becomes_true(4s, () => this_month(tab) == "Apr")
@@ -75,9 +77,7 @@ const todays_leaf = "button[aria-current], [aria-current] .half:first-of-type"
 
 // Village Green and Twin Oaks both run from March to October. Month 8 is the parade.
 fn open_before_turn(fair: Int, next_month: Int) -> BrowserTab {
-  tab = open_game()
-  tab.set_reduced_motion(true)
-  tab.set_frame_rate(20)
+  tab = open_window(frame_rate: 20)
   go_to_fair(tab, fair)
 
   // Space has a breed to release before each turn, and none after it.
@@ -148,5 +148,5 @@ test "the other buttons work at a turn, and aren't taken for presses" {
 
   // The month is still drawn while the game is paused.
   tab.press("space")
-  expect text_of(tab, ".pressed .name") == "Jun"
+  expect released(tab) == "Jun"
 }

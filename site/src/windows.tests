@@ -3,8 +3,8 @@ import test_tabs { BrowserTab, becomes_true, css, wait }
 
 import ./fairs { Fair, double_fairs }
 import ./playing {
-  click_month, go_to_fair, open_game, open_window, start, text_of, this_month, type_keys,
-  worth_button,
+  click_month, go_to_fair, go_to_market, open_game, open_window, start, text_of, this_month,
+  type_keys, worth_button,
 }
 
 with test_tabs
@@ -33,11 +33,7 @@ test "in any window, the order, par, every month and the buttons are in sight to
   set_time_limit(120s)
   windows = upright + sideways + desktops
   (width, height) = windows[each(0..windows.size)]
-  tab = open_game()
-  tab.set_reduced_motion(true)
-  tab.set_frame_rate(10)
-  tab.resize(width, height)
-  tab.reload()
+  tab = open_window(width, height)
   expect_playable(tab, height)
 
   // This has the longest calendar, and a long rule.
@@ -54,9 +50,7 @@ test "in any window, the order, par, every month and the buttons are in sight to
 test "on a small upright phone, The Royal Show's tip and advice are clear of the buttons" {
   set_time_limit(120s)
   (width, height) = each((320, 568), (375, 553))
-  tab = open_game()
-  tab.set_reduced_motion(true)
-  tab.resize(width, height)
+  tab = open_window(width, height)
   go_to_fair(tab, 12)
   tip = tab.bounding_box(css(".advice"))
   expect tip.y + tip.height <= tab.bounding_box(css(".controls")).y
@@ -103,8 +97,7 @@ test "every upright window shows each tip and each kind of advice whole, with no
   set_time_limit(120s)
   (width, height) = upright[each(0..upright.size)]
   tab = open_window(width, height, has_touch: each(false, true))
-  tab.click(css("#place"))
-  tab.click("Grand Angora")
+  go_to_market(tab, "Grand Angora")
   expect_advised(tab, width, height)
   for fair in Fair.all {
     go_to_fair(tab, fair.number())
@@ -217,7 +210,7 @@ test "at 320 by 568, all that The Jubilee needs is in sight throughout the game"
 }
 
 test "on a phone, the help opens at its top, with its button in sight" {
-  tab = open_window(320, 568, has_touch: false)
+  tab = open_window(320, 568)
   tab.click("How to play")
   (title, button) = (tab.bounding_box(css(".help h2")), tab.bounding_box("Got it"))
   expect title.y >= 0.0 and button.y + button.height <= 568.0 and tab.is_focused("Got it")
@@ -225,7 +218,7 @@ test "on a phone, the help opens at its top, with its button in sight" {
 
 test "in any window, the notice of a refused link covers no button, and none of the order" {
   set_time_limit(120s)
-  tab = open_window(1280, 800, has_touch: true)
+  tab = open_window(has_touch: true)
   for (width, height) in upright + sideways + desktops {
     tab.resize(width, height)
     tab.visit("/?order=200-ferret")
@@ -303,7 +296,7 @@ fn expect_names_held(tab: BrowserTab) {
 
 test "The Jubilee's names lie inside their buttons, in windows from 641 to 680 wide" {
   set_time_limit(120s)
-  tab = open_window(each(641, 650, 680), 660, has_touch: false)
+  tab = open_window(each(641, 650, 680), 660)
   go_to_fair(tab, 18)
   start(tab)
   expect text_of(tab, ".big .breed") == "D Dandy Dutch | P Pisan Classic"

@@ -1,13 +1,12 @@
 import test_tabs { BrowserTab, css }
 
 import ./fairs { Fair }
-import ./playing { go_to_fair, open_game, start, text_of }
+import ./playing { open_fair, start, text_of }
 
 test "the largest crowd is 1,103 on the way and on the rosette, as it is in a sentence"
     with test_tabs {
   set_time_limit(120s)
-  tab = open_game()
-  go_to_fair(tab, 12)
+  tab = open_fair(12)
   start(tab)
   for month in 0..16 {
     if month > 0 { tab.press("right") }
@@ -38,8 +37,7 @@ fn has_long_run(text: Str) -> Bool {
 test "in the fullest game at each fair, no number anywhere lacks its comma" with test_tabs {
   set_time_limit(120s)
   fair = Fair.all[each(0..Fair.all.size)]
-  tab = open_game()
-  go_to_fair(tab, fair.number())
+  tab = open_fair(fair.number())
   expect texts_lacking_commas(tab) == []
   start(tab)
   for month in 0..fair.months {

@@ -3,13 +3,12 @@ import test_tabs { BrowserTab, css }
 
 import ./breed { Breed }
 import ./fairs { single_fairs }
-import ./playing { go_to_fair, open_game, play, start, text_of }
+import ./playing { go_to_fair, go_to_market, open_fair, open_game, play, start, text_of }
 
 with test_tabs
 
 test "families that were founded a year apart each give their year" {
-  tab = open_game()
-  go_to_fair(tab, 12)
+  tab = open_fair(12)
   play(tab, [0, 12])
   expect text_of(tab, ".family small")
     == "353 pairs, since July, year 1 | 3 pairs, since July, year 2"
@@ -45,15 +44,13 @@ fn expect_months_told_apart(tab: BrowserTab) {
 
 test "no two months of any fair share a name, and only a long calendar gives years" {
   set_time_limit(120s)
-  tab = open_game()
-  go_to_fair(tab, 1 + each(0..single_fairs.size))
+  tab = open_fair(1 + each(0..single_fairs.size))
   expect_months_told_apart(tab)
 }
 
 test "the same holds for each breed at the market" {
   set_time_limit(120s)
   tab = open_game()
-  tab.click(css("#place"))
-  tab.click(Breed.all[each(0..Breed.all.size)].title)
+  go_to_market(tab, Breed.all[each(0..Breed.all.size)].title)
   expect_months_told_apart(tab)
 }
