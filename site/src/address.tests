@@ -5,8 +5,8 @@ import test_tabs { BrowserTab, css, open_blank_tab, open_tab, wait }
 import ./breed { Breed }
 import ./link { pars_by_totals }
 import ./playing {
-  go_to_fair, go_to_market, medals, open_fair, open_game, play, play_double, start, text_of,
-  type_keys, worth_button,
+  go_to_fair, go_to_market, medals, open_fair, open_game, play, play_to, start, text_of,
+  worth_button,
 }
 
 with test_tabs
@@ -26,7 +26,7 @@ test "a link opens its order at the market, where it plays like any other" {
   expect tab.count(css("[aria-pressed=true].month")) == 0 and not tab.is_visible(refusal)
   tab.press("space")
   wait(1600ms)
-  type_keys(tab, ". .. ........ ..")
+  play_to(tab, 13, [1, 3, 11])
   wait(1100ms)
   expect tab.is_visible("Blue ribbon!")
   expect tab.texts(css(".family small")) == [
@@ -41,14 +41,15 @@ test "a link opens its order at the market, where it plays like any other" {
 }
 
 test "a link's first breed has the upper worth, and key 1" {
-  (link, shown, december, plan) = each(
-    ("89-pisan-28-lop", "89 | 28 | Pisan Classic. | Sleepy Lop.", "89 | 28", "12-2"),
-    ("28-lop-89-pisan", "28 | 89 | Sleepy Lop. | Pisan Classic.", "28 | 89", "21-1"),
-  )
+  games: List<(Text, Text, Text, List<Int>, List<Int>)> = [
+    ("89-pisan-28-lop", "89 | 28 | Pisan Classic. | Sleepy Lop.", "89 | 28", [0], [1, 3]),
+    ("28-lop-89-pisan", "28 | 89 | Sleepy Lop. | Pisan Classic.", "28 | 89", [1, 3], [0]),
+  ]
+  (link, shown, december, first, second) = games[each(0..games.size)]
   tab = open_game("/?order={link}")
   expect order_shown(tab) == "Open market | {shown} | 11 | 3"
   expect text_of(tab, ".calendar li:first-child :is(.name, .worth)") == "Dec | {december}"
-  play_double(tab, plan)
+  play(tab, first, second, by: :keys)
   expect tab.is_visible("Blue ribbon!")
 }
 
@@ -233,7 +234,7 @@ test "a fair that has the link's own order takes it out of the address too" {
 
 test "a surprise order after the last fair is in the address" {
   tab = open_fair(18)
-  play_double(tab, "2112221")
+  play(tab, [1, 2, 6], [0, 3, 4, 5], by: :keys)
   expect tab.address() == "/"
   tab.click("Surprise order")
   expect order_shown(open_tab(tab.address())) == order_shown(tab)

@@ -1,6 +1,8 @@
 import test_tabs { css, open_tab, wait }
 
-import ./playing { go_to_fair, medals, open_game, play, released, start, text_of, this_month }
+import ./playing {
+  go_to_fair, medals, open_game, play, play_to, released, start, text_of, this_month,
+}
 
 with test_tabs
 
@@ -105,18 +107,14 @@ test "the order's card says how the game stands" {
   tab = open_game()
   start(tab)
   expect text_of(tab, ".advice") == "You need 18 more."
-  tab.click("Next month")
-  tab.click("Release a pair")
+  play_to(tab, 1, [1], by: :buttons)
   expect text_of(tab, ".advice") == "You need 5 more."
-  tab.click("Next month")
-  tab.click("Next month")
-  tab.click("Release a pair")
+  play_to(tab, 3, [3], by: :buttons)
   expect text_of(tab, ".advice") == "That's exactly right. Hands off until the fair!"
   expect tab.attribute(css(".share.family-0"), "width") == "13"
   expect tab.attribute(css(".share.family-1"), "x") == "13"
   expect tab.attribute(css(".share.family-1"), "width") == "5"
-  tab.click("Next month")
-  tab.click("Release a pair")
+  play_to(tab, 4, [4], by: :buttons)
   expect text_of(tab, ".advice") == "That's 3 too many. Start over, or stay for the parade."
   expect tab.attribute(css(".surplus"), "x") == "18"
     and tab.attribute(css(".surplus"), "width") == "3"
@@ -125,12 +123,11 @@ test "the order's card says how the game stands" {
 test "the card says so as soon as the order is out of reach" {
   tab = open_game()
   start(tab)
-  tab.click("Next month")
-  tab.click("Next month")
+  play_to(tab, 2, by: :buttons)
 
   // From May there are still 20 pairs to be had, but from June only 12.
   expect text_of(tab, ".advice") == "You need 18 more."
-  tab.click("Next month")
+  play_to(tab, 3, by: :buttons)
   expect text_of(tab, ".advice") == "It's too late to fill this order. Start over to try again."
 }
 

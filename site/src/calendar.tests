@@ -1,7 +1,9 @@
 import random
 import test_tabs { css }
 
-import ./playing { click_month, go_to_fair, open_fair, open_game, penciled, play, start, text_of }
+import ./playing {
+  click_month, go_to_fair, open_fair, open_game, penciled, play, play_to, start, text_of,
+}
 
 with test_tabs
 
@@ -57,8 +59,7 @@ test "a blot hides a worth until its month is pressed or has gone" {
   expect text_of(tab, "#pencil-sum") == "? + 2 = ?"
   start(tab)
   expect text_of(tab, ".month .worth") == "? | ? | ? | ? | ? | ? | 4 | 2 | 1"
-  tab.click("Next month")
-  tab.click("Release a pair")
+  play_to(tab, 1, [1], by: :buttons)
   expect text_of(tab, ".month .worth") == "256 | 128 | ? | ? | ? | ? | 4 | 2 | 1"
 }
 

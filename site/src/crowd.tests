@@ -1,23 +1,9 @@
 // These measure the picture as a browser draws it, styles and all.
 import test_tabs { BoundingBox, BrowserTab, css }
 
-import ./playing { go_to_fair, open_window, start, type_keys }
+import ./playing { Input, every_month, go_to_fair, open_window, play_to, start }
 
 with test_tabs
-
-// Plays a fair as far as its last month. The rabbits keep still, so each is where it ends up.
-fn open_meadow(fair: Int, presses: [Int], window: (Int, Int)) -> BrowserTab {
-  tab = open_window(window.0, window.1)
-  go_to_fair(tab, fair)
-  start(tab)
-  tab.click("Pause")
-  for month in 0..tab.count(css(".month")) {
-    if month > 0 { tab.click("Next month") }
-    if presses.has(month) { tab.click("Release a pair") }
-  }
-
-  tab
-}
 
 fn is_inside(box: BoundingBox, frame: BoundingBox) -> Bool {
   frame.x <= box.x
@@ -75,42 +61,36 @@ const desktop = (1280, 800)
 const phone = (360, 640)
 const smallest_phone = (320, 568)
 
-// There's a game for each breed, since their ears and hats differ. The last two have the largest
-// crowd there can be, and the smallest meadow.
-const games: List<(Int, List<Int>, Int, (Int, Int))> = [
-  (1, [1, 3], 18, phone),
-  (4, [0, 2, 5, 8], 329, desktop),
-  (7, [1, 2, 5], 167, phone),
-  (8, [1, 3, 7], 204, desktop),
-  (10, [0, 1, 3, 4], 263, desktop),
-  (12, List.filled_by(16, month => month), 1103, phone),
-  (12, [0, 2, 4, 6, 8], 644, smallest_phone),
+// A fair and a plan for it, the pairs that come of that, and the window to measure them in.
+type Game { fair: Int, first: List<Int>, second: List<Int> = [], pairs: Int, window: (Int, Int) }
+
+// There's a game for each breed, since their ears and hats differ. Those at fair 12 have the
+// largest crowd there can be, and the smallest meadow. The last two are double orders.
+const games: List<Game> = [
+  Game { fair: 1, first: [1, 3], pairs: 18, window: phone },
+  Game { fair: 4, first: [0, 2, 5, 8], pairs: 329, window: desktop },
+  Game { fair: 7, first: [1, 2, 5], pairs: 167, window: phone },
+  Game { fair: 8, first: [1, 3, 7], pairs: 204, window: desktop },
+  Game { fair: 10, first: [0, 1, 3, 4], pairs: 263, window: desktop },
+  Game { fair: 12, first: every_month(16), pairs: 1103, window: phone },
+  Game { fair: 12, first: [0, 2, 4, 6, 8], pairs: 644, window: smallest_phone },
+  Game { fair: 15, first: [0, 2, 6], second: [1, 3, 4], pairs: 340, window: desktop },
+  Game { fair: 18, first: [1, 2, 6], second: [0, 3, 4, 5], pairs: 607, window: smallest_phone },
 ]
 
 test "every pair is drawn apart from the rest, and parades under its own family's flag" {
   set_time_limit(480s)
-  (fair, presses, count, window) = games[each(0..games.size)]
-  tab = open_meadow(fair, presses, window)
-  expect_all_seen(tab, count, ".today")
-  tab.click("Next month")
-  expect_all_seen(tab, count, ".flag, .scene button")
-  expect_under_flags(tab, presses.size)
-  expect_crowned(tab, presses.size)
-}
-
-test "two breeds are drawn apart too, and parade under their own families' flags" {
-  set_time_limit(120s)
-  (fair, keys, count, families, window) = each(
-    (15, "1.2.1.2.2..1..", 340, 6, desktop),
-    (18, "2.1.1.2.2.2.1.....", 607, 7, smallest_phone),
-  )
-  tab = open_window(window.0, window.1)
-  go_to_fair(tab, fair)
+  measured = games[each(0..games.size)]
+  tab = open_window(measured.window.0, measured.window.1)
+  go_to_fair(tab, measured.fair)
   start(tab)
-  type_keys(tab, "p{keys}")
-  expect_all_seen(tab, count, ".today")
-  tab.press("right")
-  expect_all_seen(tab, count, ".flag, .scene button")
-  expect_under_flags(tab, families)
-  expect_crowned(tab, families)
+  tab.press("p")
+  (months, by) =
+    (tab.count(css(".month")), if measured.second.is_empty() { Input.buttons } else { Input.keys })
+  play_to(tab, months - 1, measured.first, measured.second, by)
+  expect_all_seen(tab, measured.pairs, ".today")
+  play_to(tab, months, by: by)
+  expect_all_seen(tab, measured.pairs, ".flag, .scene button")
+  expect_under_flags(tab, measured.first.size + measured.second.size)
+  expect_crowned(tab, measured.first.size + measured.second.size)
 }

@@ -2,8 +2,8 @@
 import test_tabs { BrowserTab, css, wait }
 
 import ./playing {
-  go_to_fair, go_to_market, medals, open_fair, open_game, penciled, picture, play_double, released,
-  start, text_of, type_keys, worth_button,
+  every_month, go_to_fair, go_to_market, medals, open_fair, open_game, penciled, picture, play,
+  play_to, released, start, text_of, worth_button,
 }
 
 with test_tabs
@@ -122,18 +122,18 @@ test "the advice says what each breed needs, and names any that's over" {
   tab = open_fair(13)
   start(tab)
   expect text_of(tab, ".advice") == "The Pisans need 21 more. The Lops need 9 more."
-  type_keys(tab, "12")
+  play_to(tab, 0, [0], [0])
   expect text_of(tab, "#presses") == "1" and text_of(tab, ".promised") == "21 | 0"
   expect text_of(tab, ".advice") == "The Pisans are exactly right. The Lops need 9 more."
-  type_keys(tab, "..1")
+  play_to(tab, 2, [2])
   expect text_of(tab, ".advice") == "The Pisans are 8 too many. Start over, or stay for the parade."
   tab.press("r")
   start(tab)
-  type_keys(tab, "1.2..2")
+  play_to(tab, 3, [0], [1, 3])
   expect text_of(tab, ".advice") == "That's exactly right. Hands off until the fair!"
-  type_keys(tab, ".2")
+  play_to(tab, 4, second: [4])
   expect text_of(tab, ".advice") == "The Lops are 2 too many. Start over, or stay for the parade."
-  type_keys(tab, "..1")
+  play_to(tab, 6, [6])
   expect text_of(tab, ".advice")
     == "The Pisans are 1 too many, and the Lops 2 too many. Start over, or stay for the parade."
 }
@@ -150,7 +150,7 @@ fn bar(tab: BrowserTab, side: Int) -> List<Text> {
 test "each breed's bar has its own families' shares, in their colors, and its own surplus" {
   tab = open_fair(13)
   start(tab)
-  type_keys(tab, "1.2.2")
+  play_to(tab, 2, [0], [1, 2])
   expect bar(tab, 1) == ["share family-0 0 21", "surplus 21 0"]
   expect bar(tab, 2) == ["share family-1 0 6", "share family-2 6 4", "surplus 9 1"]
   expect text_of(tab, ".advice") == "The Lops are 1 too many. Start over, or stay for the parade."
@@ -159,25 +159,25 @@ test "each breed's bar has its own families' shares, in their colors, and its ow
 test "it's too late as soon as both counts can't be filled, though either could alone" {
   tab = open_fair(13)
   start(tab)
-  type_keys(tab, ".")
+  play_to(tab, 1)
   expect text_of(tab, ".advice") == too_late
 
   go_to_fair(tab, 17)
   start(tab)
-  type_keys(tab, "1.")
+  play_to(tab, 1, [0])
   expect text_of(tab, ".advice") == "The Harlequins need 59 more. The Lops need 43 more."
-  type_keys(tab, ".")
+  play_to(tab, 2)
   expect text_of(tab, ".advice") == too_late
 
   go_to_fair(tab, 15)
   start(tab)
-  type_keys(tab, "2")
+  play_to(tab, 0, second: [0])
   expect released(tab) == "Feb L" and text_of(tab, ".advice") == too_late
 }
 
 test "Twin Oaks has two ways to a blue ribbon, and the roll names each family's breed" {
   tab = open_fair(13)
-  play_double(tab, "12-2")
+  play(tab, [0], [1, 3], by: :keys)
   expect text_of(tab, ".result h2") == "Blue ribbon!"
   expect text_of(tab, "#summary")
     == "You brought 21 pairs of Pisans and 9 pairs of Lops for an order of 21 and 9, with 3 presses. Par is 3."
@@ -185,7 +185,7 @@ test "Twin Oaks has two ways to a blue ribbon, and the roll names each family's 
   expect text_of(tab, ".family small:last-child")
     == "21 pairs, since March | 6 pairs, since April | 3 pairs, since June"
   tab.click("Try again")
-  play_double(tab, "211")
+  play(tab, [1, 2], [0], by: :keys)
   expect text_of(tab, ".result h2") == "Blue ribbon!"
   expect text_of(tab, ".family .breed") == "Sleepy Lop | Pisan Classic | Pisan Classic"
 }
@@ -193,20 +193,20 @@ test "Twin Oaks has two ways to a blue ribbon, and the roll names each family's 
 test "the right total with the wrong split wins nothing, and the miss gives each breed's distance" {
   tab = open_fair(13)
   start(tab)
-  type_keys(tab, "12..1...2...")
+  play_to(tab, 8, [0, 2], [0, 5])
   expect tab.count(css(".pair")) == 30 and text_of(tab, ".rosette") == "30"
   expect text_of(tab, ".result h2") == "The Pisans are 8 too many, and the Lops 8 short"
   expect text_of(tab, "#summary")
     == "You brought 29 pairs of Pisans and 1 pair of Lops for an order of 21 and 9, with 3 presses. Par is 3."
   expect not tab.is_visible("Next fair") and medals(tab)[12] == ""
   tab.press("r")
-  play_double(tab, "1")
+  play(tab, [0], by: :keys)
   expect text_of(tab, ".result h2") == "The Pisans are exactly right, and the Lops 9 short"
 }
 
 test "a double order's result names the breeds in the order's own sequence, even with no presses" {
   tab = open_game("/?order=28-lop-89-pisan")
-  play_double(tab, "")
+  play(tab, [], by: :keys)
   expect text_of(tab, ".result h2") == "The Lops are 28 short, and the Pisans 89 short"
   expect text_of(tab, "#summary")
     == "You brought 0 pairs of Lops and 0 pairs of Pisans for an order of 28 and 89, with 0 presses. Par is 3."
@@ -217,11 +217,7 @@ test "Space in every month plays a penciled plan, and one press over par is a re
   tab.click(worth_button(0, 2))
   for month in 1..=4 { tab.click(worth_button(month, 1)) }
   start(tab)
-  for _ in 0..10 {
-    tab.press("space")
-    tab.press("right")
-  }
-
+  play_to(tab, 10, every_month(10), by: :space)
   expect released(tab) == "Jan H Feb P Mar P Apr P May P"
   expect text_of(tab, ".result h2") == "Red ribbon!" and medals(tab)[13] == "Red ribbon"
 }
@@ -229,22 +225,16 @@ test "Space in every month plays a penciled plan, and one press over par is a re
 test "after a miss at The Jubilee, Show me par pencils in both breeds, and wins" {
   set_time_limit(120s)
   tab = open_fair(18)
-  play_double(tab, "")
+  play(tab, [], by: :keys)
   tab.click("Show me par")
   expect penciled(tab) == "Nov P Dec D Jan D Feb P Mar P Apr P May D"
   start(tab)
-  for month in 0..12 {
-    tab.press("space")
-    if month == 3 {
-      expect text_of(tab, "#head-count") == "10 pairs here"
-      expect tab.count(css(".pair [href='#pair-dandy']")) == 6
-      expect tab.count(css(".pair [href='#pair-pisan']")) == 4
-      expect tab.count(css("#pair-dandy, #pair-pisan")) == 2
-    }
-
-    tab.press("right")
-  }
-
+  play_to(tab, 3, every_month(12), by: :space)
+  expect text_of(tab, "#head-count") == "10 pairs here"
+  expect tab.count(css(".pair [href='#pair-dandy']")) == 6
+  expect tab.count(css(".pair [href='#pair-pisan']")) == 4
+  expect tab.count(css("#pair-dandy, #pair-pisan")) == 2
+  play_to(tab, 12, every_month(12), by: :space)
   expect tab.count(css(".pair")) == 607 and tab.count(css(".crown")) == 7
   expect text_of(tab, ".result h2") == "Blue ribbon!"
 }
@@ -252,9 +242,17 @@ test "after a miss at The Jubilee, Show me par pencils in both breeds, and wins"
 test "the second season can be won, and its ribbons last through a reload" {
   set_time_limit(120s)
   tab = open_fair(13)
-  for i, plan in ["12-2", "1212", "12122-1", "122-1-2", "121122", "2112221"] {
+  plans: List<(List<Int>, List<Int>)> = [
+    ([0], [1, 3]),
+    ([0, 2], [1, 3]),
+    ([0, 2, 6], [1, 3, 4]),
+    ([0, 4], [1, 2, 6]),
+    ([0, 2, 3], [1, 4, 5]),
+    ([1, 2, 6], [0, 3, 4, 5]),
+  ]
+  for i, (first, second) in plans {
     if i > 0 { tab.click("Next fair") }
-    play_double(tab, plan)
+    play(tab, first, second, by: :keys)
     expect tab.is_visible("Blue ribbon!")
   }
 
@@ -286,11 +284,9 @@ test "Surprise order gives another double order, after The Jubilee and after the
 
   counts = ".wanted strong, .rule b"
   (before, is_at_market) = (text_of(tab, counts), text_of(tab, "#place") == "Open market")
-  play_double(tab, "")
+  play(tab, [], by: :keys)
   tab.click("Show me par")
-  start(tab)
-  type_keys(tab, " .".repeat(tab.count(css(".month"))))
-  wait(1100ms)
+  play(tab, every_month(Size(tab.count(css(".month")))), by: :space)
   expect tab.is_visible("Blue ribbon!") and (tab.stored(:local, "progress") is none) == is_at_market
   tab.click("Surprise order")
   expect text_of(tab, "#place") == "Open market" and text_of(tab, counts) != before

@@ -1,6 +1,6 @@
 import test_tabs { css, wait }
 
-import ./playing { go_to_fair, open_game, open_window, start, text_of, this_month }
+import ./playing { go_to_fair, open_game, open_window, play_to, start, text_of, this_month }
 
 with test_tabs
 
@@ -8,8 +8,7 @@ test "a whole game can be played from the keyboard" {
   tab = open_game()
   tab.press("space")
   wait(2s)
-  for key in ["right", "space", "right", "right", "space"] { tab.press(key) }
-  for _ in 0..5 { tab.press("right") }
+  play_to(tab, 8, [1, 3], by: :keys)
   expect tab.is_focused(css("h2", text: "Blue ribbon!"))
 
   // A press that comes too late leaves the parade alone.

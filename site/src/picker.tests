@@ -1,8 +1,8 @@
 import test_tabs { BrowserTab, css, wait }
 
 import ./playing {
-  click_month, go_to_fair, go_to_market, medals, open_fair, open_game, play, start, text_of,
-  this_month,
+  click_month, every_month, go_to_fair, go_to_market, medals, open_fair, open_game, play, start,
+  text_of, this_month,
 }
 
 with test_tabs
@@ -149,7 +149,7 @@ test "the open market has an order for the chosen breed, and gives no fair a rib
 
   // This breed doubles, so the months to press are the order's binary digits.
   wanted = text_of(tab, ".wanted strong").to_int() else panic("the order isn't a number")
-  play(tab, List.filled_by(9, month => month).filter(month => ((wanted >> (8 - month)) & 1) == 1))
+  play(tab, every_month(9).filter(month => ((wanted >> (8 - month)) & 1) == 1))
   expect tab.is_visible("Blue ribbon!") and tab.is_visible("Surprise order")
   expect tab.stored(:local, "progress") is none
 

@@ -37,17 +37,56 @@ pub fn start(tab: BrowserTab) {
   wait(1600ms)
 }
 
-// Plays from the start to the parade, with a press in each of the months given. The first is 0.
-pub fn play(tab: BrowserTab, presses: [Int]) {
-  start(tab)
-  for month in 0..tab.count(css(".month")) {
-    if presses.has(month) { tab.click("Release a pair") }
-    tab.click("Next month")
-  }
+// What a player presses, and ends a month with. The keys are Space for one breed, 1 and 2 for two,
+// and the right arrow. `space` keeps to Space with two breeds too, and so follows the pencil.
+pub type Input = buttons | keys | space
 
-  // The parade takes no clicks in its first second.
+// A plan is written as the months in which to press, where the first month is 0. In a double order,
+// the second breed has a list of its own.
+//
+// This plays a plan from the start to the parade, and waits until that takes clicks.
+pub fn play(tab: BrowserTab, first: [Int], second: [Int] = [], by: Input = :buttons) {
+  start(tab)
+  play_to(tab, tab.count(css(".month")), first, second, by)
   wait(1100ms)
 }
+
+// This goes on with a plan as far as a month, and makes that month's press too. The month after the
+// last is the parade. It uses keys unless it's told not to, since a click may scroll the page.
+pub fn play_to(
+  tab: BrowserTab,
+  last: Int,
+  first: [Int] = [],
+  second: [Int] = [],
+  by: Input = :keys,
+) {
+  (now, is_double) = (tab.count(css(".month.past")), tab.count(css(".big")) == 2)
+  is_taken = tab.count(css(".pressed[aria-current]")) == 1
+  for month in now..=last {
+    if month == now and is_taken { continue }
+    if month > now {
+      if by == :buttons { tab.click("Next month") } else { tab.press("right") }
+    }
+
+    if first.has(month) {
+      release(tab, if is_double { 1 } else { none }, by)
+    }
+
+    if second.has(month) { release(tab, 2, by) }
+  }
+}
+
+// There's no side to choose with one breed.
+fn release(tab: BrowserTab, side: Int?, by: Input) {
+  match (by, side) {
+    (:buttons, none) => tab.click("Release a pair")
+    (:buttons, some(number)) => tab.click(css(".big:nth-child({number})"))
+    (:keys, some(number)) => tab.press("{number}")
+    else => tab.press("space")
+  }
+}
+
+pub fn every_month(count: Size) -> List<Int> { List.filled_by(count, month => month) }
 
 // The first fair is number 1.
 pub fn go_to_fair(tab: BrowserTab, number: Int) {
@@ -100,26 +139,4 @@ pub fn worth_button(month: Int, side: Int) -> Text {
 // The selector of a double order's first rule picture, which is 0, or its second.
 pub fn picture(row: Int) -> Text {
   if row == 0 { ".life:has(+ .life)" } else { ".life + .life" }
-}
-
-// Takes one key after another. A "." ends the month.
-pub fn type_keys(tab: BrowserTab, keys: Str) {
-  for key in keys.chars {
-    tab.press(match key {
-      '.' => "right"
-      ' ' => "space"
-      else => "{key}"
-    })
-  }
-}
-
-// Plays a double order to its parade. The plan has a key for each month, or "-" to let it go by.
-pub fn play_double(tab: BrowserTab, plan: Str) {
-  start(tab)
-  for month in 0..tab.count(css(".month")) {
-    if month < plan.size and plan[month] != '-' { tab.press(plan[month..month + 1]) }
-    tab.press("right")
-  }
-
-  wait(1100ms)
 }

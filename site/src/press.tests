@@ -2,7 +2,9 @@
 import random
 import test_tabs { BrowserTab, css, wait }
 
-import ./playing { go_to_fair, open_game, open_window, released, start, text_of, this_month }
+import ./playing {
+  go_to_fair, open_game, open_window, play_to, released, start, text_of, this_month,
+}
 
 with test_tabs
 
@@ -57,11 +59,7 @@ test "a finger that goes down in October and is lifted in the parade leaves the 
   (width, height) = each((1280, 800), (320, 568), (390, 844))
   tab = open_window(width, height, frame_rate: 5)
   start(tab)
-  for month in 0..7 {
-    if month == 1 { tab.press("space") }
-    tab.press("right")
-  }
-
+  play_to(tab, 7, [1])
   put_down(tab, :finger, big_button)
   wait(5s)
   lift(tab, :finger)

@@ -1,6 +1,6 @@
 import test_tabs { css, wait }
 
-import ./playing { click_month, go_to_fair, open_game, penciled, start, text_of }
+import ./playing { click_month, go_to_fair, open_game, penciled, play_to, start, text_of }
 
 with test_tabs
 
@@ -11,11 +11,7 @@ test "on a small phone, a press that just misses the last month keeps the parade
   go_to_fair(tab, 3)
   click_month(tab, 13)
   start(tab)
-  for month in 0..13 {
-    if month is 0 | 3 | 7 { tab.press("space") }
-    tab.press("right")
-  }
-
+  play_to(tab, 13, [0, 3, 7])
   tab.hover("Release a pair")
   wait(3200ms)
   expect text_of(tab, ".result h2") == "1 pair short"
@@ -32,11 +28,7 @@ test "as the parade begins, no press on the game changes it, wherever that lands
   presses = missed_red_and_blue[each(0..3)]
   tab = open_game()
   start(tab)
-  for month in 0..8 {
-    if presses.has(month) { tab.press("space") }
-    tab.press("right")
-  }
-
+  play_to(tab, 8, presses)
   wait(600ms)
   (before, page) = (tab.screen(), tab.bounding_box(css(".page")))
   for button in tab.bounding_boxes(css("main button")) {

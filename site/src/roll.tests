@@ -1,7 +1,7 @@
 import test_tabs { BrowserTab, css }
 
 import ./fairs { Fair }
-import ./playing { go_to_fair, open_fair, open_game, open_window, play, text_of }
+import ./playing { every_month, go_to_fair, open_fair, open_game, open_window, play, text_of }
 
 with test_tabs
 
@@ -97,7 +97,7 @@ test "with a press in every month of the longest calendar, no two families share
   set_time_limit(120s)
   longest = Fair.all.max_by(fair => fair.months) else panic("there are no fairs")
   tab = open_fair(longest.number())
-  play(tab, List.filled_by(longest.months, month => month))
+  play(tab, every_month(longest.months))
   expect Set.of(tab.texts(css(".family b"))).size == longest.months
 
   var coats = Set<Text>()

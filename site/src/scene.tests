@@ -1,6 +1,6 @@
 import test_tabs { css }
 
-import ./playing { open_fair, open_game, open_window, start, text_of }
+import ./playing { open_fair, open_game, open_window, play_to, start, text_of }
 
 with test_tabs
 
@@ -9,9 +9,8 @@ test "the meadow has every pair, month by month, in its family's color" {
   start(tab)
   var counts = List<Int>()
   for month in 0..8 {
-    if month == 1 or month == 3 { tab.click("Release a pair") }
+    play_to(tab, month, [1, 3], by: :buttons)
     counts.push(tab.count(css(".pair")))
-    if month < 7 { tab.click("Next month") }
   }
 
   expect counts == [0, 1, 1, 3, 4, 7, 11, 18]
@@ -21,11 +20,10 @@ test "the meadow has every pair, month by month, in its family's color" {
 test "the meadow says what month it is, and how many are there" {
   tab = open_game()
   start(tab)
-  tab.click("Release a pair")
-  for _ in 0..4 { tab.click("Next month") }
+  play_to(tab, 4, [0], by: :buttons)
   expect text_of(tab, ".today > *") == "July | 5 pairs here | 3 months to go"
   expect tab.count(css(".scenery.summer")) == 1
-  for _ in 0..3 { tab.click("Next month") }
+  play_to(tab, 7, by: :buttons)
   expect text_of(tab, ".today > *") == "October | 21 pairs here | Last month!"
 }
 
@@ -39,8 +37,7 @@ test "a breed that retires shows when, and its retired pairs wear hats" {
   tab = open_fair(8)
   expect text_of(tab, ".life .stage") == "young | +1 pair | +1 pair | retired"
   start(tab)
-  tab.click("Release a pair")
-  for _ in 0..5 { tab.click("Next month") }
+  play_to(tab, 5, [0], by: :buttons)
 
   // The pairs that are over two months old are the founders, their first young, and two more.
   expect tab.count(css(".pair")) == 20 and tab.count(css(".pair .retired")) == 4

@@ -4,7 +4,7 @@ import test_tabs { css }
 import ./breed { Breed }
 import ./fairs { Fair, blots, double_fairs, greedy_presses, single_fairs, tip }
 import ./plan { Quota }
-import ./playing { open_fair, start, text_of }
+import ./playing { every_month, open_fair, play_to, start, text_of }
 import ./reading { numbers_in }
 import ./words { month_name }
 
@@ -36,7 +36,7 @@ test "every blot can be worked out from the tip and the calendar on the page" wi
   tab = open_fair(fair.number())
   (advice, shown) = (text_of(tab, ".advice"), tab.texts(css(".month .worth")))
   expect advice == tip(fair)
-  expect range(shown.size).filter(month => shown[month] == "?") == blots(fair)
+  expect every_month(shown.size).filter(month => shown[month] == "?") == blots(fair)
   var worths = List<Int>()
   for figure in reverse shown {
     worths.insert(0, figure.to_int() else worth_by(advice, worths))
@@ -44,8 +44,6 @@ test "every blot can be worked out from the tip and the calendar on the page" wi
 
   expect worths == fair.order().quotas[0].worths
 }
-
-fn range(count: Size) -> List<Int> { List.filled_by(count, i => i) }
 
 // Every set of months that fills a quota, found by trying them all.
 fn ways_to_fill(quota: Quota) -> List<List<Int>> {
@@ -87,7 +85,7 @@ test "the tips say rightly when to take the largest month that fits" {
     tip(:michaelmas),
     "The first # months are right, but don't be greedy after that",
   ) else panic("the tip has changed")
-  expect ways_to_make_par(:michaelmas).any(months => months[..count] == range(Size(count)))
+  expect ways_to_make_par(:michaelmas).any(months => months[..count] == every_month(Size(count)))
   expect not greed_makes_par(:michaelmas)
 }
 
@@ -100,9 +98,8 @@ test "the warren doubles at every flip where the tip says so" with test_tabs {
   expect Fair.mill.counts[0].breed.first_litter == Fair.leonardo.counts[0].breed.first_litter - 1
   tab = open_fair(Fair.mill.number())
   start(tab)
-  tab.click("Release a pair")
   for flips in 1..Fair.mill.months {
-    tab.click("Next month")
+    play_to(tab, flips, [0], by: :buttons)
     expect tab.count(css(".pair")) == 1 << flips
   }
 }
@@ -176,7 +173,8 @@ test "the double orders' tips count the presses of par" {
   [first, share] = numbers_in(tip(:harvest), "Par uses the first # months, and gives each breed #")
     else panic("the tip has changed")
   for split in splits_that_make_par(:harvest) {
-    expect split.used() == range(Size(first)) and split.months.all(months => months.size == share)
+    expect split.used() == every_month(Size(first))
+      and split.months.all(months => months.size == share)
   }
 }
 

@@ -3,7 +3,7 @@
 import test_tabs { BrowserTab, becomes_true, css, wait }
 
 import ./playing {
-  go_to_fair, open_fair, open_game, open_window, released, start, text_of, this_month, type_keys,
+  go_to_fair, open_fair, open_game, open_window, play_to, released, start, text_of, this_month,
   worth_button,
 }
 
@@ -15,7 +15,7 @@ const turning = "The month was turning, so nothing was released."
 fn open_in_july() -> BrowserTab {
   tab = open_game("/?order=434-pisan")
   start(tab)
-  type_keys(tab, " . .. ......")
+  play_to(tab, 9, [0, 1, 3])
   expect text_of(tab, ".today strong, #promised, #presses") == "July, year 2 | 432 | 3"
   tab
 }
@@ -89,7 +89,7 @@ fn open_before_turn(fair: Int, next_month: Int) -> BrowserTab {
     tab.click("Start the calendar")
   } else {
     start(tab)
-    type_keys(tab, ".".repeat(next_month - 1))
+    play_to(tab, next_month - 1)
   }
 
   tab
@@ -135,7 +135,12 @@ test "however it's made, a press at a turn releases nothing, and is told of unle
 
   // Once it has been drawn, the month is free, and the parade takes no notice of a press.
   if next_month > 0 { tab.click("Dismiss") }
-  if next_month < 8 { tab.click(css(big_button)) } else { type_keys(tab, " 1") }
+  if next_month < 8 {
+    tab.click(css(big_button))
+  } else {
+    for key in ["space", "1"] { tab.press(key) }
+  }
+
   expect tab.count(css(".pressed[aria-current]")) == if next_month < 8 { 1 } else { 0 }
   expect tab.count(css(".toast")) == 0
 }

@@ -3,8 +3,8 @@ import test_tabs { BrowserTab, becomes_true, css, wait }
 
 import ./fairs { Fair, double_fairs }
 import ./playing {
-  click_month, go_to_fair, go_to_market, open_game, open_window, start, text_of, this_month,
-  type_keys, worth_button,
+  click_month, go_to_fair, go_to_market, open_game, open_window, play_to, start, text_of,
+  this_month, worth_button,
 }
 
 with test_tabs
@@ -42,7 +42,8 @@ test "in any window, the order, par, every month and the buttons are in sight to
   expect_playable(tab, height)
 
   // September of year 1 has the widest leaf.
-  for key in ["space", "right", "right", "p"] { tab.press(key) }
+  play_to(tab, 2, [0])
+  tab.press("p")
   expect not tab.overflows_horizontally(css(".today"))
   expect not tab.bounding_box(css(".today")).overlaps(tab.bounding_box(css(".paused")))
 }
@@ -121,11 +122,7 @@ test "every upright window shows each tip and each kind of advice whole, with no
   for (presses, advice) in games {
     start(tab)
     tab.press("p")
-    for month in 0..=presses[presses.size - 1] {
-      if month > 0 { tab.press("right") }
-      if presses.has(month) { tab.press("space") }
-    }
-
+    play_to(tab, presses[presses.size - 1], presses)
     expect tab.has_text(css(".advice"), advice)
     expect_advised(tab, width, height)
     tab.press("r")
@@ -172,19 +169,26 @@ test "in any window, a double order's counts, par, months, advice and buttons ar
   expect_both_in_sight(tab, width, height)
 
   // Hare and Tortoise has the longest name, and Goose Fair the widest big button.
-  games: List<(Int, Text, Text)> = [
-    (18, "2.1.1.2", "The Dandies need 20 more. The Pisans need 34 more."),
-    (18, "2.1.1.2.2.2.1", "exactly right"),
-    (18, "2.2.2.1.1.1.1.1.1.1.1.1", "The Pisans are 76 too many."),
-    (18, "..", "too late"),
-    (15, "1.1.2.2.2.2.2.2", "The Quicksilvers are 60 too many, and the Lops 1 too many."),
-    (15, "1.2.1.2.2", "The Quicksilvers need 4 more. The Lops are exactly right."),
-    (16, "1", "The Angoras need 30 more."),
+  games: List<(Int, Int, List<Int>, List<Int>, Text)> = [
+    (18, 3, [1, 2], [0, 3], "The Dandies need 20 more. The Pisans need 34 more."),
+    (18, 6, [1, 2, 6], [0, 3, 4, 5], "exactly right"),
+    (18, 11, [3, 4, 5, 6, 7, 8, 9, 10, 11], [0, 1, 2], "The Pisans are 76 too many."),
+    (18, 2, [], [], "too late"),
+    (
+      15,
+      7,
+      [0, 1],
+      [2, 3, 4, 5, 6, 7],
+      "The Quicksilvers are 60 too many, and the Lops 1 too many.",
+    ),
+    (15, 4, [0, 2], [1, 3, 4], "The Quicksilvers need 4 more. The Lops are exactly right."),
+    (16, 0, [0], [], "The Angoras need 30 more."),
   ]
-  for (fair, keys, advice) in games {
+  for (fair, month, first, second, advice) in games {
     go_to_fair(tab, fair)
     start(tab)
-    type_keys(tab, "p{keys}")
+    tab.press("p")
+    play_to(tab, month, first, second)
     expect text_of(tab, ".advice").contains(advice) and tab.count(css(".controls button")) == 6
     expect_both_in_sight(tab, width, height)
   }
@@ -273,7 +277,7 @@ test "in any window and at any point in a game, no notice covers a month or a bu
     tab.click(css("#place"))
     expect tab.texts(css(any_notice)) == []
     tab.press("escape")
-    type_keys(tab, ".".repeat(tab.count(css(".month"))))
+    play_to(tab, tab.count(css(".month")))
     expect tab.is_visible("Try again")
     expect_notice(tab, "couldn't be saved")
     tab.scroll_by(css("h1"), 0.0, 400.0)

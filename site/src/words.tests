@@ -1,18 +1,14 @@
 import test_tabs { BrowserTab, css }
 
 import ./fairs { Fair }
-import ./playing { open_fair, start, text_of }
+import ./playing { every_month, open_fair, play_to, start, text_of }
 
 test "the largest crowd is 1,103 on the way and on the rosette, as it is in a sentence"
     with test_tabs {
   set_time_limit(120s)
   tab = open_fair(12)
   start(tab)
-  for month in 0..16 {
-    if month > 0 { tab.press("right") }
-    tab.press("space")
-  }
-
+  play_to(tab, 15, every_month(16))
   expect text_of(tab, "#promised") == "1,103"
   tab.press("right")
   expect text_of(tab, ".rosette") == "1,103" and text_of(tab, ".result h2") == "459 pairs too many"
@@ -40,11 +36,7 @@ test "in the fullest game at each fair, no number anywhere lacks its comma" with
   tab = open_fair(fair.number())
   expect texts_lacking_commas(tab) == []
   start(tab)
-  for month in 0..fair.months {
-    if month > 0 { tab.press("right") }
-    tab.press(if fair.counts.size == 1 { "space" } else { "1" })
-  }
-
+  play_to(tab, fair.months - 1, every_month(fair.months))
   expect texts_lacking_commas(tab) == []
   tab.press("right")
   expect texts_lacking_commas(tab) == []

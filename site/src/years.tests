@@ -3,7 +3,7 @@ import test_tabs { BrowserTab, css }
 
 import ./breed { Breed }
 import ./fairs { single_fairs }
-import ./playing { go_to_fair, go_to_market, open_fair, open_game, play, start, text_of }
+import ./playing { go_to_fair, go_to_market, open_fair, open_game, play, play_to, start, text_of }
 
 with test_tabs
 
@@ -34,8 +34,7 @@ fn expect_months_told_apart(tab: BrowserTab) {
     heading = text_of(tab, ".calendar li:nth-child({month + 1}) .year")
     expect heading == if is_long and (month == 0 or leaf == "Jan") { "Year {year}" } else { "" }
     names.push(name)
-    tab.press("space")
-    tab.press("right")
+    play_to(tab, month + 1, [month])
   }
 
   expect tab.texts(css(".family small")).map(line => copy (line.cut_text("since ").1 else ""))
