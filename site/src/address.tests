@@ -3,11 +3,11 @@ import random
 import test_tabs { BrowserTab, css, open_blank_tab, open_tab, wait }
 
 import ./breed { Breed }
-import ./link { pars_by_totals }
 import ./playing {
   go_to_fair, go_to_market, medals, open_fair, open_game, play, play_to, start, text_of,
   worth_button,
 }
+import ./totals { pars_by_totals }
 
 with test_tabs
 
@@ -124,7 +124,8 @@ test "an order that can't be used gives an ordinary visit, with a notice that sa
 test "whatever two counts a link has, its notice agrees with a search of every plan" {
   set_time_limit(120s)
   (first, second) = (Breed.all[each(0..6)], Breed.all[each(0..6)])
-  pars = pars_by_totals(first, second, if [first, second].has(:quicksilver) { 9 } else { 11 })
+  months: Size = if [first, second].has(:quicksilver) { 9 } else { 11 }
+  pars = pars_by_totals([first.worths(months), second.worths(months)])
   var rng = random.new(u64(6 * Int(first) + Int(second)))
   tab = open_game()
 

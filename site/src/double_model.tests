@@ -7,6 +7,7 @@ import ./breed { Breed }
 import ./fairs { double_fairs }
 import ./model { Rule, expect_pictured, read_rule }
 import ./playing { go_to_market, open_fair, open_game, picture, start, text_of, worth_button }
+import ./totals { fewest_presses }
 
 with test_tabs
 
@@ -35,22 +36,12 @@ fn Model.is_taken(self, month: Int) -> Bool { @sides.any(side => side.presses.ha
 
 fn Model.press_count(self) -> Int { @sides.sum(side => side.presses.size) }
 
-// The fewest more presses that would bring just these, found by trying every pair of totals.
+// The fewest more presses that would bring just these.
 fn Model.presses_for(self, first: Int, second: Int) -> Int? {
-  var fewest = Map<(Int, Int), Int>()
-  fewest[(0, 0)] = 0
-  for month in @month..@months {
-    if @is_taken(month) { continue }
-    (one, other) = (@worth(@sides[0], month), @worth(@sides[1], month))
-    for (a, b), count in copy fewest {
-      for totals in [(a + one, b), (a, b + other)] {
-        if totals.0 > first or totals.1 > second { continue }
-        fewest[totals] = min(count + 1, fewest.get(totals) else count + 1)
-      }
-    }
-  }
-
-  copy fewest.get((first, second))
+  free = List
+    .filled_by(Size(@months), month => month)
+    .filter(month => month >= @month and not @is_taken(month))
+  fewest_presses(@sides.map(side => free.map(month => @worth(side, month))), [first, second])
 }
 
 fn Model.can_win(self) -> Bool {

@@ -1,4 +1,5 @@
 import ./market { double_market_order, market_order }
+import ./totals { pars_by_totals }
 
 fn months_and_par(link: Str) -> (Int, Int) {
   order = linked_order(link)
@@ -70,27 +71,11 @@ test "the link to an order that the market drew gives that order" (breed: Breed,
   }
 }
 
-// The fewest presses for each pair of totals that one calendar can bring, found by trying them all.
-pub fn pars_by_totals(first: Breed, second: Breed, months: Size) -> Map<(Int, Int), Int> {
-  (ones, others) = (first.worths(months), second.worths(months))
-  var fewest = Map<(Int, Int), Int>()
-  fewest[(0, 0)] = 0
-  for month in 0..months {
-    for (a, b), count in copy fewest {
-      for totals in [(a + ones[month], b), (a, b + others[month])] {
-        fewest[totals] = min(count + 1, fewest.get(totals) else count + 1)
-      }
-    }
-  }
-
-  fewest
-}
-
 test "two counts are taken just when they can be met and compete, and have their true par" {
   set_time_limit(120s)
   (first, second) = (Breed.all[each(0..6)], Breed.all[each(0..6)])
   months: Size = if [first, second].has(:quicksilver) { 9 } else { 11 }
-  pars = pars_by_totals(first, second, months)
+  pars = pars_by_totals([first.worths(months), second.worths(months)])
   counts = [0, 1, 2, 3, 4, 9, 13, 28, 45, 89, 200, 324, 700]
   for a in counts {
     for b in counts {

@@ -1,4 +1,4 @@
-import ./plan { Quota }
+import ./totals { fewest_presses }
 
 test "the market has an order for any luck" (breed: Breed, luck: Size) {
   [quota] = market_order(breed, luck).quotas else panic("it isn't for one breed")
@@ -11,19 +11,6 @@ test "the market's order depends on the luck" {
   expect Set.of(sizes).size == 100
 }
 
-// The fewest presses that fill a quota, if its breed has the calendar to itself.
-fn par_alone(quota: Quota) -> Int {
-  var fewest = Map<Int, Int>()
-  fewest[0] = 0
-  for worth in quota.worths {
-    for total, count in copy fewest {
-      fewest[total + worth] = min(count + 1, fewest.get(total + worth) else count + 1)
-    }
-  }
-
-  fewest.get(quota.wanted) else panic("it can't be filled")
-}
-
 test "the market's double orders vary, take in any two breeds, and keep to its terms" {
   set_time_limit(120s)
   var pairings = Set<(Breed, Breed)>(), counts = Set<(Int, Int)>()
@@ -31,7 +18,11 @@ test "the market's double orders vary, take in any two breeds, and keep to its t
     order = double_market_order(Size(luck))
     [first, second] = order.quotas else panic("it isn't for two breeds")
     expect first.wanted >= 10 and second.wanted >= 10 and first.breed != second.breed
-    expect par_alone(first) + par_alone(second) < order.par() <= 8
+    alone = order.quotas.sum(quota => {
+      fewest_presses([quota.worths], [quota.wanted]) else panic("it can't be filled")
+    })
+
+    expect alone < order.par() <= 8
     expect order.months() == if [first.breed, second.breed].has(:quicksilver) { 9 } else { 11 }
     pairings.add((first.breed, second.breed))
     counts.add((first.wanted, second.wanted))

@@ -6,6 +6,7 @@ import ./breed { Breed }
 import ./fairs { single_fairs }
 import ./playing { go_to_market, open_fair, open_game, start, text_of }
 import ./reading { numbers_in }
+import ./totals { fewest_presses }
 
 with test_tabs
 
@@ -55,19 +56,12 @@ fn model_of(tab: BrowserTab) -> Model {
 
 fn Model.at_the_fair(self, presses: [Int]) -> Int { @rule.head_count(presses, @months - 1) }
 
-// The fewest more presses that would fill the order, found by trying every total.
+// The fewest more presses that would fill the order.
 fn Model.presses_to_go(self) -> Int? {
-  var fewest = Map<Int, Int>()
-  fewest[@at_the_fair(@presses)] = 0
-  for month in @month..@months {
-    if @presses.has(month) { continue }
-    worth = @at_the_fair([month])
-    for total, count in copy fewest {
-      fewest[total + worth] = min(count + 1, fewest.get(total + worth) else count + 1)
-    }
-  }
-
-  copy fewest.get(@wanted)
+  free = List
+    .filled_by(Size(@months), month => month)
+    .filter(month => month >= @month and not @presses.has(month))
+  fewest_presses([free.map(month => @at_the_fair([month]))], [@wanted - @at_the_fair(@presses)])
 }
 
 fn Model.par(self) -> Int {
