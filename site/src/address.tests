@@ -3,10 +3,7 @@ import random
 import test_tabs { BrowserTab, css, open_blank_tab, open_tab, wait }
 
 import ./breed { Breed }
-import ./playing {
-  go_to_fair, go_to_market, medals, open_fair, open_game, play, play_to, start, text_of,
-  worth_button,
-}
+import ./playing { go_to_fair, go_to_market, medals, open_fair, open_game, play, play_to, start, text_of, worth_button }
 import ./totals { pars_by_totals }
 
 with test_tabs

@@ -1,8 +1,6 @@
 import test_tabs { css, open_tab, wait }
 
-import ./playing {
-  go_to_fair, medals, open_game, play, play_to, released, start, text_of, this_month,
-}
+import ./playing { go_to_fair, medals, open_game, play, play_to, released, start, text_of, this_month }
 
 with test_tabs
 

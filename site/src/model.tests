@@ -1,19 +1,16 @@
-// These compare the page with a plain model, which knows only the rule and the order on display.
-import random
+// A plain model of a game, which knows only the rules and the counts on display. It shares nothing
+// with the code that it's compared with, apart from the breeds' names.
 import test_tabs { BrowserTab, css }
 
 import ./breed { Breed }
-import ./fairs { single_fairs }
-import ./playing { go_to_market, open_fair, open_game, start, text_of }
+import ./playing { every_month, picture, text_of }
 import ./reading { numbers_in }
 import ./totals { fewest_presses }
 
-with test_tabs
-
 // The ages at which a pair has young.
-pub type Rule { first: Int, last: Int }
+type Rule { first: Int, last: Int }
 
-pub fn read_rule(sentence: Str) -> Rule {
+fn read_rule(sentence: Str) -> Rule {
   said = sentence.replace("months old", "month old")
   opening = "A pair has its first new pair at # month old"
   if numbers_in(said, "{opening}, and then another every month") is some([first]) {
@@ -26,7 +23,7 @@ pub fn read_rule(sentence: Str) -> Rule {
 }
 
 // The pairs there are in a month, found by following each of them from the start.
-pub fn Rule.head_count(self, presses: [Int], month: Int) -> Int {
+fn Rule.head_count(self, presses: [Int], month: Int) -> Int {
   var ages = List<Int>()
   for now in 0..=month {
     ages = ages.map(age => age + 1)
@@ -37,74 +34,124 @@ pub fn Rule.head_count(self, presses: [Int], month: Int) -> Int {
   ages.size
 }
 
-fn figure(tab: BrowserTab, selector: Str) -> Int {
-  shown = text_of(tab, selector)
-  number = shown.replace(",", "").to_int() else panic("{selector} doesn't show a number")
-  expect shown == number.with_commas()
-  number
+// There's a side for each breed that's ordered.
+type Side { breed: Breed, rule: Rule, wanted: Int, presses: List<Int> = [] }
+
+pub type Model { sides: List<Side>, pub readonly months: Size, pub month: Int = 0 }
+
+// The model of a game that hasn't begun.
+pub fn model_of(tab: BrowserTab) -> Model {
+  (rules, counts) = (tab.texts(css(".rule")), figures(tab, ".wanted strong"))
+  expect rules.size == counts.size
+  sides = List.filled_by(rules.size, side => Side {
+    breed: Breed.all.first_where(breed => rules[side].starts_with("{breed.title}."))
+      else panic("the rule names no breed"),
+    rule: read_rule(rules[side]),
+    wanted: counts[side],
+  })
+
+  Model { sides, months: Size(tab.count(css(".month"))) }
 }
 
-type Model { rule: Rule, wanted: Int, months: Int, month: Int = 0, presses: List<Int> = [] }
-
-fn model_of(tab: BrowserTab) -> Model {
-  Model {
-    rule: read_rule(text_of(tab, ".rule")),
-    wanted: figure(tab, ".wanted strong"),
-    months: tab.count(css(".month")),
-  }
+fn figures(tab: BrowserTab, selector: Str) -> List<Int> {
+  shown = tab.texts(css(selector))
+  numbers = shown.map(text => text.replace(",", "").to_int() else panic("{selector} doesn't show a number"))
+  expect shown == numbers.map(number => number.with_commas())
+  numbers
 }
 
-fn Model.at_the_fair(self, presses: [Int]) -> Int { @rule.head_count(presses, @months - 1) }
-
-// The fewest more presses that would fill the order.
-fn Model.presses_to_go(self) -> Int? {
-  free = List
-    .filled_by(Size(@months), month => month)
-    .filter(month => month >= @month and not @presses.has(month))
-  fewest_presses([free.map(month => @at_the_fair([month]))], [@wanted - @at_the_fair(@presses)])
+// The first breed's side is 0. A month's first press stands.
+pub fn Model.press(edit self, side: Int) {
+  if not @is_taken(@month) { @sides[side].presses.push(@month) }
 }
 
-fn Model.par(self) -> Int {
-  Model { ..self, month: 0, presses: [] }.presses_to_go() else panic("the order can't be met")
+fn Model.is_taken(self, month: Int) -> Bool { @sides.any(side => side.presses.has(month)) }
+
+fn Model.press_count(self) -> Int { @sides.sum(side => side.presses.size) }
+
+fn Model.worth(self, side: Side, month: Int) -> Int { side.rule.head_count([month], @months - 1) }
+
+fn Side.here_in(self, month: Int) -> Int { @rule.head_count(@presses, month) }
+
+fn Model.coming(self, side: Side) -> Int { side.here_in(@months - 1) }
+
+fn Model.needs(self, side: Side) -> Int { side.wanted - @coming(side) }
+
+// The fewest presses that fill these sides' counts, if they have the calendar to themselves.
+fn Model.par_for(self, sides: [Side]) -> Int {
+  worths = sides.map(side => every_month(@months).map(month => @worth(side, month)))
+  fewest_presses(worths, sides.map(side => side.wanted)) else panic("the order can't be met")
+}
+
+pub fn Model.can_win(self) -> Bool {
+  free = every_month(@months).filter(month => month >= @month and not @is_taken(month))
+  worths = @sides.map(side => free.map(month => @worth(side, month)))
+  fewest_presses(worths, @sides.map(side => @needs(side))) is not none
+}
+
+fn Model.standing(self, side: Side) -> Text {
+  needs = @needs(side)
+  if needs == 0 { return "exactly right" }
+  if needs > 0 { "{needs} short" } else { "{-needs} too many" }
+}
+
+fn Model.standings(self, sides: [Side]) -> Text {
+  first = "The {sides[0].breed.plural} are {@standing(sides[0])}"
+  second = sides.get(1) else return first
+  "{first}, and the {second.breed.plural} {@standing(second)}"
 }
 
 fn Model.advice(self) -> Text {
-  surplus = @at_the_fair(@presses) - @wanted
-  if surplus > 0 {
-    return "That's {surplus} too many. Start over, or stay for the parade."
+  over = @sides.filter(side => @needs(side) < 0)
+  if not over.is_empty() {
+    how = if @sides is [only] { "That's {@standing(only)}" } else { @standings(over) }
+    return "{how}. Start over, or stay for the parade."
   }
 
-  if surplus == 0 { return "That's exactly right. Hands off until the fair!" }
-  if @presses_to_go() is none {
-    return "It's too late to fill this order. Start over to try again."
+  if @sides.all(side => @needs(side) == 0) {
+    return "That's exactly right. Hands off until the fair!"
   }
 
-  "You need {-surplus} more."
+  if not @can_win() { return "It's too late to fill this order. Start over to try again." }
+  if @sides is [only] { return "You need {@needs(only)} more." }
+  @sides
+    .map(side => match @needs(side) {
+      0 => "The {side.breed.plural} are exactly right."
+      more => "The {side.breed.plural} need {more} more."
+    })
+    .join(" ")
 }
 
 fn Model.headline(self) -> Text {
-  surplus = @at_the_fair(@presses) - @wanted
-  if surplus > 0 { return "{surplus.with_noun("pair", "pairs")} too many" }
-  if surplus < 0 { return "{(-surplus).with_noun("pair", "pairs")} short" }
-  match @presses.size - @par() {
-    0 => "Blue ribbon!"
-    1 => "Red ribbon!"
-    else => "Yellow ribbon!"
+  if @sides.all(side => @needs(side) == 0) {
+    return match @press_count() - @par_for(@sides) {
+      0 => "Blue ribbon!"
+      1 => "Red ribbon!"
+      else => "Yellow ribbon!"
+    }
   }
+
+  [only] = @sides else return @standings(@sides)
+  needs = @needs(only)
+  "{needs.abs().with_noun("pair", "pairs")} {if needs > 0 { "short" } else { "too many" }}"
 }
 
-fn expect_opening(tab: BrowserTab) {
-  model = model_of(tab)
-  expect figure(tab, "#par") == model.par()
-  for month, shown in tab.texts(css(".month .worth")) {
-    expect shown == "?" or shown == "{model.at_the_fair([month])}"
+pub fn expect_opening(tab: BrowserTab, model: Model) {
+  (par, is_double) = (model.par_for(model.sides), model.sides.size == 2)
+  expect figures(tab, "#par") == [par]
+  if is_double { expect par > model.sides.sum(side => model.par_for([side])) }
+  for i, side in model.sides {
+    expect_pictured(tab, side.rule, if is_double { picture(i) } else { ".life" })
+    shown = tab.texts(css(".calendar button:nth-of-type({i + 1}) .worth"))
+    expect shown.size == model.months
+    for month, worth in shown {
+      expect worth == "{model.worth(side, month)}" or (worth == "?" and not is_double)
+    }
   }
-
-  expect_pictured(tab, model.rule, ".life")
 }
 
 // The picture of a rule runs past the last change in a pair's life.
-pub fn expect_pictured(tab: BrowserTab, rule: Rule, picture: Str) {
+fn expect_pictured(tab: BrowserTab, rule: Rule, picture: Str) {
   stages = tab.texts(css("{picture} .stage"))
   retires = rule.last < Int.max_value()
   expect stages.size > if retires { rule.last + 1 } else { rule.first }
@@ -119,118 +166,35 @@ pub fn expect_pictured(tab: BrowserTab, rule: Rule, picture: Str) {
   }
 }
 
-test "each fair's calendar, par and picture follow the rule that it displays" {
-  fair = single_fairs[each(0..single_fairs.size)]
-  tab = open_fair(fair.number())
-  expect figure(tab, ".wanted strong") == fair.counts[0].wanted
-  expect_opening(tab)
-}
+// The selector of the drawings of a side's breed.
+fn Side.drawing(self) -> Text { "[href='#pair-{@breed.name}']" }
 
-test "the market's calendar, par and picture follow the rule that it displays" {
-  breed = Breed.all[each(0..Breed.all.size)]
-  tab = open_game()
-  go_to_market(tab, breed.title)
-  expect text_of(tab, ".rule b") == "{breed.title}."
-  expect_opening(tab)
-}
-
-type Step = press | next_month | pause | change_pace | start_over
-
-fn expect_meadow(tab: BrowserTab, model: Model) {
-  here = model.rule.head_count(model.presses, model.month)
-  expect tab.count(css(".pair")) == here and tab.count(css(".crown")) == 0
-  expect text_of(tab, "#head-count") == "{here.with_noun("pair", "pairs")} here"
-  expect figure(tab, "#promised") == model.at_the_fair(model.presses)
-  expect figure(tab, "#presses") == model.presses.size
+pub fn expect_meadow(tab: BrowserTab, model: Model) {
+  here = model.sides.map(side => side.here_in(model.month))
+  expect tab.count(css(".pair")) == here.sum() and tab.count(css(".crown")) == 0
+  expect model.sides.map(side => tab.count(css(".pair {side.drawing()}"))) == here
+  expect text_of(tab, "#head-count") == "{here.sum().with_noun("pair", "pairs")} here"
+  expect figures(tab, "#promised, .promised") == model.sides.map(side => model.coming(side))
+  expect figures(tab, "#presses") == [model.press_count()]
   expect text_of(tab, ".advice") == model.advice()
 }
 
-fn expect_parade(tab: BrowserTab, model: Model) {
+pub fn expect_parade(tab: BrowserTab, model: Model) {
   expect text_of(tab, ".result h2") == model.headline()
-  expect tab.count(css(".pair")) == model.at_the_fair(model.presses)
-  expect tab.count(css(".family")) == model.presses.size
-  expect tab.count(css(".crown")) == model.presses.size
-  for family, month in model.presses {
-    // Pairs are drawn in the order that they arrived, and a released one was the last of its month.
-    arrival = model.rule.head_count(model.presses, month)
-    expect tab.count(css(".pair.family-{family}:nth-child({arrival}) .crown")) == 1
-    expect tab.count(css(".pair.family-{family}")) == model.at_the_fair([month])
-    expect figure(tab, ".flag.family-{family}") == model.at_the_fair([month])
-  }
-}
-
-// Takes the steps as far as the last month, and then goes on to the fair.
-fn play_beside_model(tab: BrowserTab, steps: [Step]) {
-  var model = model_of(tab)
-  start(tab)
-  for step in steps {
-    match step {
-      :press => {
-        tab.press("space")
-        if not model.presses.has(model.month) { model.presses.push(model.month) }
-      }
-      :next_month if model.month == model.months - 1 => break
-      :next_month => {
-        tab.press("right")
-        model.month += 1
-      }
-      :pause => tab.press("p")
-      :change_pace => tab.click(css(".before button:first-child"))
-      :start_over => {
-        tab.press("r")
-        start(tab)
-        model = Model { ..model, month: 0, presses: [] }
-      }
+  expect tab.count(css(".pair")) == model.sides.sum(side => model.coming(side))
+  expect tab.count(css(".family")) == model.press_count()
+  expect tab.count(css(".crown")) == model.press_count()
+  for family, month in every_month(model.months).filter(it => model.is_taken(it)) {
+    side = model.sides.first_where(it => it.presses.has(month)) else panic("nobody has the month")
+    (members, size) = (".pair.family-{family}", model.worth(side, month))
+    expect tab.count(css(members)) == size and figures(tab, ".flag.family-{family}") == [size]
+    expect tab.count(css("{members} {side.drawing()}")) == size
+    if model.sides.size == 2 {
+      expect text_of(tab, ".family.family-{family} .breed") == side.breed.title
     }
 
-    expect_meadow(tab, model)
+    // Pairs are drawn in the order that they arrived, and a released one was the last of its month.
+    arrival = model.sides.sum(it => it.here_in(month))
+    expect tab.count(css("{members}:nth-child({arrival}) .crown")) == 1
   }
-
-  for month in model.month..model.months {
-    expect_meadow(tab, Model { ..model, month })
-    tab.press("right")
-  }
-
-  expect_parade(tab, model)
-}
-
-// These are weighted so that most games reach the later months.
-const likely_steps: List<Step> = List<Step>.filled(10, :next_month)
-  + List<Step>.filled(6, :press)
-  + [:pause, :pause, :change_pace, :start_over]
-
-fn random_steps(seed: Int) -> List<Step> {
-  var rng = random.new(u64(seed))
-  List.filled_by(40, _ => likely_steps[rng.below(likely_steps.size)])
-}
-
-test "random games at every fair go as the displayed rule says" {
-  set_time_limit(120s)
-  (fair, game) = (single_fairs[each(0..single_fairs.size)], each(0..4))
-  tab = open_fair(fair.number())
-  play_beside_model(tab, random_steps(10 * fair.number() + game))
-}
-
-test "a random game with each breed at the market goes as the displayed rule says" {
-  set_time_limit(120s)
-  breed = Breed.all[each(0..Breed.all.size)]
-  tab = open_game()
-  go_to_market(tab, breed.title)
-  play_beside_model(tab, random_steps(Int(breed)))
-}
-
-// Random steps seldom fill an order.
-test "a game that's paused and paced on its way to par still gets the blue ribbon" {
-  steps: List<Step> = [
-    :pause, :next_month, :press, :press, :change_pace, :next_month, :next_month, :press,
-  ]
-  play_beside_model(open_game(), steps)
-}
-
-test "a random game with a very small or large linked order goes as the displayed rule says" {
-  set_time_limit(120s)
-  link = each("1-quicksilver", "2-angora", "7-lop", "609-pisan")
-  tab = open_game("/?order={link}")
-  expect_opening(tab)
-  play_beside_model(tab, random_steps(link.size))
 }

@@ -1,9 +1,6 @@
 import test_tabs { BrowserTab, css, wait }
 
-import ./playing {
-  click_month, every_month, go_to_fair, go_to_market, medals, open_fair, open_game, play, start,
-  text_of, this_month,
-}
+import ./playing { click_month, every_month, go_to_fair, go_to_market, medals, open_fair, open_game, play, start, text_of, this_month }
 
 with test_tabs
 

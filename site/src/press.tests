@@ -2,9 +2,7 @@
 import random
 import test_tabs { BrowserTab, css, wait }
 
-import ./playing {
-  go_to_fair, open_game, open_window, play_to, released, start, text_of, this_month,
-}
+import ./playing { go_to_fair, open_game, open_window, play_to, released, start, text_of, this_month }
 
 with test_tabs
 

@@ -2,10 +2,7 @@
 import test_tabs { BrowserTab, becomes_true, css, wait }
 
 import ./fairs { Fair, double_fairs }
-import ./playing {
-  click_month, go_to_fair, go_to_market, open_game, open_window, play_to, start, text_of,
-  this_month, worth_button,
-}
+import ./playing { click_month, go_to_fair, go_to_market, open_game, open_window, play_to, start, text_of, this_month, worth_button }
 
 with test_tabs
 
