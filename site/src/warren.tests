@@ -1,13 +1,26 @@
 import ./order { Count, pisans_and_lops }
 
-// Plays a whole calendar, with a press in each of the months given.
-pub fn played(breed: Breed, months: Size, wanted: Int, presses: [Int]) -> Warren {
-  var warren = Warren(Order.of([Count(wanted, breed)], months))
+// Plays an order as far as a month, with each of its breeds released in the months given.
+fn played_to(order: Order, last: Int, presses: [List<Int>]) -> Warren {
+  var warren = Warren(order)
   loop {
-    if presses.has(warren.month) { _ = warren.release(breed) }
-    if warren.is_last_month() { return warren }
+    for side, quota in order.quotas {
+      if presses[side].has(warren.month) { _ = warren.release(quota.breed) }
+    }
+
+    if warren.month == last { return warren }
     warren.flip()
   }
+}
+
+// A whole calendar, for one breed.
+pub fn played(breed: Breed, months: Size, wanted: Int, presses: [Int]) -> Warren {
+  played_to(Order.of([Count(wanted, breed)], months), months - 1, [presses.list()])
+}
+
+// An order for 21 Pisans and 9 Lops.
+pub fn played_double(pisans: [Int], lops: [Int], until: Int = 7) -> Warren {
+  played_to(pisans_and_lops(21, 9), until, [pisans.list(), lops.list()])
 }
 
 test "one classic pair matures for a month, and then breeds every month" {
@@ -37,17 +50,6 @@ test "each family grows to the worth of its month" (breed: Breed, plan: [Bool; 9
   }
 
   expect warren.promised(quota) == warren.pairs.size
-}
-
-// Plays 21 Pisans and 9 Lops as far as a month, with each breed released in the months given.
-pub fn played_double(pisans: [Int], lops: [Int], until: Int = 7) -> Warren {
-  var warren = Warren(pisans_and_lops(21, 9))
-  loop {
-    if pisans.has(warren.month) { _ = warren.release(:pisan) }
-    if lops.has(warren.month) { _ = warren.release(:lop) }
-    if warren.month == until { return warren }
-    warren.flip()
-  }
 }
 
 test "two breeds share a meadow, each by its own rule, and a month's first press stands" {
