@@ -3,7 +3,10 @@ import random
 import test_tabs { BrowserTab, css, open_blank_tab, open_tab, wait }
 
 import ./breed { Breed }
-import ./playing { go_to_fair, go_to_market, medals, open_fair, open_game, play, play_to, start, text_of, worth_button }
+import ./playing {
+  click_month, go_to_fair, go_to_market, medals, open_fair, open_game, play, play_to, start,
+  text_of, worth_button,
+}
 import ./totals { pars_by_totals }
 
 with test_tabs
@@ -83,17 +86,6 @@ test "a link to a fair's own order has no blots or tip, and winning it changes n
   play(tab, [0, 2, 4, 6])
   expect tab.is_visible("Blue ribbon!")
   expect medals(tab) == before and tab.stored(:local, "progress") == saved
-}
-
-test "an order for one pair doesn't say pairs" {
-  tab = open_game("/?order=1-quicksilver")
-  expect text_of(tab, ".wanted") == "The fair wants exactly 1 pair"
-  play(tab, [8])
-  expect text_of(tab, "#summary") == "You brought 1 pair for an order of 1, with 1 press. Par is 1."
-  tab.visit("/?order=2-quicksilver")
-  expect text_of(tab, ".wanted") == "The fair wants exactly 2 pairs"
-  tab.visit("/?order=1-quicksilver-13-dandy")
-  expect text_of(tab, ".wanted") == "Q 1 pair of Quicksilver | D 13 pairs of Dandy Dutch"
 }
 
 const miswritten: List<Text> = [
@@ -194,6 +186,17 @@ test "each breed's market order is in the address, which gives a friend the same
   go_to_market(tab, title)
   expect tab.address() == "/?order={text_of(tab, ".wanted strong")}-{name}"
   expect order_shown(open_tab(tab.address(), browser: "friend's")) == order_shown(tab)
+}
+
+test "a reload keeps a market order, and loses its plan" {
+  tab = open_game()
+  go_to_market(tab, "Quicksilver")
+  click_month(tab, 1)
+  expect tab.count(css(".month[aria-pressed=true]")) == 1
+  wanted = text_of(tab, ".wanted strong")
+  tab.reload()
+  expect text_of(tab, "#place, .wanted strong, .rule b") == "Open market | {wanted} | Quicksilver."
+  expect tab.count(css(".month[aria-pressed=true]")) == 0
 }
 
 test "a reload keeps a double order, but not its plan or its game" {

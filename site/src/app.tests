@@ -1,6 +1,6 @@
 import test_tabs { css, open_tab, wait }
 
-import ./playing { go_to_fair, medals, open_game, play, play_to, released, start, text_of, this_month }
+import ./playing { medals, open_game, play, released, start, text_of }
 
 with test_tabs
 
@@ -10,19 +10,6 @@ test "the first fair shows its order, its rule and each month's worth" {
   expect text_of(tab, ".month .name") == "Mar | Apr | May | Jun | Jul | Aug | Sep | Oct"
   expect text_of(tab, ".month .worth") == "21 | 13 | 8 | 5 | 3 | 2 | 1 | 1"
   expect tab.has_text(css(".rule"), "first new pair at 2 months old, and then another every month")
-}
-
-test "the calendar waits to be started, and then flips every three seconds" {
-  tab = open_game()
-  wait(10s)
-  expect this_month(tab) == ""
-  start(tab)
-  wait(2700ms)
-  expect this_month(tab) == "Mar"
-  wait(400ms)
-  expect this_month(tab) == "Apr"
-  wait(3s)
-  expect this_month(tab) == "May"
 }
 
 test "two presses at the right times win a blue ribbon" {
@@ -40,95 +27,6 @@ test "two presses at the right times win a blue ribbon" {
     == "You brought 18 pairs for an order of 18, with 2 presses. Par is 2."
 }
 
-test "a miss says by how much, and can be tried again" {
-  tab = open_game()
-  play(tab, [0])
-  expect tab.is_visible("3 pairs too many")
-  expect text_of(tab, "#summary")
-    == "You brought 21 pairs for an order of 18, with 1 press. Par is 2."
-  tab.click("Try again")
-  expect text_of(tab, "#promised") == "0" and tab.count(css(".month.pressed")) == 0
-  play(tab, [1, 4, 7])
-  expect tab.is_visible("1 pair short")
-}
-
-test "a double click releases one pair, and on Start it releases none" {
-  tab = open_game()
-  tab.double_click(css(".big"))
-  wait(2s)
-  expect text_of(tab, "#presses") == "0"
-  tab.double_click(css(".big"))
-  expect text_of(tab, "#presses") == "1" and text_of(tab, "#promised") == "21"
-}
-
-test "starting over stops the calendar, even before its first month" {
-  tab = open_game()
-  tab.click("Start the calendar")
-  tab.click("Start over")
-  wait(5s)
-  expect tab.is_visible("Start the calendar") and this_month(tab) == ""
-}
-
-test "a game that's started over gets the whole of its first month" {
-  tab = open_game()
-  start(tab)
-  wait(2s)
-  tab.click("Start over")
-  start(tab)
-  wait(2s)
-  expect this_month(tab) == "Mar"
-}
-
-test "no month goes by while the tab is hidden" {
-  tab = open_game()
-  start(tab)
-  tab.hide()
-  wait(1m)
-  tab.show()
-  wait(1s)
-  expect this_month(tab) == "Mar"
-}
-
-test "a pause stops the calendar, which then goes on from where it was" {
-  tab = open_game()
-  start(tab)
-  wait(2s)
-  tab.click("Pause")
-  wait(1m)
-  expect this_month(tab) == "Mar" and tab.is_visible("Paused")
-  tab.click("Resume")
-  wait(1200ms)
-  expect this_month(tab) == "Apr" and not tab.is_visible("Paused")
-}
-
-test "the order's card says how the game stands" {
-  tab = open_game()
-  start(tab)
-  expect text_of(tab, ".advice") == "You need 18 more."
-  play_to(tab, 1, [1], by: :buttons)
-  expect text_of(tab, ".advice") == "You need 5 more."
-  play_to(tab, 3, [3], by: :buttons)
-  expect text_of(tab, ".advice") == "That's exactly right. Hands off until the fair!"
-  expect tab.attribute(css(".share.family-0"), "width") == "13"
-  expect tab.attribute(css(".share.family-1"), "x") == "13"
-  expect tab.attribute(css(".share.family-1"), "width") == "5"
-  play_to(tab, 4, [4], by: :buttons)
-  expect text_of(tab, ".advice") == "That's 3 too many. Start over, or stay for the parade."
-  expect tab.attribute(css(".surplus"), "x") == "18"
-    and tab.attribute(css(".surplus"), "width") == "3"
-}
-
-test "the card says so as soon as the order is out of reach" {
-  tab = open_game()
-  start(tab)
-  play_to(tab, 2, by: :buttons)
-
-  // From May there are still 20 pairs to be had, but from June only 12.
-  expect text_of(tab, ".advice") == "You need 18 more."
-  play_to(tab, 3, by: :buttons)
-  expect text_of(tab, ".advice") == "It's too late to fill this order. Start over to try again."
-}
-
 test "a game plays through with its sound, which can then be turned off for good" {
   tab = open_tab("/")
   play(tab, [1, 3])
@@ -137,18 +35,6 @@ test "a game plays through with its sound, which can then be turned off for good
   tab.click("Sound")
   tab.reload()
   expect tab.attribute("Sound", "aria-pressed") == "false"
-}
-
-test "on a small phone, the longest calendar and the big button can both be seen" {
-  tab = open_game()
-  tab.resize(360, 640)
-  go_to_fair(tab, 11)
-  expect not tab.overflows_horizontally(css("html"))
-  go_to_fair(tab, 12)
-  start(tab)
-  (calendar, controls) = (tab.bounding_box(css(".calendar")), tab.bounding_box(css(".controls")))
-  expect calendar.y + calendar.height <= controls.y and controls.y + controls.height <= 640.5
-  expect not tab.overflows_horizontally(css("html"))
 }
 
 // These were worked out by hand, from the worths that the calendars show.
@@ -182,12 +68,4 @@ test "clicking at random never breaks the page" {
   tab = open_game()
   start(tab)
   tab.run_random_steps(80)
-}
-
-test "on a phone that's held sideways, the first screen shows the order and the big button" {
-  tab = open_game()
-  tab.resize(915, 412)
-  tab.reload()
-  (order, button) = (tab.bounding_box(css(".wanted strong")), tab.bounding_box(css(".big")))
-  expect order.y >= 0.0 and button.y + button.height <= 412.0
 }

@@ -1,7 +1,9 @@
 import random
 import test_tabs { css }
 
-import ./playing { click_month, go_to_fair, open_fair, open_game, penciled, play, play_to, start, text_of }
+import ./playing {
+  click_month, go_to_fair, open_fair, open_game, penciled, play, play_to, start, text_of,
+}
 
 with test_tabs
 

@@ -1,7 +1,10 @@
 // Double orders, as they're played on the page.
 import test_tabs { BrowserTab, css, wait }
 
-import ./playing { every_month, go_to_fair, go_to_market, medals, open_fair, open_game, penciled, picture, play, play_to, released, start, text_of, worth_button }
+import ./playing {
+  every_month, go_to_fair, go_to_market, medals, open_fair, open_game, penciled, picture, play,
+  play_to, released, start, text_of, worth_button,
+}
 
 with test_tabs
 

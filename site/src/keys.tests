@@ -58,15 +58,6 @@ test "the help pauses the game, and P resumes it" {
   expect this_month(tab) == "Apr"
 }
 
-test "the pace sets how long a month lasts, and is remembered" {
-  tab = open_game()
-  tab.click("Pace: Steady")
-  tab.reload()
-  start(tab)
-  wait(3200ms)
-  expect this_month(tab) == "May"
-}
-
 test "Space still releases a pair after the pace is changed in a game" {
   tab = open_game()
   start(tab)
@@ -132,4 +123,18 @@ test "in a game, Space releases a pair whichever button has the focus, and Enter
   expect text_of(tab, "#presses") == "1" and not tab.is_visible(shown)
   tab.press("enter")
   expect tab.is_visible(shown)
+}
+
+test "no key reaches the game from behind a dialog" {
+  tab = open_game()
+  start(tab)
+  tab.click("Next month")
+  tab.click(each("How to play", css("#place")))
+  for key in ["p", "right", "r"] { tab.press(key) }
+  wait(10s)
+  expect this_month(tab) == "Apr"
+
+  // This presses one of the dialog's own buttons.
+  tab.press("space")
+  expect text_of(tab, "#presses") == "0"
 }

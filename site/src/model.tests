@@ -55,7 +55,8 @@ pub fn model_of(tab: BrowserTab) -> Model {
 
 fn figures(tab: BrowserTab, selector: Str) -> List<Int> {
   shown = tab.texts(css(selector))
-  numbers = shown.map(text => text.replace(",", "").to_int() else panic("{selector} doesn't show a number"))
+  numbers =
+    shown.map(text => text.replace(",", "").to_int() else panic("{selector} doesn't show a number"))
   expect shown == numbers.map(number => number.with_commas())
   numbers
 }
@@ -112,7 +113,10 @@ fn Model.advice(self) -> Text {
     return "That's exactly right. Hands off until the fair!"
   }
 
-  if not @can_win() { return "It's too late to fill this order. Start over to try again." }
+  if not @can_win() {
+    return "It's too late to fill this order. Start over to try again."
+  }
+
   if @sides is [only] { return "You need {@needs(only)} more." }
   @sides
     .map(side => match @needs(side) {

@@ -2,7 +2,9 @@
 import random
 import test_tabs { BrowserTab, css, wait }
 
-import ./playing { go_to_fair, open_game, open_window, play_to, released, start, text_of, this_month }
+import ./playing {
+  go_to_fair, open_game, open_window, play_to, released, start, text_of, this_month,
+}
 
 with test_tabs
 
@@ -73,6 +75,15 @@ test "holding Enter down releases only one pair" {
   tab.key_repeat("enter")
   tab.key_up("enter")
   expect this_month(tab) == "Apr" and released(tab) == "Mar"
+}
+
+test "a double click releases one pair, and on Start it releases none" {
+  tab = open_game()
+  tab.double_click(css(".big"))
+  wait(2s)
+  expect text_of(tab, "#presses") == "0"
+  tab.double_click(css(".big"))
+  expect text_of(tab, "#presses") == "1" and text_of(tab, "#promised") == "21"
 }
 
 test "a press on next month's leaf releases nothing, even if it comes up in that month" {

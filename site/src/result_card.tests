@@ -1,8 +1,20 @@
 import test_tabs { css, wait }
 
-import ./playing { click_month, go_to_fair, open_game, penciled, play_to, start, text_of }
+import ./playing { click_month, go_to_fair, open_game, penciled, play, play_to, start, text_of }
 
 with test_tabs
+
+test "a miss says by how much, and can be tried again" {
+  tab = open_game()
+  play(tab, [0])
+  expect tab.is_visible("3 pairs too many")
+  expect text_of(tab, "#summary")
+    == "You brought 21 pairs for an order of 18, with 1 press. Par is 2."
+  tab.click("Try again")
+  expect text_of(tab, "#promised") == "0" and tab.count(css(".month.pressed")) == 0
+  play(tab, [1, 4, 7])
+  expect tab.is_visible("1 pair short")
+}
 
 test "on a small phone, a press that just misses the last month keeps the parade and the plan" {
   set_time_limit(120s)

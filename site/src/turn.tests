@@ -2,7 +2,10 @@
 // press in the very frame of a turn, which no screen can be showing yet.
 import test_tabs { BrowserTab, becomes_true, css, wait }
 
-import ./playing { go_to_fair, open_fair, open_game, open_window, play_to, released, start, text_of, this_month, worth_button }
+import ./playing {
+  go_to_fair, open_fair, open_game, open_window, play_to, released, start, text_of, this_month,
+  worth_button,
+}
 
 with test_tabs
 

@@ -2,7 +2,10 @@
 import test_tabs { BrowserTab, becomes_true, css, wait }
 
 import ./fairs { Fair, double_fairs }
-import ./playing { click_month, go_to_fair, go_to_market, open_game, open_window, play_to, start, text_of, this_month, worth_button }
+import ./playing {
+  click_month, go_to_fair, go_to_market, open_game, open_window, play_to, start, text_of,
+  this_month, worth_button,
+}
 
 with test_tabs
 
@@ -43,6 +46,26 @@ test "in any window, the order, par, every month and the buttons are in sight to
   tab.press("p")
   expect not tab.overflows_horizontally(css(".today"))
   expect not tab.bounding_box(css(".today")).overlaps(tab.bounding_box(css(".paused")))
+}
+
+test "on a small phone, the longest calendar and the big button can both be seen" {
+  tab = open_game()
+  tab.resize(360, 640)
+  go_to_fair(tab, 11)
+  expect not tab.overflows_horizontally(css("html"))
+  go_to_fair(tab, 12)
+  start(tab)
+  (calendar, controls) = (tab.bounding_box(css(".calendar")), tab.bounding_box(css(".controls")))
+  expect calendar.y + calendar.height <= controls.y and controls.y + controls.height <= 640.5
+  expect not tab.overflows_horizontally(css("html"))
+}
+
+test "on a phone that's held sideways, the first screen shows the order and the big button" {
+  tab = open_game()
+  tab.resize(915, 412)
+  tab.reload()
+  (order, button) = (tab.bounding_box(css(".wanted strong")), tab.bounding_box(css(".big")))
+  expect order.y >= 0.0 and button.y + button.height <= 412.0
 }
 
 test "on a small upright phone, The Royal Show's tip and advice are clear of the buttons" {
