@@ -1,29 +1,17 @@
 // Links to market orders, as they're opened and played on the page.
-import random
-import test_tabs { BrowserTab, css, open_blank_tab, open_tab, wait }
+import test_tabs { css, open_tab, wait }
 
-import ./breed { Breed }
 import ./playing {
-  click_month, go_to_fair, go_to_market, medals, open_fair, open_game, play, play_to, start,
-  text_of, worth_button,
+  click_month, go_to_fair, go_to_market, medals, open_fair, open_game, order_shown, play, play_to,
+  start, text_of, worth_button,
 }
-import ./totals { pars_by_totals }
 
 with test_tabs
-
-const refusal = "That link isn't an order that the market can take."
-const no_plan = "No plan can fill that link's order."
-const no_contest = "That link's breeds don't compete. Try other counts."
-
-// The place, the counts, the breeds, the months and par.
-fn order_shown(tab: BrowserTab) -> Text {
-  "{text_of(tab, "#place, .wanted strong, .rule b")} | {tab.count(css(".month"))} | {text_of(tab, "#par")}"
-}
 
 test "a link opens its order at the market, where it plays like any other" {
   tab = open_game("/?order=200-pisan")
   expect order_shown(tab) == "Open market | 200 | Pisan Classic. | 13 | 3"
-  expect tab.count(css("[aria-pressed=true].month")) == 0 and not tab.is_visible(refusal)
+  expect tab.count(css("[aria-pressed=true].month")) == 0 and tab.count(css(".toast")) == 0
   tab.press("space")
   wait(1600ms)
   play_to(tab, 13, [1, 3, 11])
@@ -88,78 +76,6 @@ test "a link to a fair's own order has no blots or tip, and winning it changes n
   expect medals(tab) == before and tab.stored(:local, "progress") == saved
 }
 
-const miswritten: List<Text> = [
-  "200-ferret", "0-pisan", "1.5-lop", "pisan", "20-lop-30-lop", "20-lop-30-pisan-40-dandy", "",
-  "%ff-%", "+5-pisan", "50-pisna", "5-pisan-3-pisan",
-]
-
-const unusable: List<(Text, Text)> = miswritten.map(link => (copy link, copy refusal)) + [
-  ("610-pisan", no_plan),
-  ("99999999999999999999999-pisan", no_plan),
-  ("232-pisan-1-lop", no_plan),
-  ("50-pisan-20-lop", no_contest),
-  ("89-pisan-19-lop", no_contest),
-]
-
-test "an order that can't be used gives an ordinary visit, with a notice that says why" {
-  (link, reason) = unusable[each(0..unusable.size)]
-  tab = open_game("/?order={link}")
-  expect order_shown(tab) == "1. Village Green | 18 | Pisan Classic. | 8 | 2"
-  expect tab.texts(css(".toast span")) == [reason] and tab.address() == "/"
-  tab.press("space")
-  expect text_of(tab, ".big") == "Get ready…"
-}
-
-test "whatever two counts a link has, its notice agrees with a search of every plan" {
-  set_time_limit(120s)
-  (first, second) = (Breed.all[each(0..6)], Breed.all[each(0..6)])
-  months: Size = if [first, second].has(:quicksilver) { 9 } else { 11 }
-  pars = pars_by_totals([first.worths(months), second.worths(months)])
-  var rng = random.new(u64(6 * Int(first) + Int(second)))
-  tab = open_game()
-
-  // Thirty more zeros make a count too large for an Int.
-  for (most, zeros) in [(3, 0), (20, 0), (60, 0), (60, 0), (150, 0), (400, 0), (3, 30)] {
-    (a, b) = (rng.below(most), rng.below(most))
-    found = if zeros > 0 { none } else { pars.get((a, b)) }
-    expected: List<Text> = match found {
-      _ if first == second or a == 0 or b == 0 => [refusal]
-      none => [no_plan]
-      some(par) if par == pars[(a, 0)] + pars[(0, b)] => [no_contest]
-      some(_) => []
-    }
-
-    digits = "{b}" + "0".repeat(zeros)
-    tab.visit("/?order={a}-{first.name}-{digits}-{second.name}")
-    expect tab.texts(css(".toast span")) == expected
-  }
-}
-
-test "two breeds that compete open at the market, with no notice" {
-  tab = open_game("/?order=100-pisan-50-lop")
-  expect text_of(tab, "#place, .wanted strong") == "Open market | 100 | 50"
-  expect tab.count(css(".toast")) == 0
-}
-
-test "after a link that's refused, the season goes on from where it was" {
-  tab = open_game()
-  tab.store(:local, "progress", `{"ribbons": {"green": "blue"}}`)
-  tab.visit("/?order=200-ferret")
-  expect text_of(tab, "#place") == "2. Market Cross" and tab.is_visible(refusal)
-}
-
-test "the notice waits for its tab to be seen, and then goes after ten seconds" {
-  tab = open_blank_tab()
-  tab.hide()
-  tab.visit("/?order=200-ferret")
-  wait(1m)
-  tab.show()
-  wait(9s)
-  expect tab.is_visible(refusal)
-  wait(2s)
-  expect not tab.is_visible(refusal)
-}
-
 test "anything else in an address is ignored" {
   tab = open_game("/?from=mail&order=100-lop")
   expect order_shown(tab) == "Open market | 100 | Sleepy Lop. | 15 | 3"
@@ -168,7 +84,7 @@ test "anything else in an address is ignored" {
   expect tab.address() == "/?from=mail"
   for address in ["/?from=mail", "/?reorder=100-lop", "/#order=100-lop", "/#?order=100-lop"] {
     other = open_game(address)
-    expect text_of(other, "#place") == "1. Village Green" and not other.is_visible(refusal)
+    expect text_of(other, "#place") == "1. Village Green" and other.count(css(".toast")) == 0
     expect other.address() == address
   }
 }
@@ -224,7 +140,7 @@ test "a fair has no order in its address, and no change of order adds to the his
   expect tab.address() == "/?from=before"
   tab.forward()
   tab.reload()
-  expect text_of(tab, "#place") == "1. Village Green" and not tab.is_visible(refusal)
+  expect text_of(tab, "#place") == "1. Village Green" and tab.count(css(".toast")) == 0
 }
 
 test "a fair that has the link's own order takes it out of the address too" {

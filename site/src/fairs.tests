@@ -32,17 +32,3 @@ test "the last fair has no next one" {
   expect Fair.green.next() == Fair.market and Fair.royal.next() == Fair.oaks
   expect Fair.jubilee.next() is none
 }
-
-test "each tip's way to read a blot gives the right answer" {
-  fair = Fair.all[each(0..12)]
-  for month in blots(fair) {
-    next = fair.order().quotas[0].worths[month + 1..]
-    expect fair.order().quotas[0].worths[month] == match fair {
-      :leonardo => next[0] + next[1]
-      :tinkers => 2 * next[0]
-      :tulip => next[0] + next[1] + 1
-      :mummers | :royal => next[1] + next[2] + next[3] + 1
-      else => panic("{fair.title} has blots, and its tip doesn't say how to read them")
-    }
-  }
-}

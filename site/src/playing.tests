@@ -140,3 +140,8 @@ pub fn worth_button(month: Int, side: Int) -> Text {
 pub fn picture(row: Int) -> Text {
   if row == 0 { ".life:has(+ .life)" } else { ".life + .life" }
 }
+
+// The place, the counts, the breeds, the months and par.
+pub fn order_shown(tab: BrowserTab) -> Text {
+  "{text_of(tab, "#place, .wanted strong, .rule b")} | {tab.count(css(".month"))} | {text_of(tab, "#par")}"
+}

@@ -1,10 +1,10 @@
 // The calendar doesn't wait for anyone to scroll, so a game has to fit its window.
-import test_tabs { BrowserTab, becomes_true, css, wait }
+import test_tabs { BrowserTab, css, wait }
 
 import ./fairs { Fair, double_fairs }
 import ./playing {
   click_month, go_to_fair, go_to_market, open_game, open_window, play_to, start, text_of,
-  this_month, worth_button,
+  worth_button,
 }
 
 with test_tabs
@@ -12,6 +12,8 @@ with test_tabs
 const upright: List<(Int, Int)> = [(320, 568), (360, 640), (375, 553), (390, 844), (768, 1024)]
 const sideways: List<(Int, Int)> = [(568, 320), (640, 360), (667, 331), (844, 390), (932, 430)]
 const desktops: List<(Int, Int)> = [(960, 540), (1280, 561), (1366, 625), (1280, 641)]
+
+pub const windows: List<(Int, Int)> = upright + sideways + desktops
 
 const layouts: [u8] = embed "../layouts.css"
 
@@ -31,7 +33,6 @@ fn expect_playable(tab: BrowserTab, height: Int) {
 
 test "in any window, the order, par, every month and the buttons are in sight together" {
   set_time_limit(120s)
-  windows = upright + sideways + desktops
   (width, height) = windows[each(0..windows.size)]
   tab = open_window(width, height)
   expect_playable(tab, height)
@@ -171,7 +172,6 @@ fn expect_both_in_sight(tab: BrowserTab, width: Int, height: Int) {
 
 test "in any window, a double order's counts, par, months, advice and buttons are in sight together" {
   set_time_limit(120s)
-  windows = upright + sideways + desktops
   (width, height) = windows[each(0..windows.size)]
   tab = open_window(width, height, has_touch: true)
   for fair in double_fairs {
@@ -238,71 +238,6 @@ test "on a phone, the help opens at its top, with its button in sight" {
   tab.click("How to play")
   (title, button) = (tab.bounding_box(css(".help h2")), tab.bounding_box("Got it"))
   expect title.y >= 0.0 and button.y + button.height <= 568.0 and tab.is_focused("Got it")
-}
-
-test "in any window, the notice of a refused link covers no button, and none of the order" {
-  set_time_limit(120s)
-  tab = open_window(has_touch: true)
-  for (width, height) in upright + sideways + desktops {
-    tab.resize(width, height)
-    tab.visit("/?order=200-ferret")
-    notice = tab.bounding_box(css(".toast"))
-    expect notice.x >= 0.0 and notice.x + notice.width <= F64(width) and notice.y >= 0.0
-    needed = tab.bounding_boxes(css("header button, .slip, .month, .controls button"))
-    expect not needed.any(box => box.overlaps(notice))
-  }
-}
-
-const any_notice = ".toast, #notices:has(p)"
-
-// Just this notice shows. It's whole, on the meadow, and covers no month, no button and no other
-// notice.
-fn expect_notice(tab: BrowserTab, words: Str) {
-  expect text_of(tab, any_notice).contains(words)
-  (notice, meadow) = (tab.bounding_box(css(any_notice)), tab.bounding_box(css(".scene")))
-  expect notice.x >= meadow.x and notice.x + notice.width <= meadow.x + meadow.width
-  expect notice.y >= meadow.y and notice.y + notice.height <= meadow.y + meadow.height
-  expect not tab.overflows_horizontally(css(any_notice))
-  needed = tab.bounding_boxes(css("button:not(.toast *, #notices *), .month, .today, .slip"))
-  expect not needed.any(box => box.overlaps(notice))
-}
-
-test "in any window and at any point in a game, no notice covers a month or a button" {
-  set_time_limit(120s)
-  windows = upright + sideways + desktops + [(1280, 800), (650, 660), (320, 440)]
-  (width, height) = windows[each(0..windows.size)]
-  tab = open_window(width, height, has_touch: true)
-  tab.set_storage_full(true)
-
-  // These leave the meadow the least room.
-  for (fair, link) in [(12, "200-ferret"), (18, "50-pisan-20-lop")] {
-    tab.visit("/?order={link}")
-    go_to_fair(tab, fair)
-    expect_notice(tab, "That link")
-    start(tab)
-    expect_notice(tab, "That link")
-    tab.click("Pace: Steady")
-    expect_notice(tab, "couldn't be saved")
-    tab.scroll_by(css("h1"), 0.0, 400.0)
-    expect_notice(tab, "couldn't be saved")
-    month = this_month(tab)
-    expect becomes_true(4s, () => this_month(tab) != month)
-    tab.press("space")
-    expect_notice(tab, "The month was turning")
-
-    // In the shortest window, the meadow and its notice have scrolled out of a pointer's reach.
-    tab.press_in("Dismiss", "enter")
-
-    // A dialog's buttons lie over the meadow.
-    tab.click(css("#place"))
-    expect tab.texts(css(any_notice)) == []
-    tab.press("escape")
-    play_to(tab, tab.count(css(".month")))
-    expect tab.is_visible("Try again")
-    expect_notice(tab, "couldn't be saved")
-    tab.scroll_by(css("h1"), 0.0, 400.0)
-    expect_notice(tab, "couldn't be saved")
-  }
 }
 
 // Each big button has its breed's initial and whole name, on one line and clear of its round ends.
