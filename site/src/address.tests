@@ -76,7 +76,7 @@ test "a link to a fair's own order has no blots or tip, and winning it changes n
   expect medals(tab) == before and tab.stored(:local, "progress") == saved
 }
 
-test "anything else in an address is ignored" {
+test "all of an address but its order is ignored, and is left there" {
   tab = open_game("/?from=mail&order=100-lop")
   expect order_shown(tab) == "Open market | 100 | Sleepy Lop. | 15 | 3"
   expect tab.address() == "/?from=mail&order=100-lop"
@@ -104,7 +104,7 @@ test "each breed's market order is in the address, which gives a friend the same
   expect order_shown(open_tab(tab.address(), browser: "friend's")) == order_shown(tab)
 }
 
-test "a reload keeps a market order, and loses its plan" {
+test "a reload keeps a market order for one breed, but not its plan" {
   tab = open_game()
   go_to_market(tab, "Quicksilver")
   click_month(tab, 1)
@@ -143,7 +143,7 @@ test "a fair has no order in its address, and no change of order adds to the his
   expect text_of(tab, "#place") == "1. Village Green" and tab.count(css(".toast")) == 0
 }
 
-test "a fair that has the link's own order takes it out of the address too" {
+test "choosing a fair takes the order out of the address, even if the fair has that very order" {
   tab = open_game("/?order=291-harlequin")
   go_to_fair(tab, 11)
   expect tab.address() == "/" and tab.count(css(".blot")) == 2

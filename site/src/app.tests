@@ -43,7 +43,7 @@ const winning_months: List<List<Int>> = [
   [1, 2], [0, 1, 3, 4], [0, 2, 4, 6], [0, 2, 4, 6, 8],
 ]
 
-test "the first season can be won, and every parade draws just the pairs that were ordered" {
+test "the twelve one-breed fairs can be won, and every parade draws just the pairs that were ordered" {
   set_time_limit(120s)
   tab = open_game()
   for i, months in winning_months {

@@ -2,7 +2,7 @@ test "the classic breed follows Fibonacci's numbers" {
   expect Breed.pisan.worths(12) == [144, 89, 55, 34, 21, 13, 8, 5, 3, 2, 1, 1]
 }
 
-test "the other breeds raise the families that were worked out by hand" {
+test "each breed but the classic raises the families that were worked out by hand" {
   expect Breed.quicksilver.worths(6) == [32, 16, 8, 4, 2, 1]
   expect Breed.lop.worths(9) == [13, 9, 6, 4, 3, 2, 1, 1, 1]
   expect Breed.dandy.worths(7) == [33, 20, 12, 7, 4, 2, 1]

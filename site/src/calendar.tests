@@ -89,7 +89,7 @@ test "a long calendar can be followed by a short one" {
   expect text_of(tab, ".month .worth") == "21 | 13 | 8 | 5 | 3 | 2 | 1 | 1"
 }
 
-test "a blot hides its worth from a screen reader too" {
+test "a blot hides its worth from a screen reader" {
   tab = open_fair(5)
   expect tab.name_of(css(".calendar li:first-child .month")) == "Month 1, February, worth ?"
 }

@@ -204,7 +204,7 @@ test "the right total with the wrong split wins nothing, and the miss gives each
   expect text_of(tab, ".result h2") == "The Pisans are exactly right, and the Lops 9 short"
 }
 
-test "a double order's result names the breeds in the order's own sequence, even with no presses" {
+test "a double order's result gives its first breed first, even with no presses" {
   tab = open_game("/?order=28-lop-89-pisan")
   play(tab, [], by: :keys)
   expect text_of(tab, ".result h2") == "The Lops are 28 short, and the Pisans 89 short"
@@ -239,7 +239,7 @@ test "after a miss at The Jubilee, Show me par pencils in both breeds, and wins"
   expect text_of(tab, ".result h2") == "Blue ribbon!"
 }
 
-test "the second season can be won, and its ribbons last through a reload" {
+test "the six double orders can be won, and their ribbons last through a reload" {
   set_time_limit(120s)
   tab = open_fair(13)
   plans: List<(List<Int>, List<Int>)> = [

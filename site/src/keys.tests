@@ -58,7 +58,7 @@ test "the help pauses the game, and P resumes it" {
   expect this_month(tab) == "Apr"
 }
 
-test "Space still releases a pair after the pace is changed in a game" {
+test "Space releases a pair after the pace is changed in a game" {
   tab = open_game()
   start(tab)
   tab.click("Pace: Steady")

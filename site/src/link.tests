@@ -36,7 +36,7 @@ test "a link that's misspelled, names a breed twice or names three is refused" {
   for link in nonsense { expect linked_order(link) fails :miswritten }
 }
 
-test "a slip is a slip, even beside a count that's too large" {
+test "a link with a slip in it is miswritten, even beside a count that's too large" {
   huge = "9".repeat(30)
   link =
     each("{huge}-pisna", "{huge}x-lop", "{huge}-lop-0-dandy", "{huge}-lop-3-lop", "{huge}-lop-3")

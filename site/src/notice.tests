@@ -30,7 +30,7 @@ const unusable: List<(Text, Text)> = miswritten.map(link => (copy link, copy ref
   ("89-pisan-19-lop", no_contest),
 ]
 
-test "an order that can't be used gives an ordinary visit, with a notice that says why" {
+test "a link that can't be used gives an ordinary visit, with a notice that says why" {
   (link, reason) = unusable[each(0..unusable.size)]
   tab = open_game("/?order={link}")
   expect order_shown(tab) == "1. Village Green | 18 | Pisan Classic. | 8 | 2"
@@ -64,13 +64,13 @@ test "whatever two counts a link has, its notice agrees with a search of every p
   }
 }
 
-test "two breeds that compete open at the market, with no notice" {
+test "a link for two breeds that compete opens at the market, with no notice" {
   tab = open_game("/?order=100-pisan-50-lop")
   expect text_of(tab, "#place, .wanted strong") == "Open market | 100 | 50"
   expect tab.count(css(".toast")) == 0
 }
 
-test "the notice waits for its tab to be seen, and then goes after ten seconds" {
+test "a refused link's notice waits for its tab to be seen, and then goes after ten seconds" {
   tab = open_blank_tab()
   tab.hide()
   tab.visit("/?order=200-ferret")

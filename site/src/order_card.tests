@@ -21,7 +21,7 @@ test "the order's card says how the game stands" {
     and tab.attribute(css(".surplus"), "width") == "3"
 }
 
-test "the card says so as soon as the order is out of reach" {
+test "the advice says that it's too late as soon as the order is out of reach" {
   tab = open_game()
   start(tab)
   play_to(tab, 2, by: :buttons)

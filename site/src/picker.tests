@@ -6,7 +6,7 @@ import ./playing {
 
 with test_tabs
 
-test "another fair brings its own order, breed and calendar" {
+test "a fair that's chosen brings its own order, breed and calendar" {
   tab = open_fair(6)
   expect text_of(tab, "#place") == "6. Haystack Show" and text_of(tab, ".wanted strong") == "51"
   expect text_of(tab, ".month .worth") == "41 | 28 | 19 | 13 | 9 | 6 | 4 | 3 | 2 | 1 | 1 | 1"
@@ -84,7 +84,7 @@ test "whatever was showing, and however an order is picked, Space then starts th
   expect not tab.is_visible("Choose a fair")
 }
 
-test "Space starts the calendar after every other way to a new game" {
+test "Space starts the calendar after Try again, Show me par, Next fair and Start over" {
   (fair, presses, way) = each(
     (1, 1, "Try again"),
     (1, 1, "Show me par"),

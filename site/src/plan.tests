@@ -36,7 +36,7 @@ fn fewest_by_trying_all(worths: [Int], wanted: Int) -> Int? {
   counts.min()
 }
 
-test "the search agrees with trying every plan" (drawn: [u8; 7], wanted: u8) {
+test "for one breed, the search agrees with trying every plan" (drawn: [u8; 7], wanted: u8) {
   worths = drawn.map(worth => Int(worth % 20))
   found =
     best_plan([Quota { breed: :pisan, wanted: wanted % 80, worths }]).map(plan => presses(plan))
@@ -62,7 +62,7 @@ fn fewest_for_two(quotas: [Quota]) -> Int? {
   counts.min()
 }
 
-test "for two breeds too, the search agrees with trying every plan" (
+test "for two breeds, the search agrees with trying every plan" (
   drawn: [(u8, u8); 6],
   wanted: (u8, u8),
 ) {

@@ -50,7 +50,7 @@ test "the ribbons that were saved on an earlier visit are shown, each at its own
   expect text_of(tab, "#blues") == "4 of 18 blue ribbons"
 }
 
-test "twelve blue ribbons from before the double orders open at Twin Oaks" {
+test "with a blue ribbon at every one-breed fair, a visit opens at Twin Oaks" {
   tab = open_game()
   stored = `
     {"ribbons": {
@@ -100,7 +100,7 @@ test "damaged progress starts the season afresh" {
   expect text_of(tab, "#place") == "1. Village Green"
 }
 
-test "so does one ribbon that can't be read, among others that can" {
+test "one saved ribbon that can't be read starts the season afresh, even among others that can" {
   tab = open_game()
   tab.store(:local, "progress", `{"ribbons": {"green": "blue", "market": "mauve"}}`)
   tab.reload()

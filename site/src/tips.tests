@@ -89,7 +89,7 @@ test "the tips say rightly when to take the largest month that fits" {
   expect not greed_makes_par(:michaelmas)
 }
 
-test "The Royal Show's tip doesn't call it the finale, since six fairs follow it" {
+test "The Royal Show's tip says how to read a blot, and nothing else" {
   expect tip(:royal) == "For a blot, skip a month, add the next three, and add one."
 }
 

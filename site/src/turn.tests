@@ -145,7 +145,7 @@ test "however it's made, a press at a turn releases nothing, and is told of unle
   expect tab.count(css(".toast")) == 0
 }
 
-test "the other buttons work at a turn, and aren't taken for presses" {
+test "Pause works at a turn, and isn't taken for a press" {
   way = each(Way.enter, Way.mouse)
   tab = open_before_turn(1, 3)
   press_at_turn(tab, way, ".controls .row:last-child button:first-child")

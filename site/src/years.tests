@@ -47,7 +47,7 @@ test "no two months of any fair share a name, and only a long calendar gives yea
   expect_months_told_apart(tab)
 }
 
-test "the same holds for each breed at the market" {
+test "no two months of any breed's market calendar share a name, and only a long one gives years" {
   set_time_limit(120s)
   tab = open_game()
   go_to_market(tab, Breed.all[each(0..Breed.all.size)].title)
