@@ -27,6 +27,23 @@ test "two presses at the right times win a blue ribbon" {
     == "You brought 18 pairs for an order of 18, with 2 presses. Par is 2."
 }
 
+test "the README's first game plays as it says" {
+  tab = open_game()
+  expect text_of(tab, "#place, .wanted strong, #par") == "1. Village Green | 18 | 2"
+  for leaf in ["Month 2, April, worth 13", "Month 4, June, worth 5"] { tab.click(leaf) }
+  expect text_of(tab, "#pencil-sum") == "13 + 5 = 18, exactly right"
+  start(tab)
+  wait(4s)
+  tab.press("space")
+  expect text_of(tab, ".advice") == "You need 5 more."
+  wait(6s)
+  tab.press("space")
+  expect text_of(tab, ".advice") == "That's exactly right. Hands off until the fair!"
+  wait(15s)
+  expect tab.is_visible("Blue ribbon!") and tab.count(css(".pair")) == 18
+  expect text_of(tab, ".family small") == "13 pairs, since April | 5 pairs, since June"
+}
+
 test "a game plays through with its sound, which can then be turned off for good" {
   tab = open_tab("/")
   play(tab, [1, 3])
