@@ -2,8 +2,8 @@
 import test_tabs { BrowserTab, css, wait }
 
 import ./playing {
-  every_month, go_to_fair, go_to_market, medals, open_fair, open_game, penciled, picture, play,
-  play_to, released, start, text_of, worth_button,
+  every_month, go_to_fair, go_to_market, medals, open_fair, open_game, penciled, play, play_to,
+  released, rule_picture, start, text_of, worth_button,
 }
 
 with test_tabs
@@ -263,15 +263,16 @@ test "the six double orders can be won, and their ribbons last through a reload"
 test "before the start, the meadow shows both breeds' rules" {
   tab = open_fair(18)
   expect text_of(tab, ".life .breed") == "Dandy Dutch | Pisan Classic"
-  expect text_of(tab, "{picture(0)} .stage") == "young | +1 pair | +1 pair | retired"
-  expect text_of(tab, "{picture(1)} .stage") == "young | young | +1 pair | +1 pair | and so on"
-  expect tab.count(css("{picture(0)} [href='#pair-dandy']")) == 6
-  expect tab.count(css("{picture(1)} [href='#pair-pisan']")) == 8
+  expect text_of(tab, "{rule_picture(0)} .stage") == "young | +1 pair | +1 pair | retired"
+  expect text_of(tab, "{rule_picture(1)} .stage") == "young | young | +1 pair | +1 pair | and so on"
+  expect tab.count(css("{rule_picture(0)} [href='#pair-dandy']")) == 6
+  expect tab.count(css("{rule_picture(1)} [href='#pair-pisan']")) == 8
 }
 
 test "both rule pictures have the same color, which is that of a single breed's" {
   tab = open_fair(18)
-  expect tab.attribute(css(picture(0)), "class") == tab.attribute(css(picture(1)), "class")
+  expect tab.attribute(css(rule_picture(0)), "class")
+    == tab.attribute(css(rule_picture(1)), "class")
   expect tab.count(css(".life.family-0")) == 2
   go_to_fair(tab, 1)
   expect tab.count(css(".life.family-0")) == 1

@@ -3,7 +3,7 @@
 import test_tabs { BrowserTab, css }
 
 import ./breed { Breed }
-import ./playing { every_month, picture, text_of }
+import ./playing { every_month, rule_picture, text_of }
 import ./reading { numbers_in }
 import ./totals { fewest_presses }
 
@@ -145,7 +145,7 @@ pub fn expect_opening(tab: BrowserTab, model: Model) {
   expect figures(tab, "#par") == [par]
   if is_double { expect par > model.sides.sum(side => model.par_for([side])) }
   for i, side in model.sides {
-    expect_pictured(tab, side.rule, if is_double { picture(i) } else { ".life" })
+    expect_pictured(tab, side.rule, if is_double { rule_picture(i) } else { ".life" })
     shown = tab.texts(css(".calendar button:nth-of-type({i + 1}) .worth"))
     expect shown.size == model.months
     for month, worth in shown {

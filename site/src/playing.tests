@@ -137,7 +137,7 @@ pub fn worth_button(month: Int, side: Int) -> Text {
 }
 
 // The selector of a double order's first rule picture, which is 0, or its second.
-pub fn picture(row: Int) -> Text {
+pub fn rule_picture(row: Int) -> Text {
   if row == 0 { ".life:has(+ .life)" } else { ".life + .life" }
 }
 

@@ -72,8 +72,8 @@ test "Space or a breed's key gets the notice at a turn even with a modifier, and
 
 type Way = space | digit | spoken_click | enter | mouse | finger
 
-const big_button = "#big-button"
-const todays_leaf = "button[aria-current], [aria-current] .half:first-of-type"
+const first_big_button = "#big-button"
+const todays_first_worth = "button[aria-current], [aria-current] .half:first-of-type"
 
 // Village Green and Twin Oaks both run from March to October. Month 8 is the parade.
 fn open_before_turn(fair: Int, next_month: Int) -> BrowserTab {
@@ -119,12 +119,12 @@ fn press_at_turn(tab: BrowserTab, way: Way, target: Str) {
 test "however it's made, a press at a turn releases nothing, and is told of unless the game hadn't begun" {
   set_time_limit(120s)
   (fair, next_month) = (each(1, 13), each(0, 3, 8))
-  var presses: List<(Way, Text)> = [(:space, big_button)]
-  if fair == 13 { presses.push((:digit, big_button)) }
-  if next_month < 8 { presses.push((:spoken_click, big_button)) }
+  var presses: List<(Way, Text)> = [(:space, first_big_button)]
+  if fair == 13 { presses.push((:digit, first_big_button)) }
+  if next_month < 8 { presses.push((:spoken_click, first_big_button)) }
   for way in [Way.enter, :mouse, :finger] {
-    presses.push((way, big_button))
-    if next_month > 0 { presses.push((way, todays_leaf)) }
+    presses.push((way, first_big_button))
+    if next_month > 0 { presses.push((way, todays_first_worth)) }
   }
 
   (way, target) = presses[each(0..presses.size)]
@@ -136,7 +136,7 @@ test "however it's made, a press at a turn releases nothing, and is told of unle
   // Once it has been drawn, the month is free, and the parade takes no notice of a press.
   if next_month > 0 { tab.click("Dismiss") }
   if next_month < 8 {
-    tab.click(css(big_button))
+    tab.click(css(first_big_button))
   } else {
     for key in ["space", "1"] { tab.press(key) }
   }
