@@ -24,7 +24,7 @@ live for_this_order = all.filter(command => {
 
 // Between games, Space is left to whichever button has the focus.
 pub live active =
-  @for_this_order.filter(command => { game.is_under_way or command.id is :start_over | :help })
+  @for_this_order.filter(command => game.is_under_way or command.id is :start_over | :help)
 
 // Whether this is one of the order's keys for a press, even between games or with a modifier held.
 pub fn is_release_key(event: KeyEvent) -> Bool {
